@@ -1,0 +1,57 @@
+// One worker's conversation: a line goes in, and a reply and the next question come out.
+import ./job { Job }
+import ./protocol { Command, ParseError, Verb }
+import ./refusals
+import ./reply { ok, refused, Reply }
+import ./survey { SurveyError }
+
+// There's no job until the ceiling's height is known.
+pub type Dialogue { job: Job? = none, pub readonly is_over: Bool = false }
+
+pub fn Dialogue.new() -> Dialogue { Dialogue {} }
+
+pub fn Dialogue.greeting(self) -> Text {
+  @with_prompt(ok("room measuring", [
+    "Start in a corner, and walk along each wall in turn.",
+    "Lengths are in mm, unless they end in cm or m. Type help for the commands.",
+  ]))
+}
+
+pub fn Dialogue.respond(edit self, line: [u8]) -> Text {
+  if line.trim().is_empty() { return @with_prompt(ok("still here")) }
+  answer = @run(protocol.parse(line)) catch e {
+    match e {
+      ParseError(error) => refusals.of_line(error)
+      SurveyError(error) => refusals.of_measurement(error)
+    }
+  }
+
+  if @is_over { answer.lines() } else { @with_prompt(answer) }
+}
+
+pub fn Dialogue.with_prompt(self, answer: Reply) -> Text {
+  prompt = @job?.prompt() else "ceiling: {Verb.height.usage()}"
+  "{answer.lines()}? {prompt}\n"
+}
+
+fn Dialogue.run(edit self, command: Command) -> Reply {
+  match command {
+    :height(height) => {
+      if edit @job is some(current) { current.set_height(height) } else { @job = Job(height) }
+      ok("the ceiling is {height} mm high")
+    }
+    :job(job_command) => {
+      edit current = @job else return refused("order", "give the ceiling's height first")
+      current.run(job_command)
+    }
+    :new => {
+      @job = none
+      ok("new room")
+    }
+    :help => ok("commands", Verb.all.map(verb => "{verb.usage()} - {verb.purpose}"))
+    :quit => {
+      @is_over = true
+      ok("goodbye")
+    }
+  }
+}

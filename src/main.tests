@@ -1,0 +1,78 @@
+// These tests run the real main on a simulated network and clock.
+import tasks
+import server/scenarios { checkpoint, send_sigterm, wait, write_bytes }
+
+with scenarios
+
+fn with_server(scenario: fn()) {
+  scenarios.run(main, settings: ["--listen", "127.0.0.1:8090"], scenario)
+}
+
+// Sends text on the named connection, which stays open, and returns what arrives within a second.
+fn send(connection: Str, text: Str) -> Text {
+  write_bytes(connection, text, 1s).bytes().utf8_lossy()
+}
+
+fn receive(connection: Str) -> Text { send(connection, "") }
+
+test "the server asks for the height, and then for each wall" {
+  with_server(() => {
+    expect receive("ann").ends_with("\n? ceiling: height LENGTH\n")
+    expect send("ann", "wall 4m right\n")
+      == "ERR order: give the ceiling's height first\n? ceiling: height LENGTH\n"
+    expect send("ann", "Height 2.4m\r\n")
+      == "OK the ceiling is 2400 mm high\n? wall 1: wall LENGTH left|right\n"
+    expect send("ann", "wall 4m right\n").starts_with("OK wall 1 is 4000 mm, then right\n? wall 2:")
+
+    goodbye = write_bytes("ann", "quit\nshow\n", 1s)
+    expect goodbye.bytes() == "OK goodbye\n"
+    expect goodbye.is_closed()
+  })
+}
+
+test "a bad line doesn't lose the room" {
+  with_server(() => {
+    _ = send("ann", "height 2400\nwall 4000 right\n")
+    expect send("ann", "wlal 3000 right\n").starts_with("ERR unknown:")
+    expect send("ann", "wall 3000\n").starts_with("ERR usage: wall LENGTH left|right\n")
+    expect send("ann", "wall 0 left\n").starts_with("ERR length:")
+    expect send("ann", "{"x".repeat(5_000)}\n").starts_with("ERR limit:")
+    expect write_bytes("ann", [0xff, '\n'], 1s).bytes().starts_with("ERR unknown:")
+    expect send("ann", "show\n").contains("\n  wall 1 is 4000 mm, then right\n? wall 2:")
+  })
+}
+
+test "workers who measure at once each have a room of their own" {
+  with_server(() => {
+    replies = simulate(only: [], () => tasks.map_index(3, i => {
+      _ = send("worker-{i}", "height 2400\nwall {1000 + i} left\n")
+      send("worker-{i}", "show\n")
+    }))
+
+    for i, shown in replies {
+      expect shown.contains("high\n  wall 1 is {1000 + i} mm, then left\n? wall 2:")
+    }
+  })
+}
+
+test "a connection outlasts a lunch break, but not an afternoon" {
+  with_server(() => {
+    _ = send("ann", "\n")
+    wait(90m)
+    expect send("ann", "\n").starts_with("OK still here\n")
+    wait(3h)
+    expect receive("ann") == "BYE you've been silent for too long\n"
+  })
+}
+
+test "a shutdown doesn't wait for an idle client" {
+  with_server(() => {
+    _ = send("ann", "\n")
+    since = checkpoint()
+    send_sigterm()
+    expect since.exit_codes() == [0]
+    elapsed_ms = checkpoint().at - since.at
+    expect elapsed_ms < 1000
+    expect receive("ann") == "BYE the server is stopping\n"
+  })
+}

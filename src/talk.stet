@@ -1,0 +1,42 @@
+// Handles one connection, which has its own dialogue and shares nothing with the others.
+import net
+import server/listener
+import ./dialogue { Dialogue }
+import ./reply
+
+const max_line_size = 1_024
+
+pub const options: listener.Options = listener.Options {
+  idle_timeout: 2h,  // A worker may break for lunch halfway round a room.
+  shutdown_timeout: 4s,
+  files_per_connection: 0,
+}
+
+pub fn handle_connection(edit connection: listener.Connection) {
+  var conversation = Dialogue()
+  connection.send(conversation.greeting())
+
+  // A bad line doesn't close the connection, since a typing slip would then lose the room. That's
+  // safe only while no command reaches anything outside its own dialogue.
+  while not conversation.is_over {
+    connection.mark_idle()  // A shutdown doesn't wait for a connection that is between requests.
+    line = connection.read_line(max_line_size) catch :too_long {
+      connection.skip_line()
+      refusal = reply.refused("limit", "a line can have {max_line_size} bytes")
+      connection.send(conversation.with_prompt(refusal))
+      continue
+    }
+
+    connection.send(conversation.respond(line))
+  }
+}
+
+// The listener calls this whenever a connection ends, unless handle_connection returned normally.
+pub fn send_goodbye(socket: net.Conn, reason: listener.EndReason) {
+  match reason {
+    :full => _ = Net.write(socket, "BYE the server is full\n")
+    :draining => _ = Net.write(socket, "BYE the server is stopping\n")
+    :idle => _ = Net.write(socket, "BYE you've been silent for too long\n")
+    :too_long | :stopped(_) | :closed | :aborted => {}
+  }
+}
