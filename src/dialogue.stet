@@ -1,8 +1,8 @@
 // One worker's conversation: a line goes in, and a reply and the next question come out.
-import ./job { Job }
+import ./job { Job, OrderError }
 import ./protocol { Command, ParseError, Verb }
 import ./refusals
-import ./reply { ok, refused, Reply }
+import ./reply { ok, Reply }
 import ./survey { SurveyError }
 
 // There's no job until the ceiling's height is known.
@@ -22,6 +22,7 @@ pub fn Dialogue.respond(edit self, line: [u8]) -> Text {
   answer = @run(protocol.parse(line)) catch e {
     match e {
       ParseError(error) => refusals.of_line(error)
+      OrderError(error) => refusals.of_order(error)
       SurveyError(error) => refusals.of_measurement(error)
     }
   }
@@ -41,7 +42,7 @@ fn Dialogue.run(edit self, command: Command) -> Reply {
       ok("the ceiling is {height} mm high")
     }
     :job(job_command) => {
-      edit current = @job else return refused("order", "give the ceiling's height first")
+      edit current = @job else fail OrderError.no_height
       current.run(job_command)
     }
     :new => {

@@ -3,23 +3,73 @@ import ./describe
 import ./measure { Length }
 import ./protocol { JobCommand, Verb }
 import ./reply { ok, Reply }
-import ./survey { Survey }
+import ./survey { Survey, SurveyError }
 
-pub type Job { survey: Survey }
+type Stage = walking | in_wall(Size)
+
+pub type Job { survey: Survey, stage: Stage = :walking }
+  claim if @stage is :in_wall(wall) { wall < @survey.walls.size }
+
+// A command that came at the wrong point in the dialogue.
+pub type OrderError = no_height | not_in_a_wall
 
 pub fn Job.new(height: Length) -> Job { Job { survey: Survey(height) } }
 
 // What the worker is asked for next.
-pub fn Job.prompt(self) -> Text { "wall {@survey.walls.size + 1}: {Verb.wall.usage()}" }
+pub fn Job.prompt(self) -> Text {
+  match @stage {
+    :walking => {
+      others = if @survey.walls.is_empty() { "" } else { ", enter" }
+      "wall {@survey.walls.size + 1}: {Verb.wall.usage()}{others}"
+    }
+    :in_wall(wall) => "in wall {wall + 1}: {Verb.door.usage()}, {Verb.window.usage()}, leave"
+  }
+}
 
 pub fn Job.set_height(edit self, height: Length) { @survey.set_height(height) }
 
 pub fn Job.run(edit self, command: JobCommand) -> Reply {
+  // A command that's refused changes nothing.
+  claim if fails { self == old self }
+
   match command {
     :add_wall(leg) => {
       @survey.add_wall(leg)
+      @stage = :walking
       ok(describe.wall(@survey.walls.size - 1, leg))
+    }
+    :enter(wall) => @enter(wall)
+    :add_opening(opening) => {
+      @survey.add_opening(@entered_wall(), opening)
+      ok("added the {describe.opening(opening)}")
+    }
+    :remove_opening(index) => {
+      removed = @survey.remove_opening(@entered_wall(), index)
+      ok("removed the {describe.opening(removed)}")
+    }
+    :leave => {
+      wall = @entered_wall()
+      @stage = :walking
+      @list_openings(wall)
     }
     :show => ok("the ceiling is {@survey.height} mm high", describe.measurements(@survey))
   }
+}
+
+fn Job.enter(edit self, chosen: Size?) -> Reply {
+  wall = chosen else Size.of(@survey.walls.size - 1) else fail SurveyError.no_such_wall
+  @survey.check_has_wall(wall)
+  @stage = :in_wall(wall)
+  @list_openings(wall)
+}
+
+fn Job.entered_wall(self) -> Size {
+  :in_wall(wall) = @stage else fail OrderError.not_in_a_wall
+  wall
+}
+
+fn Job.list_openings(self, index: Size) -> Reply {
+  wall = @survey.walls[index]
+  count = wall.openings.size.with_noun("opening", "openings")
+  ok("wall {index + 1} is {wall.leg.length} mm, with {count}", describe.openings(wall))
 }

@@ -1,4 +1,6 @@
 // What the worker is told when a line is refused.
+import ./describe
+import ./job { OrderError }
 import ./measure
 import ./protocol { ParseError }
 import ./reply { refused, Reply }
@@ -15,8 +17,25 @@ pub fn of_line(error: ParseError) -> Reply {
   }
 }
 
+pub table of_order(error: OrderError) -> Reply {
+  :no_height     => refused("order", "give the ceiling's height first")
+  :not_in_a_wall => refused("order", "enter a wall first")
+}
+
 pub fn of_measurement(error: SurveyError) -> Reply {
   match error {
     :too_many_walls => refused("limit", "a room can have {survey.max_walls} walls")
+    :too_many_openings => refused("limit", "a wall can have {survey.max_openings} openings")
+    :no_such_wall => refused("missing", "there's no such wall")
+    :no_such_opening => refused("missing", "this wall has no such opening")
+    :past_the_end(opening, wall_length) => refused(
+      "fit",
+      "the {describe.opening(opening)} ends at {opening.end()} mm, in a wall of {wall_length} mm",
+    )
+    :above_the_ceiling(opening, ceiling) => refused(
+      "fit",
+      "the {describe.opening(opening)} reaches {opening.top()} mm, under a ceiling of {ceiling} mm",
+    )
+    :overlaps(other) => refused("overlap", "the {describe.opening(other)} is in the way")
   }
 }

@@ -1,25 +1,123 @@
-// The measurements of one room, as the worker has entered them so far.
-import ./measure { Length }
+// The measurements of one room, as the worker has entered them so far. The outline may still be
+// wrong, but the openings never are.
+import ./measure { Length, Offset }
 
 pub const max_walls = 200
+pub const max_openings = 20  // in each wall
 
 pub type Turn = left | right
 
 // One leg of the walk around the room: along a wall, and then a square turn at its far end.
 pub data Leg { length: Length, turn: Turn }
 
-pub data Wall { leg: Leg }
+pub type OpeningKind = door | window
+
+// `offset` is from the corner where the wall starts, and `sill` is from the floor.
+pub data Opening { kind: OpeningKind, offset: Offset, width: Length, height: Length, sill: Offset }
+
+pub fn Opening.end(self) -> Int { @offset + @width }
+
+pub fn Opening.top(self) -> Int { @sill + @height }
+
+// Whether the opening takes up the square millimetre that starts at this point of its wall.
+spec fn covers(opening: Opening, along: Int, up: Int) -> Bool {
+  0 <= along - opening.offset < opening.width and 0 <= up - opening.sill < opening.height
+}
+
+// Openings may touch, as a door does with the fanlight above it.
+fn overlap(a: Opening, b: Opening) -> Bool {
+  claim result == any along: Int {
+    any up: Int { covers(a, along, up) and covers(b, along, up) }
+  }
+
+  overlaps = a.offset < b.end() and b.offset < a.end() and a.sill < b.top() and b.sill < a.top()
+  spec first = max(a.offset, b.offset)
+  spec lowest = max(a.sill, b.sill)
+  prove if overlaps { covers(a, first, lowest) and covers(b, first, lowest) }
+  overlaps
+}
+
+pub type Wall { pub readonly leg: Leg, pub readonly openings: List<Opening> = [] }
+  // No opening runs past the end of its wall, or overlaps another.
+  claim every opening in @openings { opening.offset + opening.width <= @leg.length }
+  claim every i in 0..@openings.size {
+    every j in 0..i { not overlap(@openings[j], @openings[i]) }
+  }
 
 pub type Survey { pub readonly height: Length, pub readonly walls: List<Wall> = [] }
   claim @walls.size <= max_walls
+  // No opening goes through the ceiling.
+  claim every wall in @walls {
+    every opening in wall.openings { opening.sill + opening.height <= @height }
+  }
 
-pub type SurveyError = too_many_walls
+pub type SurveyError =
+  | too_many_walls
+  | too_many_openings
+  | no_such_wall
+  | no_such_opening
+  | past_the_end(opening: Opening, wall_length: Length)
+  | above_the_ceiling(opening: Opening, ceiling: Length)
+  | overlaps(other: Opening)
 
 pub fn Survey.new(height: Length) -> Survey { Survey { height } }
 
-pub fn Survey.set_height(edit self, height: Length) { @height = height }
+pub fn Survey.set_height(edit self, height: Length) {
+  claim if fails { self == old self }
+
+  for wall in @walls {
+    if wall.openings.first_where(opening => opening.top() > height) is some(tall) {
+      fail SurveyError.above_the_ceiling(tall, height)
+    }
+  }
+
+  @height = height
+}
+
+// ## Walls
+
+pub fn Survey.check_has_wall(self, index: Size) {
+  if index >= @walls.size { fail SurveyError.no_such_wall }
+}
 
 pub fn Survey.add_wall(edit self, leg: Leg) {
+  claim if fails { self == old self }
+
   if @walls.size >= max_walls { fail SurveyError.too_many_walls }
   @walls.push(Wall { leg })
+}
+
+// ## Openings
+
+fn Wall.add_opening(edit self, opening: Opening) {
+  // An opening is refused only if there's no room for it.
+  claim succeeds
+    == (old @openings.size < max_openings
+      and opening.offset + opening.width <= @leg.length
+      and every other in old @openings { not overlap(other, opening) })
+  claim @openings == if succeeds { old @openings + [opening] } else { old @openings }
+
+  if @openings.size >= max_openings { fail SurveyError.too_many_openings }
+  if opening.end() > @leg.length { fail SurveyError.past_the_end(opening, @leg.length) }
+  if @openings.first_where(other => overlap(other, opening)) is some(clash) {
+    fail SurveyError.overlaps(clash)
+  }
+
+  @openings.push(opening)
+}
+
+pub fn Survey.add_opening(edit self, wall: Size, opening: Opening) {
+  claim if fails { self == old self }
+
+  @check_has_wall(wall)
+  if opening.top() > @height { fail SurveyError.above_the_ceiling(opening, @height) }
+  @walls[wall].add_opening(opening)
+}
+
+pub fn Survey.remove_opening(edit self, wall: Size, index: Size) -> Opening {
+  claim if fails { self == old self }
+
+  @check_has_wall(wall)
+  if index >= @walls[wall].openings.size { fail SurveyError.no_such_opening }
+  @walls[wall].openings.remove(index)
 }

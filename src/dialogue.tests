@@ -1,0 +1,57 @@
+const rectangle = "height 2400\nwall 4000 right\nwall 3000 right\nwall 4000 right\nwall 3000 right"
+
+// Returns a dialogue that has accepted each of these lines.
+fn after(script: Str) -> Dialogue {
+  var worker = Dialogue()
+  for line in script.lines() { expect worker.respond(line).starts_with("OK ") }
+  worker
+}
+
+fn Dialogue.status(edit self, line: Str) -> Text { @respond(line).lines()[0] }
+
+test "a worker steps into a wall to add doors and windows" {
+  var worker = after(rectangle)
+  expect worker.status("door 100 800 2000") == "ERR order: enter a wall first"
+  expect worker.status("enter 5") == "ERR missing: there's no such wall"
+  expect worker.status("enter 0") == "ERR usage: enter [WALL]"
+  expect worker.status("enter") == "OK wall 4 is 3000 mm, with 0 openings"
+  expect worker.respond("enter 1").contains("\n? in wall 1: door OFFSET")
+  expect worker.status("door 100 800 2000") == "OK added the door 800 x 2000 at 100"
+  expect worker.status("window 2m 1.2m 1m 90cm").starts_with("OK")
+  expect worker.status("remove 3") == "ERR missing: this wall has no such opening"
+  expect worker.status("remove 1") == "OK removed the door 800 x 2000 at 100"
+  expect worker.respond("leave")
+    .contains("1 opening\n  opening 1: window 1200 x 1000 at 2000 (sill 900)\n? wall 5:")
+}
+
+test "there's no wall to enter at first" {
+  var worker = after("height 2400")
+  expect worker.status("enter") == "ERR missing: there's no such wall"
+}
+
+test "an opening may fill its wall, but not go a millimetre further" {
+  var worker = after("{rectangle}\nenter 1")
+  expect worker.status("door 1 4000 2400")
+    == "ERR fit: the door 4000 x 2400 at 1 ends at 4001 mm, in a wall of 4000 mm"
+  expect worker.status("window 0 4000 2400 1").ends_with("2401 mm, under a ceiling of 2400 mm")
+  expect worker.status("door 0 4000 2400").starts_with("OK")
+  expect worker.status("height 2399").starts_with("ERR fit:")
+}
+
+test "openings may touch, side by side or one above another, but not overlap" {
+  var worker = after("{rectangle}\nenter 1\ndoor 1000 800 2000")
+  clash = each("1799 500 500 900", "1000 800 300 1999", "1100 100 100 900", "0 4000 2400 0")
+  expect worker.status("window {clash}") == "ERR overlap: the door 800 x 2000 at 1000 is in the way"
+  expect worker.status("window 1800 500 500 900").starts_with("OK")
+  expect worker.status("window 1000 800 300 2000").starts_with("OK")
+}
+
+test "walls and openings have quotas" {
+  var worker = after("height 2400{"\nwall 1000 left".repeat(200)}\nenter")
+  for i in 0..20 {
+    expect worker.status("door {i * 10} 10 2000").starts_with("OK")
+  }
+
+  expect worker.status("door 900 10 2000") == "ERR limit: a wall can have 20 openings"
+  expect worker.status("wall 1000 left") == "ERR limit: a room can have 200 walls"
+}
