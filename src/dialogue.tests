@@ -55,3 +55,27 @@ test "walls and openings have quotas" {
   expect worker.status("door 900 10 2000") == "ERR limit: a wall can have 20 openings"
   expect worker.status("wall 1000 left") == "ERR limit: a room can have 200 walls"
 }
+
+test "walls can be fixed, inserted and deleted, and keep their openings" {
+  var worker = after("{rectangle}\nenter 2\ndoor 100 800 2000")
+  expect worker.status("fix 2 900 left") == "OK wall 2 is 900 mm, then left"
+  expect worker.status("insert 2 500 right") == "OK wall 2 is 500 mm, then right"
+  expect worker.status("delete 4").starts_with("OK deleted wall 4")
+  expect worker.respond("show").starts_with("""
+    OK the ceiling is 2400 mm high
+      wall 1 is 4000 mm, then right
+      wall 2 is 500 mm, then right
+      wall 3 is 900 mm, then left
+        opening 1: door 800 x 2000 at 100
+      wall 4 is 3000 mm, then right
+    ? wall 5:
+    """)
+  expect worker.status(each("fix 5 1 left", "insert 6 1 left", "delete 5"))
+    == "ERR missing: there's no such wall"
+}
+
+test "a wall can't be shortened through its door" {
+  var worker = after("{rectangle}\nenter 2\ndoor 100 800 2000")
+  expect worker.status("fix 2 899 right")
+    == "ERR fit: the door 800 x 2000 at 100 ends at 900 mm, in a wall of 899 mm"
+}

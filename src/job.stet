@@ -3,7 +3,7 @@ import ./describe
 import ./measure { Length }
 import ./protocol { JobCommand, Verb }
 import ./reply { ok, Reply }
-import ./survey { Survey, SurveyError }
+import ./survey { Correction, Survey, SurveyError }
 
 type Stage = walking | in_wall(Size)
 
@@ -33,11 +33,8 @@ pub fn Job.run(edit self, command: JobCommand) -> Reply {
   claim if fails { self == old self }
 
   match command {
-    :add_wall(leg) => {
-      @survey.add_wall(leg)
-      @stage = :walking
-      ok(describe.wall(@survey.walls.size - 1, leg))
-    }
+    :add_wall(leg) => @correct(:insert(@survey.walls.size, leg))
+    :correct(correction) => @correct(correction)
     :enter(wall) => @enter(wall)
     :add_opening(opening) => {
       @survey.add_opening(@entered_wall(), opening)
@@ -53,6 +50,15 @@ pub fn Job.run(edit self, command: JobCommand) -> Reply {
       @list_openings(wall)
     }
     :show => ok("the ceiling is {@survey.height} mm high", describe.measurements(@survey))
+  }
+}
+
+fn Job.correct(edit self, correction: Correction) -> Reply {
+  @survey.correct(correction)
+  @stage = :walking
+  match correction {
+    :fix(wall, leg) | :insert(wall, leg) => ok(describe.wall(wall, leg))
+    :delete(wall) => ok("deleted wall {wall + 1} and its openings, and renumbered any after it")
   }
 }
 

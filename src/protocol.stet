@@ -1,6 +1,6 @@
 // Parses a line into a command.
 import ./measure { Length, Offset }
-import ./survey { Leg, Opening, OpeningKind, Turn }
+import ./survey { Correction, Leg, Opening, OpeningKind, Turn }
 
 pub table Verb | arguments: Str             | purpose: Str {
   height       | "LENGTH"                   | "set the ceiling's height"
@@ -10,6 +10,9 @@ pub table Verb | arguments: Str             | purpose: Str {
   window       | "OFFSET WIDTH HEIGHT SILL" | "add a window, SILL above the floor"
   remove       | "OPENING"                  | "take an opening out of this wall"
   leave        | ""                         | "step out of this wall"
+  fix          | "WALL LENGTH left|right"   | "correct a wall, keeping its openings"
+  insert       | "WALL LENGTH left|right"   | "add a missed wall, which gets this number"
+  delete       | "WALL"                     | "take out a wall, with its openings"
   show         | ""                         | "list the measurements"
   new          | ""                         | "forget this room, and start another"
   help         | ""                         | "list the commands"
@@ -25,6 +28,7 @@ pub type JobCommand =
   | add_opening(Opening)
   | remove_opening(Size)
   | leave
+  | correct(Correction)
   | show
 
 pub type Command = height(Length) | job(JobCommand) | new | help | quit
@@ -44,6 +48,13 @@ pub fn parse(line: [u8]) -> Command {
     (:window, [offset, width, height, sill]) => parse_opening(:window, offset, width, height, sill)
     (:remove, [opening]) => :job(:remove_opening(parse_index(verb, opening)))
     (:leave, []) => :job(:leave)
+    (:fix, [wall, length, turn]) => {
+      :job(:correct(:fix(parse_index(verb, wall), parse_leg(verb, length, turn))))
+    }
+    (:insert, [wall, length, turn]) => {
+      :job(:correct(:insert(parse_index(verb, wall), parse_leg(verb, length, turn))))
+    }
+    (:delete, [wall]) => :job(:correct(:delete(parse_index(verb, wall))))
     (:show, []) => :job(:show)
     (:new, []) => :new
     (:help, []) => :help

@@ -80,11 +80,34 @@ pub fn Survey.check_has_wall(self, index: Size) {
   if index >= @walls.size { fail SurveyError.no_such_wall }
 }
 
-pub fn Survey.add_wall(edit self, leg: Leg) {
+pub type Correction = fix(wall: Size, leg: Leg) | insert(wall: Size, leg: Leg) | delete(wall: Size)
+
+pub fn Survey.correct(edit self, correction: Correction) {
   claim if fails { self == old self }
 
-  if @walls.size >= max_walls { fail SurveyError.too_many_walls }
-  @walls.push(Wall { leg })
+  match correction {
+    :fix(wall, leg) => {
+      @check_has_wall(wall)
+      @walls[wall].set_leg(leg)
+    }
+    :insert(wall, leg) => {
+      if wall > @walls.size { fail SurveyError.no_such_wall }
+      if @walls.size >= max_walls { fail SurveyError.too_many_walls }
+      @walls.insert(wall, Wall { leg })
+    }
+    :delete(wall) => {
+      @check_has_wall(wall)
+      _ = @walls.remove(wall)
+    }
+  }
+}
+
+fn Wall.set_leg(edit self, leg: Leg) {
+  if @openings.first_where(opening => opening.end() > leg.length) is some(stranded) {
+    fail SurveyError.past_the_end(stranded, leg.length)
+  }
+
+  @leg = leg
 }
 
 // ## Openings
