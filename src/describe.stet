@@ -1,4 +1,5 @@
 // Puts measurements into words. The worker counts walls and openings from 1.
+import ./outline { Room }
 import ./survey { Leg, Opening, Survey, Wall }
 
 pub fn wall(index: Int, leg: Leg) -> Text {
@@ -25,4 +26,9 @@ pub fn measurements(measured: Survey) -> List<Text> {
   }
 
   lines
+}
+
+pub fn size(room: Room) -> Text {
+  walls = room.survey.walls
+  "the outline closes: {walls.size} walls, {walls.sum(each => each.leg.length)} mm around"
 }

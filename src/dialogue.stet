@@ -1,5 +1,6 @@
 // One worker's conversation: a line goes in, and a reply and the next question come out.
 import ./job { Job, OrderError }
+import ./outline { Fault }
 import ./protocol { Command, ParseError, Verb }
 import ./refusals
 import ./reply { ok, Reply }
@@ -24,6 +25,7 @@ pub fn Dialogue.respond(edit self, line: [u8]) -> Text {
       ParseError(error) => refusals.of_line(error)
       OrderError(error) => refusals.of_order(error)
       SurveyError(error) => refusals.of_measurement(error)
+      Fault(fault) => refusals.of_outline(fault)
     }
   }
 

@@ -79,3 +79,26 @@ test "a wall can't be shortened through its door" {
   expect worker.status("fix 2 899 right")
     == "ERR fit: the door 800 x 2000 at 100 ends at 900 mm, in a wall of 899 mm"
 }
+
+test "check says whether the outline closes" {
+  var worker = after(rectangle)
+  expect worker.status("check").starts_with("OK the outline closes: 4 walls, 14000 mm around")
+  _ = worker.status("fix 2 3100 right")
+  expect worker.status("check")
+    == "ERR open: the walls miss the start by 0 mm along wall 1, and 100 mm across it"
+}
+
+const figure_of_eight = """
+  height 2400
+  wall 2m right
+  wall 1m right
+  wall 1m right
+  wall 2m left
+  wall 1m left
+  wall 1m left
+  """
+
+test "check names the walls that cross" {
+  var worker = after(figure_of_eight)
+  expect worker.status("check") == "ERR crossing: wall 4 runs into wall 1"
+}

@@ -1,14 +1,17 @@
 // The work on one room.
 import ./describe
 import ./measure { Length }
+import ./outline { Room }
 import ./protocol { JobCommand, Verb }
 import ./reply { ok, Reply }
 import ./survey { Correction, Survey, SurveyError }
 
-type Stage = walking | in_wall(Size)
+type Stage = walking | in_wall(Size) | checked(Room)
 
 pub type Job { survey: Survey, stage: Stage = :walking }
   claim if @stage is :in_wall(wall) { wall < @survey.walls.size }
+  // A check never outlives the measurements that it was made on.
+  claim if @stage is :checked(room) { room.survey == @survey }
 
 // A command that came at the wrong point in the dialogue.
 pub type OrderError = no_height | not_in_a_wall
@@ -19,14 +22,25 @@ pub fn Job.new(height: Length) -> Job { Job { survey: Survey(height) } }
 pub fn Job.prompt(self) -> Text {
   match @stage {
     :walking => {
-      others = if @survey.walls.is_empty() { "" } else { ", enter" }
+      others = match @survey.walls.size {
+        0 => ""
+        1..=3 => ", enter"
+        else => ", enter, check"
+      }
+
       "wall {@survey.walls.size + 1}: {Verb.wall.usage()}{others}"
     }
     :in_wall(wall) => "in wall {wall + 1}: {Verb.door.usage()}, {Verb.window.usage()}, leave"
+    :checked(_) => "finishes"
   }
 }
 
-pub fn Job.set_height(edit self, height: Length) { @survey.set_height(height) }
+pub fn Job.set_height(edit self, height: Length) {
+  claim if fails { self == old self }
+
+  @survey.set_height(height)
+  if @stage is :checked(_) { @stage = :walking }
+}
 
 pub fn Job.run(edit self, command: JobCommand) -> Reply {
   // A command that's refused changes nothing.
@@ -48,6 +62,11 @@ pub fn Job.run(edit self, command: JobCommand) -> Reply {
       wall = @entered_wall()
       @stage = :walking
       @list_openings(wall)
+    }
+    :check => {
+      room = outline.enclose(@survey)
+      @stage = :checked(room)
+      ok(describe.size(room))
     }
     :show => ok("the ceiling is {@survey.height} mm high", describe.measurements(@survey))
   }

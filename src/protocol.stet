@@ -13,6 +13,7 @@ pub table Verb | arguments: Str             | purpose: Str {
   fix          | "WALL LENGTH left|right"   | "correct a wall, keeping its openings"
   insert       | "WALL LENGTH left|right"   | "add a missed wall, which gets this number"
   delete       | "WALL"                     | "take out a wall, with its openings"
+  check        | ""                         | "check the outline, once you're back at the start"
   show         | ""                         | "list the measurements"
   new          | ""                         | "forget this room, and start another"
   help         | ""                         | "list the commands"
@@ -29,6 +30,7 @@ pub type JobCommand =
   | remove_opening(Size)
   | leave
   | correct(Correction)
+  | check
   | show
 
 pub type Command = height(Length) | job(JobCommand) | new | help | quit
@@ -55,6 +57,7 @@ pub fn parse(line: [u8]) -> Command {
       :job(:correct(:insert(parse_index(verb, wall), parse_leg(verb, length, turn))))
     }
     (:delete, [wall]) => :job(:correct(:delete(parse_index(verb, wall))))
+    (:check, []) => :job(:check)
     (:show, []) => :job(:show)
     (:new, []) => :new
     (:help, []) => :help

@@ -2,6 +2,7 @@
 import ./describe
 import ./job { OrderError }
 import ./measure
+import ./outline { Fault }
 import ./protocol { ParseError }
 import ./reply { refused, Reply }
 import ./survey { SurveyError }
@@ -37,5 +38,21 @@ pub fn of_measurement(error: SurveyError) -> Reply {
       "the {describe.opening(opening)} reaches {opening.top()} mm, under a ceiling of {ceiling} mm",
     )
     :overlaps(other) => refused("overlap", "the {describe.opening(other)} is in the way")
+  }
+}
+
+pub fn of_outline(fault: Fault) -> Reply {
+  code = if fault is :crossing(_, _) { "crossing" } else { "open" }
+  refused(code, explain_fault(fault))
+}
+
+fn explain_fault(fault: Fault) -> Text {
+  match fault {
+    :too_few_walls => "a room has at least 4 walls"
+    :gap(end) => {
+      "the walls miss the start by {end.x.abs()} mm along wall 1, and {end.y.abs()} mm across it"
+    }
+    :last_turn => "the last turn doesn't lead into wall 1"
+    :crossing(earlier, later) => "wall {later + 1} runs into wall {earlier + 1}"
   }
 }
