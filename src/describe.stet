@@ -1,6 +1,7 @@
 // Puts measurements into words. The worker counts walls and openings from 1.
+import ./hints { Hint }
 import ./outline { Room }
-import ./survey { Leg, Opening, Survey, Wall }
+import ./survey { Correction, Leg, Opening, Survey, Wall }
 
 pub fn wall(index: Int, leg: Leg) -> Text {
   "wall {index + 1} is {leg.length} mm, then {leg.turn.name}"
@@ -31,4 +32,17 @@ pub fn measurements(measured: Survey) -> List<Text> {
 pub fn size(room: Room) -> Text {
   walls = room.survey.walls
   "the outline closes: {walls.size} walls, {walls.sum(each => each.leg.length)} mm around"
+}
+
+pub fn hint(found: Hint) -> Text {
+  "hint: {found.mistake.question} {found.corrections.map(each => command(each)).join("; ")}"
+}
+
+// The line that the worker would type to make a correction.
+fn command(correction: Correction) -> Text {
+  match correction {
+    :fix(index, leg) => "fix {index + 1} {leg.length} {leg.turn.name}"
+    :insert(index, leg) => "insert {index + 1} {leg.length} {leg.turn.name}"
+    :delete(index) => "delete {index + 1}"
+  }
 }

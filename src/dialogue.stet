@@ -1,6 +1,5 @@
 // One worker's conversation: a line goes in, and a reply and the next question come out.
-import ./job { Job, OrderError }
-import ./outline { Fault }
+import ./job { BadOutline, Job, OrderError }
 import ./protocol { Command, ParseError, Verb }
 import ./refusals
 import ./reply { ok, Reply }
@@ -25,7 +24,7 @@ pub fn Dialogue.respond(edit self, line: [u8]) -> Text {
       ParseError(error) => refusals.of_line(error)
       OrderError(error) => refusals.of_order(error)
       SurveyError(error) => refusals.of_measurement(error)
-      Fault(fault) => refusals.of_outline(fault)
+      BadOutline(error) => refusals.of_outline(error)
     }
   }
 

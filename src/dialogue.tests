@@ -102,3 +102,11 @@ test "check names the walls that cross" {
   var worker = after(figure_of_eight)
   expect worker.status("check") == "ERR crossing: wall 4 runs into wall 1"
 }
+
+test "a hint ends with the line that puts it right" {
+  var worker = after("{rectangle}\nfix 3 400 right")
+  expect worker.respond("check").lines()[1]
+    == "  hint: is a length in the wrong unit? fix 3 4000 right"
+  _ = worker.status("fix 3 4000 right")
+  expect worker.status("check").starts_with("OK")
+}

@@ -1,7 +1,8 @@
 // The work on one room.
 import ./describe
+import ./hints { Hint }
 import ./measure { Length }
-import ./outline { Room }
+import ./outline { Fault, Room }
 import ./protocol { JobCommand, Verb }
 import ./reply { ok, Reply }
 import ./survey { Correction, Survey, SurveyError }
@@ -15,6 +16,8 @@ pub type Job { survey: Survey, stage: Stage = :walking }
 
 // A command that came at the wrong point in the dialogue.
 pub type OrderError = no_height | not_in_a_wall
+
+pub data BadOutline { fault: Fault, hints: List<Hint> }
 
 pub fn Job.new(height: Length) -> Job { Job { survey: Survey(height) } }
 
@@ -63,11 +66,7 @@ pub fn Job.run(edit self, command: JobCommand) -> Reply {
       @stage = :walking
       @list_openings(wall)
     }
-    :check => {
-      room = outline.enclose(@survey)
-      @stage = :checked(room)
-      ok(describe.size(room))
-    }
+    :check => @check_outline()
     :show => ok("the ceiling is {@survey.height} mm high", describe.measurements(@survey))
   }
 }
@@ -79,6 +78,15 @@ fn Job.correct(edit self, correction: Correction) -> Reply {
     :fix(wall, leg) | :insert(wall, leg) => ok(describe.wall(wall, leg))
     :delete(wall) => ok("deleted wall {wall + 1} and its openings, and renumbered any after it")
   }
+}
+
+fn Job.check_outline(edit self) -> Reply {
+  room = outline.enclose(@survey) catch fault {
+    fail BadOutline { fault, hints: hints.suggest(@survey) }
+  }
+
+  @stage = :checked(room)
+  ok(describe.size(room), hints.doubts(room))
 }
 
 fn Job.enter(edit self, chosen: Size?) -> Reply {

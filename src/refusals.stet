@@ -1,6 +1,6 @@
 // What the worker is told when a line is refused.
 import ./describe
-import ./job { OrderError }
+import ./job { BadOutline, OrderError }
 import ./measure
 import ./outline { Fault }
 import ./protocol { ParseError }
@@ -41,9 +41,14 @@ pub fn of_measurement(error: SurveyError) -> Reply {
   }
 }
 
-pub fn of_outline(fault: Fault) -> Reply {
-  code = if fault is :crossing(_, _) { "crossing" } else { "open" }
-  refused(code, explain_fault(fault))
+pub fn of_outline(error: BadOutline) -> Reply {
+  code = if error.fault is :crossing(_, _) { "crossing" } else { "open" }
+  var advice = error.hints.map(hint => describe.hint(hint))
+  if advice.is_empty() {
+    advice.push("no one slip explains it, so type show and go round again")
+  }
+
+  refused(code, explain_fault(error.fault), advice)
 }
 
 fn explain_fault(fault: Fault) -> Text {

@@ -1,0 +1,224 @@
+// Points to the likely mistakes in an outline. It guesses at slips that people make, and keeps
+// only the guesses that the outline's own check accepts once they're put right.
+import ./measure { Length }
+import ./outline { Room, Walk }
+import ./survey { Correction, Leg, Survey, Turn }
+
+const max_tape_error = 20  // in mm, in each direction, over the whole outline
+const max_hints = 5
+
+// The likeliest come first.
+pub table Mistake | question: Str {
+  tape_error      | "is it just tape error?"
+  wrong_turn      | "is a turn the wrong way?"
+  wrong_unit      | "is a length in the wrong unit?"
+  swapped_digits  | "are two digits swapped?"
+  entered_twice   | "was a wall entered twice?"
+  swapped_turns   | "are two turns swapped?"
+  missed_wall     | "was a wall missed?"
+  misread         | "was a length misread?"
+  two_lengths     | "are two lengths wrong?"
+}
+
+pub data Hint { mistake: Mistake, corrections: List<Correction> }
+
+// Each hint's corrections, made in order, give a sound outline.
+pub fn suggest(measured: Survey) -> List<Hint> {
+  if confirm(measured, Hint { mistake: :tape_error, corrections: [] }) is some(hint) {
+    return if hint.corrections.is_empty() { [] } else { [hint] }
+  }
+
+  guesses = turn_guesses(measured) + wall_guesses(measured) + length_guesses(measured)
+  var hints = List<Hint>()
+  for guess in likeliest_first(guesses) {
+    if confirm(measured, guess) is some(hint) { hints.push(hint) }
+    if hints.size == max_hints { break }
+  }
+
+  hints
+}
+
+// A room that's all in the wrong unit still closes, so only its size gives it away.
+pub fn doubts(room: Room) -> List<Text> {
+  var found = List<Text>()
+  if room.survey.walls.all(wall => wall.leg.length < 1_000) {
+    found.push("hint: every wall is under a metre, so are they in the right unit?")
+  }
+
+  if not (1_500 <= room.survey.height <= 6_000) {
+    found.push("hint: is the ceiling really {room.survey.height} mm high?")
+  }
+
+  found
+}
+
+fn likeliest_first(guesses: [Hint]) -> List<Hint> { guesses.sorted_by(guess => Int(guess.mistake)) }
+
+// ## Trying a guess
+
+// A blunder usually comes with a little tape error too, so this adds the corrections for that.
+fn confirm(measured: Survey, guess: Hint) -> Hint? {
+  trial = try corrected(measured, guess.corrections)
+  nudges = tape_corrections(trial)
+  nudged = try corrected(trial, nudges)
+  _ = outline.enclose(nudged) catch _ { return none }
+  Hint { mistake: guess.mistake, corrections: guess.corrections + nudges }
+}
+
+// Returns none if a correction is refused, as when a wall would be too short for its door.
+fn corrected(take measured: Survey, corrections: [Correction]) -> Survey? {
+  for correction in corrections {
+    measured.correct(correction) catch _ { return none }
+  }
+
+  measured
+}
+
+// Closes a small gap by lengthening the longest wall that can do it. No wall is shortened, so
+// taking the hint on trust can't leave the job short of material.
+fn tape_corrections(measured: Survey) -> List<Correction> {
+  path = outline.walk(measured.walls)
+  var corrections = List<Correction>()
+  for first in 0..2 {
+    short = parallel_walls(measured, first).filter(i => 0 < shortfall(path, i) <= max_tape_error)
+    wall = short.max_by(i => measured.walls[i].leg.length) else continue
+    length = closing_length(measured, path, wall) else continue
+    corrections.push(resized(measured, wall, length))
+  }
+
+  corrections
+}
+
+// Every turn is square, so every second wall is parallel.
+fn parallel_walls(measured: Survey, first: Size) -> List<Size> {
+  var walls = List<Size>()
+  for wall in first..measured.walls.size by 2 { walls.push(wall) }
+  walls
+}
+
+// How much longer this wall would have to be, to close the part of the gap that lies along it.
+fn shortfall(path: Walk, wall: Size) -> Int {
+  segment = path.segments[wall]
+  path.end.x * (segment.from.x - segment.to.x).sign()
+    + path.end.y * (segment.from.y - segment.to.y).sign()
+}
+
+fn closing_length(measured: Survey, path: Walk, wall: Size) -> Length? {
+  Length.of(measured.walls[wall].leg.length + shortfall(path, wall))
+}
+
+fn resized(measured: Survey, wall: Size, length: Length) -> Correction {
+  :fix(wall, Leg { ..measured.walls[wall].leg, length })
+}
+
+// ## Guesses
+
+fn turn_guesses(measured: Survey) -> List<Hint> {
+  var guesses = List<Hint>()
+  for i, wall in measured.walls {
+    guesses.push(Hint { mistake: :wrong_turn, corrections: [turned_round(measured, i)] })
+    if i > 0 and measured.walls[i - 1].leg.turn != wall.leg.turn {
+      corrections: List<Correction> = [turned_round(measured, i - 1), turned_round(measured, i)]
+      guesses.push(Hint { mistake: :swapped_turns, corrections })
+    }
+  }
+
+  guesses
+}
+
+fn turned_round(measured: Survey, wall: Size) -> Correction {
+  leg = measured.walls[wall].leg
+  :fix(wall, Leg { ..leg, turn: if leg.turn is :left { :right } else { :left } })
+}
+
+// A room has an even number of walls, so an odd number has one too many or one too few.
+fn wall_guesses(measured: Survey) -> List<Hint> {
+  var guesses = List<Hint>()
+  if measured.walls.size % 2 == 0 { return guesses }
+  for i in 1..measured.walls.size {
+    if measured.walls[i].leg != measured.walls[i - 1].leg { continue }
+    extra = if measured.walls[i].openings.is_empty() { i } else { i - 1 }
+    guesses.push(Hint { mistake: :entered_twice, corrections: [:delete(extra)] })
+  }
+
+  // The last wall is the easiest to forget.
+  for position in reverse 0..measured.walls.size + 1 {
+    for turn in Turn.all {
+      trial = corrected(copy measured, [:insert(position, Leg { length: 1, turn })]) else continue
+      length = closing_length(trial, outline.walk(trial.walls), position) else continue
+      guesses.push(Hint {
+        mistake: :missed_wall,
+        corrections: [:insert(position, Leg { length, turn })],
+      })
+    }
+  }
+
+  guesses
+}
+
+fn length_guesses(measured: Survey) -> List<Hint> {
+  along = suspect_lengths(measured, parallel_walls(measured, 0))
+  across = suspect_lengths(measured, parallel_walls(measured, 1))
+  if along.is_empty() or across.is_empty() { return along + across }
+
+  // A gap in both directions takes a wrong length in each.
+  var pairs = List<Hint>()
+  for a in along.first_items(max_hints) {
+    for b in across.first_items(max_hints) {
+      pairs.push(Hint { mistake: :two_lengths, corrections: a.corrections + b.corrections })
+    }
+  }
+
+  pairs
+}
+
+fn suspect_lengths(measured: Survey, walls: [Size]) -> List<Hint> {
+  path = outline.walk(measured.walls)
+  var guesses = List<Hint>()
+
+  // Of two equally likely guesses, the one that makes the room larger is the safer to lead with.
+  for wall in walls.sorted_by(i => -shortfall(path, i)) {
+    if shortfall(path, wall).abs() <= max_tape_error { continue }
+    needed = closing_length(measured, path, wall) else continue
+    (mistake, meant) = explain_length(measured.walls[wall].leg.length, needed)
+    guesses.push(Hint { mistake, corrections: [resized(measured, wall, meant)] })
+  }
+
+  likeliest_first(guesses)
+}
+
+// Returns the slip that could have turned about `needed` into `entered`, and the length meant.
+fn explain_length(entered: Length, needed: Length) -> (Mistake, Length) {
+  // A slip has to account for nine tenths of the difference, or it's just a coincidence.
+  leeway = min(max_tape_error, (needed - entered).abs() / 10)
+  if near(in_other_units(entered), needed, leeway) is some(meant) { return (:wrong_unit, meant) }
+  if near(with_digits_swapped(entered), needed, leeway) is some(meant) {
+    return (:swapped_digits, meant)
+  }
+
+  (:misread, needed)
+}
+
+fn near(readings: [Int], needed: Length, leeway: Int) -> Length? {
+  nearest = try readings.min_by(reading => (reading - needed).abs())
+  if (nearest - needed).abs() <= leeway { Length.of(nearest) } else { none }
+}
+
+fn in_other_units(length: Length) -> List<Int> {
+  var readings = List<Int>()
+  for factor in [10, 100, 1_000] {
+    readings.push(length * factor)
+    if length % factor == 0 { readings.push(length / factor) }
+  }
+
+  readings
+}
+
+fn with_digits_swapped(length: Length) -> List<Int> {
+  digits = "{length}".into_bytes()
+  List.filled_by(digits.size - 1, i => {
+    var swapped = copy digits
+    swapped.swap(i, i + 1)
+    swapped.to_int() else panic("digits in any order are a number")
+  })
+}

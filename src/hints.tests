@@ -1,0 +1,77 @@
+import ./describe
+import ./rooms
+
+fn hints_for(legs: Str) -> List<Text> {
+  suggest(rooms.measured(legs)).map(hint => describe.hint(hint))
+}
+
+test "a sound outline needs no hints" {
+  expect hints_for(each(rooms.rectangle, rooms.l_shape)).is_empty()
+}
+
+test "the first hint names the slip" {
+  (legs, expected) = each(
+    ("5230r 2110r 1720r 1940r 3510r 4050r", "is a turn the wrong way? fix 3 1720 left"),
+    ("5230r 2110r 1720l 1940r 3510r 4050l", "is a turn the wrong way? fix 6 4050 right"),
+    ("5230r 211r 1720l 1940r 3510r 4050r", "is a length in the wrong unit? fix 2 2110 right"),
+    ("5230r 2110r 1720l 1940r 3150r 4050r", "are two digits swapped? fix 5 3510 right"),
+    ("5230r 2110r 2110r 1720l 1940r 3510r 4050r", "was a wall entered twice? delete 3"),
+    ("5230r 2110r 1940r 3510r 4050r", "was a wall missed? insert 3 1720 left"),
+    ("4000r 3000r 4000r", "was a wall missed? insert 4 3000 right"),
+    (
+      "5230r 2110l 1720r 1940r 3510r 4050r",
+      "are two turns swapped? fix 2 2110 right; fix 3 1720 left",
+    ),
+  )
+  expect hints_for(legs)[0] == "hint: {expected}"
+}
+
+test "tape error is closed by lengthening, and doesn't hide a blunder" {
+  expect hints_for("4004r 3000r 4000r 3020r")
+    == ["hint: is it just tape error? fix 3 4004 right; fix 2 3020 right"]
+  expect hints_for("4004r 3000l 4000r 3000r")
+    == ["hint: is a turn the wrong way? fix 2 3000 right; fix 3 4004 right"]
+}
+
+test "a gap in both directions is put down to two lengths" {
+  expect hints_for("5230r 211r 1720l 1940r 3150r 4050r")[0]
+    == "hint: are two lengths wrong? fix 5 3510 right; fix 2 2110 right"
+}
+
+test "a wall isn't suspected of being too short for its own door" {
+  var measured = rooms.measured("4100r 3000r 4000r 3000r")
+  expect suggest(measured).size == 2
+  measured.add_opening(0, survey.Opening {
+    kind: :door,
+    offset: 3250,
+    width: 800,
+    height: 2000,
+    sill: 0,
+  })
+
+  expect suggest(measured).map(hint => describe.hint(hint))
+    == ["hint: was a length misread? fix 3 4100 right"]
+}
+
+test "whichever length is misread, one of the hints is the truth" {
+  truth = rooms.measured(rooms.l_shape)
+  wall = each(0..6)
+  var measured = truth
+  measured.correct(resized(truth, wall, truth.walls[wall].leg.length + each(-1000, -50, 21, 3000)))
+  expect suggest(measured).any(hint => corrected(measured, hint.corrections) == truth)
+}
+
+test "any hint, once followed, gives a sound outline" (legs: List<Leg>) {
+  var measured = Survey(2400)
+  for leg in legs.first_items(survey.max_walls) { measured.correct(:insert(0, leg)) }
+  for hint in suggest(measured) {
+    var mended = copy measured
+    for correction in hint.corrections { mended.correct(correction) }
+    expect outline.enclose(mended).survey == mended
+  }
+}
+
+test "a room that closes in the wrong unit is doubted" {
+  expect doubts(rooms.room(rooms.rectangle)).is_empty()
+  expect doubts(rooms.room("400r 300r 400r 300r", 240)).size == 2
+}
