@@ -1,0 +1,106 @@
+// Hangs strips of paper around a room, from the start of wall 1.
+import ./cutting { CutList, Piece, Stock }
+import ./measure { Length }
+import ./outline { Room }
+import ./spans { Span }
+import ./survey { Wall }
+
+pub const trimming = 50  // extra at the top and at the bottom of each piece
+
+// A strip is split at a corner, and the rest of it is hung on the next wall with this overlap.
+const corner_overlap = 20
+
+// Plain paper has a `repeat` of 1. With a half drop, every second strip is half a repeat further
+// on.
+pub data Paper {
+  roll_length: Length,
+  width: Length,
+  repeat: Length = 1,
+  is_half_drop: Bool = false,
+} where repeat <= roll_length
+
+// Where a strip's first edge is.
+pub data Strip { wall: Size, offset: Size }
+
+// A piece's `run` is its strip, and its `from` is how far below the ceiling it starts.
+pub data Hanging { strips: List<Strip>, rolls: CutList }
+
+// How far through the pattern this strip is, at the ceiling.
+spec fn drop_of(paper: Paper, strip: Int) -> Int {
+  if paper.is_half_drop and strip % 2 == 1 { paper.repeat / 2 } else { 0 }
+}
+
+spec fn is_in_phase(paper: Paper, piece: Piece) -> Bool {
+  piece.phase == (drop_of(paper, piece.run) + piece.from) % paper.repeat
+}
+
+pub fn hang(room: Room, paper: Paper) -> Hanging {
+  // Every piece fits within a single roll, wherever in the pattern that roll happens to begin.
+  claim if succeeds {
+    every cut in result.rolls.cuts {
+      every lost in 0..paper.repeat { lost + cut.start + cut.piece.length <= paper.roll_length }
+    }
+  }
+
+  // The pattern is level all round the room, above and below openings too.
+  claim if succeeds {
+    every cut in result.rolls.cuts {
+      cut.start % paper.repeat == (drop_of(paper, cut.piece.run) + cut.piece.from) % paper.repeat
+    }
+  }
+
+  strips = place_strips(room.survey.walls, paper.width)
+  var pieces = List<Piece>()
+  for index, strip in strips {
+    invariant every piece in pieces { is_in_phase(paper, piece) }
+
+    bare = bare_parts(room, strip, paper.width)
+    pieces.append(bare.map(span => piece_for(paper, index, span)))
+    cutting.check_quota(pieces.size)
+  }
+
+  // Short pieces come last, to use up the ends of the rolls.
+  pieces.sort_by(piece => -piece.length)
+
+  // A roll may begin just past the pattern's start, so nearly a whole repeat can be lost.
+  stock = Stock { length: paper.roll_length - (paper.repeat - 1), repeat: paper.repeat }
+  Hanging { strips, rolls: cutting.cut_all(stock, pieces) }
+}
+
+fn place_strips(walls: [Wall], width: Length) -> List<Strip> {
+  var strips = List<Strip>(), offset = 0
+  for index, wall in walls {
+    while offset < wall.leg.length {
+      strips.push(Strip { wall: index, offset })
+      cutting.check_quota(strips.size)
+      offset += width
+    }
+
+    // An offcut that's no wider than the overlap is of no use, so a new strip starts the next wall.
+    offset = max(offset - wall.leg.length - corner_overlap, 0)
+  }
+
+  strips
+}
+
+// Returns the parts of a strip that need paper, measured down from the ceiling. An opening saves
+// paper only where it takes up the strip's whole width.
+fn bare_parts(room: Room, strip: Strip, width: Length) -> List<Span> {
+  height = room.survey.height
+  holes = room.survey.walls[strip.wall].openings
+    .filter(opening => opening.offset <= strip.offset and strip.offset + width <= opening.end())
+    .map(opening => Span { from: height - opening.top(), to: height - opening.sill })
+  spans.without(Span { from: 0, to: height }, holes)
+}
+
+fn piece_for(paper: Paper, strip: Size, span: Span) -> Piece {
+  claim is_in_phase(paper, result)
+
+  drop = if paper.is_half_drop { strip % 2 * (paper.repeat / 2) } else { 0 }
+  Piece {
+    run: strip,
+    from: span.from,
+    length: span.length() + 2 * trimming,
+    phase: (span.from + drop) % paper.repeat,
+  }
+}
