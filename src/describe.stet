@@ -1,4 +1,5 @@
 // Puts measurements into words. The worker counts walls and openings from 1.
+import ./flooring
 import ./hints { Hint }
 import ./outline { Room }
 import ./survey { Correction, Leg, Opening, Survey, Wall }
@@ -31,7 +32,9 @@ pub fn measurements(measured: Survey) -> List<Text> {
 
 pub fn size(room: Room) -> Text {
   walls = room.survey.walls
-  "the outline closes: {walls.size} walls, {walls.sum(each => each.leg.length)} mm around"
+  perimeter = walls.sum(each => each.leg.length)
+  square_metres = (F64(flooring.area(room)) / 1_000_000.0).to_fixed(2)
+  "the outline closes: {walls.size} walls, {perimeter} mm around, {square_metres} m2 of floor"
 }
 
 pub fn hint(found: Hint) -> Text {

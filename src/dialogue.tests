@@ -82,7 +82,8 @@ test "a wall can't be shortened through its door" {
 
 test "check says whether the outline closes" {
   var worker = after(rectangle)
-  expect worker.status("check").starts_with("OK the outline closes: 4 walls, 14000 mm around")
+  expect worker.status("check")
+    == "OK the outline closes: 4 walls, 14000 mm around, 12.00 m2 of floor"
   _ = worker.status("fix 2 3100 right")
   expect worker.status("check")
     == "ERR open: the walls miss the start by 0 mm along wall 1, and 100 mm across it"

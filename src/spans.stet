@@ -1,4 +1,5 @@
 // Stretches of a line.
+import ./measure { Length, Offset }
 
 // It includes `from`, and stops just short of `to`.
 pub data Span { from: Int, to: Int } where from < to
@@ -18,4 +19,36 @@ pub fn without(whole: Span, holes: [Span]) -> List<Span> {
 
   if at < whole.to { parts.push(Span { from: at, to: whole.to }) }
   parts
+}
+
+// Joins the spans that overlap or touch, and returns them in order.
+pub fn merged(all: [Span]) -> List<Span> {
+  var joined = List<Span>()
+  for span in all.sorted_by(each => each.from) {
+    if joined.last() is some(last) and span.from <= last.to {
+      joined[joined.size - 1] = Span { from: last.from, to: max(last.to, span.to) }
+    } else {
+      joined.push(span)
+    }
+  }
+
+  joined
+}
+
+// Lines that are `pitch` apart, one of which is at `origin`.
+pub data Grid { origin: Int, pitch: Length }
+
+// How far a point is past the line before it.
+pub fn Grid.phase(self, point: Int) -> Offset { (point - @origin).floor_mod(@pitch) }
+
+// How many parts `split` would return.
+pub fn Grid.count(self, span: Span) -> Size { (@phase(span.from) + span.length()).ceil_div(@pitch) }
+
+// Cuts a span at each of the lines.
+pub fn Grid.split(self, span: Span) -> List<Span> {
+  first_line = span.from - @phase(span.from)
+  List.filled_by(@count(span), i => {
+    line = first_line + i * @pitch
+    Span { from: max(line, span.from), to: min(line + @pitch, span.to) }
+  })
 }

@@ -13,3 +13,10 @@ test "what's left is exactly what's in no hole" (pairs: [(Small, Small)]) {
     expect parts.count(each => each.has(point)) == if is_left { 1 } else { 0 }
   }
 }
+
+test "merged spans cover the same points, once each" (pairs: [(Small, Small)]) {
+  all = spans_of(pairs)
+  for point in 0..25 {
+    expect merged(all).count(each => each.has(point)) == min(all.count(each => each.has(point)), 1)
+  }
+}

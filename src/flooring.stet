@@ -1,0 +1,174 @@
+// Lays rows of boards over a room.
+//
+// The boards form one grid over the whole floor, and each piece is cut from the very part of a
+// board that it takes up in that grid. So joints and printed patterns line up on both sides of an
+// alcove, and an offcut is only reused where it still has the tongue or groove that it needs.
+import ./cutting { CutList, Piece, Stock }
+import ./measure { Length }
+import ./outline { Point, Room, Segment }
+import ./spans { Grid, Span }
+
+pub const max_pack_size = 1_000
+
+pub type PackSize = Int where 1 <= it <= max_pack_size
+
+// Which way the rows run, compared with wall 1.
+pub type Direction = along | across
+
+// The pattern of the joints, which repeats after this many rows.
+pub table Bond | rows: Length {
+  stack        | 1
+  half         | 2
+  third        | 3
+  quarter      | 4
+}
+
+pub data Boards {
+  length: Length,
+  width: Length,
+  per_pack: PackSize,
+  direction: Direction = :along,
+  bond: Bond = :third,
+}
+
+// A piece's `run` is its row. Positions are from the start of wall 1, as in outline.Point, but with
+// x and y swapped if the rows run across it.
+pub data Floor { rows: List<Span>, boards: CutList }
+
+pub fn lay(room: Room, boards: Boards) -> Floor {
+  claim if succeeds { result.boards.stock.length == boards.length }
+
+  as_walked = outline.walk(room.survey.walls).segments
+  walls = match boards.direction {
+    :along => as_walked
+    :across => transposed(as_walked)
+  }
+
+  rows = place_rows(walls, boards.width)
+  var pieces = place_pieces(stretches_of_rows(walls, rows), boards)
+
+  // The heads of boards are cut first, so that their tails are left for the starts of rows.
+  pieces.sort_by(piece => (piece.phase, -piece.length))
+  stock = Stock { length: boards.length, repeat: boards.length, kerf: cutting.saw_kerf }
+  Floor { rows, boards: cutting.cut_all(stock, pieces) }
+}
+
+// In square millimetres.
+pub fn area(room: Room) -> Int {
+  parts = rectangles(outline.walk(room.survey.walls).segments)
+  parts.sum(each => each.x.length() * each.y.length())
+}
+
+// ## The shape of the floor
+
+data Rectangle { x: Span, y: Span }
+
+// Slices the floor at every corner. In each slice, the floor lies between the first and second
+// walls that cross it, the third and fourth, and so on.
+fn rectangles(walls: [Segment]) -> List<Rectangle> {
+  var levels = walls.map(wall => wall.from.y).sorted(), found = List<Rectangle>()
+  levels.dedup()
+  for i in 1..levels.size {
+    y = Span { from: levels[i - 1], to: levels[i] }
+    crossing = walls.filter(wall => (wall.from.y <= y.from) != (wall.to.y <= y.from))
+    sides = crossing.map(wall => wall.from.x).sorted()
+    for pair in sides.chunks(2) {
+      found.push(Rectangle { x: Span { from: pair[0], to: pair[1] }, y })
+    }
+  }
+
+  found
+}
+
+fn transposed(walls: [Segment]) -> List<Segment> {
+  walls.map(wall => Segment {
+    from: Point { x: wall.from.y, y: wall.from.x },
+    to: Point { x: wall.to.y, y: wall.to.x },
+  })
+}
+
+// ## Rows and pieces
+
+fn place_rows(walls: [Segment], width: Length) -> List<Span> {
+  depths = rectangles(transposed(walls)).map(each => each.x)
+  [whole] = spans.merged(depths) else panic("a room is all in one piece")
+  grid = grid_without_slivers(depths, Grid { origin: whole.from, pitch: width })
+  cutting.check_quota(grid.count(whole))
+  grid.split(whole)
+}
+
+// An unbroken part of a row, from wall to wall.
+data Stretch { row: Size, span: Span }
+
+// A row needs boards wherever any of its width is floor. They're notched round corners on site.
+fn stretches_of_rows(walls: [Segment], rows: [Span]) -> List<Stretch> {
+  parts = rectangles(walls)
+  var stretches = List<Stretch>()
+  for row, y in rows {
+    touched = parts.filter(each => each.y.from < y.to and y.from < each.y.to)
+    for span in spans.merged(touched.map(each => each.x)) { stretches.push(Stretch { row, span }) }
+    cutting.check_quota(stretches.size)
+  }
+
+  stretches
+}
+
+fn place_pieces(stretches: [Stretch], boards: Boards) -> List<Piece> {
+  // With each row slid back by its stagger, all the joints fall on one grid.
+  slid = stretches.map(stretch => {
+    back = stagger(boards, stretch.row)
+    Span { from: stretch.span.from - back, to: stretch.span.to - back }
+  })
+
+  joints = grid_without_slivers(slid, Grid { origin: slid[0].from, pitch: boards.length })
+
+  var pieces = List<Piece>()
+  for Stretch { row, span } in stretches {
+    grid = Grid { ..joints, origin: joints.origin + stagger(boards, row) }
+    cutting.check_quota(pieces.size + grid.count(span))
+    for each in grid.split(span) {
+      pieces.push(Piece {
+        run: row,
+        from: each.from,
+        length: each.length(),
+        phase: grid.phase(each.from),
+      })
+    }
+  }
+
+  pieces
+}
+
+fn stagger(boards: Boards, row: Size) -> Int {
+  row % boards.bond.rows * boards.length / boards.bond.rows
+}
+
+// Keeps the usual grid unless it leaves less than a quarter of a board against some wall. Then it
+// slides the grid to whichever wall, or point halfway between two, leaves the most.
+fn grid_without_slivers(between_walls: [Span], usual: Grid) -> Grid {
+  if 4 * thinnest(between_walls, usual) >= usual.pitch { return usual }
+
+  var edges = List<Int>()
+  for span in between_walls { edges.extend([usual.phase(span.from), usual.phase(span.to)]) }
+  edges.sort()
+  edges.dedup()
+
+  var shifts = List<Int>()
+  for i, edge in edges {
+    next = if i + 1 < edges.size { edges[i + 1] } else { edges[0] + usual.pitch }
+    shifts.extend([edge, (edge + next) / 2])
+  }
+
+  grids = shifts.map(shift => Grid { ..usual, origin: usual.origin + shift })
+  grids.max_by(grid => thinnest(between_walls, grid)) else panic("a room has walls")
+}
+
+// The least distance from either end of a span to the next line inward.
+fn thinnest(between_walls: [Span], grid: Grid) -> Int {
+  var least: Int = grid.pitch
+  for span in between_walls {
+    least = min(least, min(grid.pitch - grid.phase(span.from), grid.phase(span.to - 1) + 1))
+  }
+
+  least
+}
