@@ -1,7 +1,8 @@
-// Puts measurements into words. The worker counts walls and openings from 1.
+// Puts things into words. The worker counts walls and openings from 1.
 import ./flooring
 import ./hints { Hint }
 import ./outline { Room }
+import ./shopping { Purchase }
 import ./survey { Correction, Leg, Opening, Survey, Wall }
 
 pub fn wall(index: Int, leg: Leg) -> Text {
@@ -47,5 +48,19 @@ fn command(correction: Correction) -> Text {
     :fix(index, leg) => "fix {index + 1} {leg.length} {leg.turn.name}"
     :insert(index, leg) => "insert {index + 1} {leg.length} {leg.turn.name}"
     :delete(index) => "delete {index + 1}"
+  }
+}
+
+pub fn purchase(needed: Purchase) -> Text {
+  match needed.product {
+    :floor(boards) => {
+      packs = "{needed.packs.with_noun("pack", "packs")} of {boards.per_pack}"
+      use = "{needed.used} used, {needed.spare()} spare"
+      "floor: {packs}, boards {boards.length} x {boards.width} mm ({use})"
+    }
+    :trim(length) => "trim: {needed.packs.with_noun("length", "lengths")} of {length} mm"
+    :paper(paper) => {
+      "paper: {needed.packs.with_noun("roll", "rolls")} of {paper.roll_length} x {paper.width} mm"
+    }
   }
 }

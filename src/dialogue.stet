@@ -1,5 +1,5 @@
 // One worker's conversation: a line goes in, and a reply and the next question come out.
-import ./job { BadOutline, Job, OrderError }
+import ./job { BadOutline, BadProduct, Job, OrderError }
 import ./protocol { Command, ParseError, Verb }
 import ./refusals
 import ./reply { ok, Reply }
@@ -25,6 +25,7 @@ pub fn Dialogue.respond(edit self, line: [u8]) -> Text {
       OrderError(error) => refusals.of_order(error)
       SurveyError(error) => refusals.of_measurement(error)
       BadOutline(error) => refusals.of_outline(error)
+      BadProduct(error) => refusals.of_product(error)
     }
   }
 
@@ -50,7 +51,7 @@ fn Dialogue.run(edit self, command: Command) -> Reply {
       @job = none
       ok("new room")
     }
-    :help => ok("commands", Verb.all.map(verb => "{verb.usage()} - {verb.purpose}"))
+    :help => ok("commands", Verb.all.map(verb => "{verb.usage()} - {protocol.purpose(verb)}"))
     :quit => {
       @is_over = true
       ok("goodbye")

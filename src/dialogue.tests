@@ -111,3 +111,60 @@ test "a hint ends with the line that puts it right" {
   _ = worker.status("fix 3 4000 right")
   expect worker.status("check").starts_with("OK")
 }
+
+const finishes = "check\npaper 10.05m 53cm 64cm\ntrim 2.4m\nfloor 1000 200 8 stack"
+const unchecked = "ERR order: the outline has to pass check first"
+
+test "the shopping list has whole packs, lengths and rolls" {
+  var worker = after("{rectangle}\n{finishes}")
+  expect worker.respond("estimate").starts_with("""
+    OK shopping list
+      floor: 8 packs of 8, boards 1000 x 200 mm (60 used, 4 spare)
+      trim: 7 lengths of 2400 mm
+      paper: 9 rolls of 10050 x 530 mm
+    ? finishes:
+    """)
+  expect worker.status("skip trim") == "OK no trim"
+  expect worker.status("paper 10.05m 53cm 0") == "OK paper: 7 rolls of 10050 x 530 mm"
+  expect worker.respond("estimate").contains("4 spare)\n  paper: 7 rolls")
+}
+
+test "there are no finishes until the outline passes its check" {
+  var worker = after(each(figure_of_eight, "{rectangle}\nfix 1 4001 right", "height 2400"))
+  expect worker.status("check").starts_with("ERR")
+  expect worker.status(each("floor 1000 200 8", "trim 2400", "paper 10m 530", "estimate"))
+    == unchecked
+}
+
+test "changing a measurement calls for another check" {
+  change = each("fix 1 4001 right", "delete 1", "wall 1m left", "height 3m", "enter\ndoor 0 1m 2m")
+  var worker = after("{rectangle}\n{finishes}\n{change}")
+  expect worker.status("estimate") == unchecked
+}
+
+test "the finishes are planned again for a room that has changed" {
+  var worker = after("{rectangle}\n{finishes}\nheight 4m\ncheck")
+  expect worker.respond("estimate").contains("paper: 14 rolls")
+  for line in ["height 9.4m", "check"] { expect worker.status(line).starts_with("OK") }
+  expect worker.status("estimate")
+    == "ERR short: the paper has to give 9500 mm in one piece, and only 9411 mm can be relied on"
+}
+
+test "a new room starts with no finishes" {
+  var worker = after("{rectangle}\n{finishes}\nnew\n{rectangle}\ncheck")
+  expect worker.status("estimate") == "ERR order: choose the finish first"
+}
+
+test "a product that makes no sense is refused" {
+  var worker = after("{rectangle}\ncheck")
+  (line, code) = each(
+    ("floor 1000 200 0", "usage"),
+    ("floor 1000 200 8 half third", "usage"),
+    ("floor 1 1 8", "limit"),
+    ("trim 50", "short"),
+    ("paper 10m 530 11m", "short"),
+    ("paper 10m 530 640 drop", "usage"),
+    ("paper 530 10m", "short"),
+  )
+  expect worker.status(line).starts_with("ERR {code}:")
+}

@@ -1,23 +1,28 @@
 // The work on one room.
+import ./cutting { CutError }
 import ./describe
 import ./hints { Hint }
 import ./measure { Length }
 import ./outline { Fault, Room }
 import ./protocol { JobCommand, Verb }
 import ./reply { ok, Reply }
+import ./shopping { Finish, Product, Purchase }
 import ./survey { Correction, Survey, SurveyError }
 
 type Stage = walking | in_wall(Size) | checked(Room)
 
-pub type Job { survey: Survey, stage: Stage = :walking }
+// Products stay chosen when a measurement changes. Plans are never kept, so they can't go stale.
+pub type Job { survey: Survey, stage: Stage = :walking, chosen: Map<Finish, Product> = Map() }
   claim if @stage is :in_wall(wall) { wall < @survey.walls.size }
   // A check never outlives the measurements that it was made on.
   claim if @stage is :checked(room) { room.survey == @survey }
 
 // A command that came at the wrong point in the dialogue.
-pub type OrderError = no_height | not_in_a_wall
+pub type OrderError = no_height | not_in_a_wall | not_checked | not_chosen
 
 pub data BadOutline { fault: Fault, hints: List<Hint> }
+
+pub data BadProduct { finish: Finish, reason: CutError }
 
 pub fn Job.new(height: Length) -> Job { Job { survey: Survey(height) } }
 
@@ -34,7 +39,10 @@ pub fn Job.prompt(self) -> Text {
       "wall {@survey.walls.size + 1}: {Verb.wall.usage()}{others}"
     }
     :in_wall(wall) => "in wall {wall + 1}: {Verb.door.usage()}, {Verb.window.usage()}, leave"
-    :checked(_) => "finishes"
+    :checked(_) => {
+      others = if @chosen.is_empty() { "" } else { ", estimate" }
+      "finishes: floor, trim, paper{others}"
+    }
   }
 }
 
@@ -48,6 +56,11 @@ pub fn Job.set_height(edit self, height: Length) {
 pub fn Job.run(edit self, command: JobCommand) -> Reply {
   // A command that's refused changes nothing.
   claim if fails { self == old self }
+
+  // No finish is chosen, and no estimate is issued, unless the outline is sound as it now stands.
+  claim if succeeds and command is :choose(_) | :estimate {
+    outline.closes(@survey.walls) and outline.never_crosses(@survey.walls)
+  }
 
   match command {
     :add_wall(leg) => @correct(:insert(@survey.walls.size, leg))
@@ -67,9 +80,21 @@ pub fn Job.run(edit self, command: JobCommand) -> Reply {
       @list_openings(wall)
     }
     :check => @check_outline()
+    :choose(product) => {
+      needed = purchase(@checked_room(), product)
+      @chosen[product.finish()] = product
+      ok(describe.purchase(needed))
+    }
+    :skip(finish) => {
+      _ = @chosen.swap_remove(finish)
+      ok("no {finish.name}")
+    }
+    :estimate => @estimate()
     :show => ok("the ceiling is {@survey.height} mm high", describe.measurements(@survey))
   }
 }
+
+// ## Measuring
 
 fn Job.correct(edit self, correction: Correction) -> Reply {
   @survey.correct(correction)
@@ -105,4 +130,24 @@ fn Job.list_openings(self, index: Size) -> Reply {
   wall = @survey.walls[index]
   count = wall.openings.size.with_noun("opening", "openings")
   ok("wall {index + 1} is {wall.leg.length} mm, with {count}", describe.openings(wall))
+}
+
+// ## Finishes
+
+fn Job.checked_room(self) -> read Room {
+  :checked(room) = @stage else fail OrderError.not_checked
+  room
+}
+
+fn Job.estimate(self) -> Reply {
+  room = @checked_room()
+  products = Finish.all.filter_map(finish => @chosen.get(finish))
+  if products.is_empty() { fail OrderError.not_chosen }
+  ok("shopping list", products.map(product => describe.purchase(purchase(room, product))))
+}
+
+fn purchase(room: Room, product: Product) -> Purchase {
+  shopping.purchase(room, product) catch reason {
+    fail BadProduct { finish: product.finish(), reason }
+  }
 }

@@ -1,23 +1,54 @@
 // Parses a line into a command.
+import ./flooring { Boards, Bond, Direction, PackSize }
 import ./measure { Length, Offset }
+import ./shopping { Finish, Product }
 import ./survey { Correction, Leg, Opening, OpeningKind, Turn }
+import ./wallpaper { Paper }
 
-pub table Verb | arguments: Str             | purpose: Str {
-  height       | "LENGTH"                   | "set the ceiling's height"
-  wall         | "LENGTH left|right"        | "add the next wall, and the turn at its far end"
-  enter        | "[WALL]"                   | "step into a wall, or else the last one"
-  door         | "OFFSET WIDTH HEIGHT"      | "add a door, OFFSET from the start of this wall"
-  window       | "OFFSET WIDTH HEIGHT SILL" | "add a window, SILL above the floor"
-  remove       | "OPENING"                  | "take an opening out of this wall"
-  leave        | ""                         | "step out of this wall"
-  fix          | "WALL LENGTH left|right"   | "correct a wall, keeping its openings"
-  insert       | "WALL LENGTH left|right"   | "add a missed wall, which gets this number"
-  delete       | "WALL"                     | "take out a wall, with its openings"
-  check        | ""                         | "check the outline, once you're back at the start"
-  show         | ""                         | "list the measurements"
-  new          | ""                         | "forget this room, and start another"
-  help         | ""                         | "list the commands"
-  quit         | ""                         | "hang up"
+pub table Verb | arguments: Str {
+  height       | "LENGTH"
+  wall         | "LENGTH left|right"
+  enter        | "[WALL]"
+  door         | "OFFSET WIDTH HEIGHT"
+  window       | "OFFSET WIDTH HEIGHT SILL"
+  remove       | "OPENING"
+  leave        | ""
+  fix          | "WALL LENGTH left|right"
+  insert       | "WALL LENGTH left|right"
+  delete       | "WALL"
+  check        | ""
+  floor        | "LENGTH WIDTH PER_PACK [along|across] [stack|half|third|quarter]"
+  trim         | "LENGTH"
+  paper        | "ROLL_LENGTH WIDTH [REPEAT [half-drop]]"
+  skip         | "floor|trim|paper"
+  estimate     | ""
+  show         | ""
+  new          | ""
+  help         | ""
+  quit         | ""
+}
+
+pub table purpose(verb: Verb) -> Str {
+  :height   => "set the ceiling's height"
+  :wall     => "add the next wall, and the turn at its far end"
+  :enter    => "step into a wall, or else the last one"
+  :door     => "add a door, OFFSET from the start of this wall"
+  :window   => "add a window, SILL above the floor"
+  :remove   => "take an opening out of this wall"
+  :leave    => "step out of this wall"
+  :fix      => "correct a wall, keeping its openings"
+  :insert   => "add a missed wall, which gets this number"
+  :delete   => "take out a wall, with its openings"
+  :check    => "check the outline, once you're back at the start"
+  :floor    => "choose floorboards"
+  :trim     => "choose skirting, by the length that it's sold in"
+  :paper    => "choose wallpaper"
+  :skip     => "do without a finish that you chose"
+  :estimate => "get the shopping list"
+  :show     => "list the measurements"
+  :new      => "forget this room, and start another"
+  :help     => "list the commands"
+  :quit     => "hang up"
 }
 
 pub fn Verb.usage(self) -> Text { "{@name} {@arguments}".trim_end() }
@@ -31,11 +62,14 @@ pub type JobCommand =
   | leave
   | correct(Correction)
   | check
+  | choose(Product)
+  | skip(Finish)
+  | estimate
   | show
 
 pub type Command = height(Length) | job(JobCommand) | new | help | quit
 
-pub type ParseError = unknown | usage(Verb) | bad_length
+pub type ParseError = unknown | usage(Verb) | bad_length | bad_pack_size | repeat_too_long
 
 pub fn parse(line: [u8]) -> Command {
   text = (line.utf8() else fail ParseError.unknown).lower_ascii()
@@ -58,6 +92,13 @@ pub fn parse(line: [u8]) -> Command {
     }
     (:delete, [wall]) => :job(:correct(:delete(parse_index(verb, wall))))
     (:check, []) => :job(:check)
+    (:floor, [length, width, per_pack, ..]) => {
+      :job(:choose(:floor(parse_boards(length, width, per_pack, words[4..]))))
+    }
+    (:trim, [length]) => :job(:choose(:trim(parse_length(length))))
+    (:paper, [length, width, ..]) => :job(:choose(:paper(parse_paper(length, width, words[3..]))))
+    (:skip, [finish]) => :job(:skip(Finish.from_name(finish) else fail ParseError.usage(verb)))
+    (:estimate, []) => :job(:estimate)
     (:show, []) => :job(:show)
     (:new, []) => :new
     (:help, []) => :help
@@ -78,6 +119,42 @@ fn parse_opening(kind: OpeningKind, offset: Str, width: Str, height: Str, sill: 
     height: parse_length(height),
     sill: parse_offset(sill),
   }))
+}
+
+fn parse_boards(length: Str, width: Str, per_pack: Str, options: [Str]) -> Boards {
+  count = per_pack.to_int() else fail ParseError.bad_pack_size
+  var boards = Boards {
+    length: parse_length(length),
+    width: parse_length(width),
+    per_pack: PackSize.of(count) else fail ParseError.bad_pack_size,
+  }
+
+  for i, option in options {
+    if i == 0 and Direction.from_name(option) is some(direction) {
+      boards.direction = direction
+    } else if i == options.size - 1 and Bond.from_name(option) is some(bond) {
+      boards.bond = bond
+    } else {
+      fail ParseError.usage(:floor)
+    }
+  }
+
+  boards
+}
+
+fn parse_paper(length: Str, width: Str, options: [Str]) -> Paper {
+  (labelled_repeat, is_half_drop) = match options {
+    [] => (Offset(0), false)
+    [word] => (parse_offset(word), false)
+    [word, "half-drop"] => (parse_offset(word), true)
+    else => fail ParseError.usage(:paper)
+  }
+
+  // Plain paper is labelled with a repeat of 0, and it matches at every millimetre.
+  repeat = if labelled_repeat == 0 { 1 } else { labelled_repeat }
+  roll_length = parse_length(length)
+  if repeat > roll_length { fail ParseError.repeat_too_long }
+  Paper { roll_length, width: parse_length(width), repeat, is_half_drop }
 }
 
 // The worker counts from 1.

@@ -1,6 +1,8 @@
 // What the worker is told when a line is refused.
+import ./cutting
 import ./describe
-import ./job { BadOutline, OrderError }
+import ./flooring
+import ./job { BadOutline, BadProduct, OrderError }
 import ./measure
 import ./outline { Fault }
 import ./protocol { ParseError }
@@ -11,6 +13,8 @@ pub fn of_line(error: ParseError) -> Reply {
   match error {
     :unknown => refused("unknown", "that isn't a command, and help lists them")
     :usage(verb) => refused("usage", verb.usage())
+    :bad_pack_size => refused("usage", "a pack holds from 1 to {flooring.max_pack_size} boards")
+    :repeat_too_long => refused("short", "the paper's repeat is longer than its roll")
     :bad_length => refused(
       "length",
       "write a length as 3450, 345cm or 3.45m, from 1 to {measure.max_length} whole mm",
@@ -21,6 +25,8 @@ pub fn of_line(error: ParseError) -> Reply {
 pub table of_order(error: OrderError) -> Reply {
   :no_height     => refused("order", "give the ceiling's height first")
   :not_in_a_wall => refused("order", "enter a wall first")
+  :not_checked   => refused("order", "the outline has to pass check first")
+  :not_chosen    => refused("order", "choose the finish first")
 }
 
 pub fn of_measurement(error: SurveyError) -> Reply {
@@ -59,5 +65,16 @@ fn explain_fault(fault: Fault) -> Text {
     }
     :last_turn => "the last turn doesn't lead into wall 1"
     :crossing(earlier, later) => "wall {later + 1} runs into wall {earlier + 1}"
+  }
+}
+
+pub fn of_product(error: BadProduct) -> Reply {
+  finish = error.finish.name
+  match error.reason {
+    :too_long(needed, usable) => refused(
+      "short",
+      "the {finish} has to give {needed} mm in one piece, and only {usable} mm can be relied on",
+    )
+    :too_many_pieces => refused("limit", "the {finish} would take over {cutting.max_pieces} pieces")
   }
 }

@@ -1,0 +1,61 @@
+// What to buy for each finish.
+import ./cutting { CutList }
+import ./flooring { Boards, PackSize }
+import ./measure { Length }
+import ./outline { Room }
+import ./trim
+import ./wallpaper { Paper }
+
+pub type Finish = floor | trim | paper
+
+pub type Product = floor(Boards) | trim(Length) | paper(Paper)
+
+pub fn Product.finish(self) -> Finish {
+  match self {
+    :floor(_) => :floor
+    :trim(_) => :trim
+    :paper(_) => :paper
+  }
+}
+
+// Trim and paper are sold singly.
+fn Product.per_pack(self) -> PackSize {
+  match self {
+    :floor(boards) => boards.per_pack
+    :trim(_) | :paper(_) => 1
+  }
+}
+
+fn cut_list(room: Room, product: Product) -> CutList {
+  match product {
+    :floor(boards) => flooring.lay(room, boards).boards
+    :trim(length) => trim.fit(room, length)
+    :paper(paper) => wallpaper.hang(room, paper).rolls
+  }
+}
+
+// `used` counts the boards, lengths or rolls that the plan cuts.
+pub type Purchase {
+  pub readonly product: Product,
+  pub readonly used: Size,
+  pub readonly packs: Size,
+}
+  // The packs hold enough, and one fewer wouldn't.
+  claim (@packs - 1) * @product.per_pack() < @used <= @packs * @product.per_pack()
+
+pub fn Purchase.spare(self) -> Size { @packs * @product.per_pack() - @used }
+
+pub fn purchase(room: Room, product: Product) -> Purchase {
+  enough_for(cut_list(room, product), product)
+}
+
+fn enough_for(list: CutList, product: Product) -> Purchase {
+  // Every piece comes out of something that's bought, and every pack is opened.
+  claim every cut in list.cuts { cut.item < result.packs * product.per_pack() }
+  claim every item in 0..result.used {
+    any cut in list.cuts { cut.item == item }
+  }
+
+  used = list.item_count()
+  Purchase { product, used, packs: used.ceil_div(product.per_pack()) }
+}
