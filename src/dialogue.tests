@@ -168,3 +168,66 @@ test "a product that makes no sense is refused" {
   )
   expect worker.status(line).starts_with("ERR {code}:")
 }
+
+test "a plan says where each piece goes, and what it's cut from" {
+  var worker = after("{rectangle}\nenter 1\ndoor 0 800 2000\n{finishes}")
+  expect worker.respond("plan paper").starts_with("""
+    OK 27 strips, with 50 mm over at both ends of each piece; measure every roll from the same motif
+      strip 1: wall 1, at 0
+        500 mm at depth 0: roll 1, 7680 to 8180
+      strip 2: wall 1, at 530
+        2500 mm at depth 0: roll 1, 0 to 2500
+    """)
+  expect worker.respond("plan trim").starts_with("""
+    OK 8 pieces, each with 50 mm over for mitres
+      wall 1
+        2400 mm at 800: length 1, 0 to 2400
+    """)
+  expect worker.respond("plan floor").starts_with("""
+    OK 15 rows; from the start of wall 1, x is along it and y is into the room
+      row 1: 200 mm wide, at y 0
+        1000 mm at x 0: board 1, 0 to 1000
+        1000 mm at x 1000: board 2, 0 to 1000
+    """)
+  _ = worker.status("skip floor")
+  expect worker.status("plan floor") == "ERR order: choose the finish first"
+}
+
+// ## Any conversation
+
+const numbers: List<Text> = [
+  "0", "1", "2", "4", "5", "51", "530", "3m", "4m", "100m", "-1", "9223372036854775807",
+]
+
+type Pick = Int where 0 <= it < 12
+
+data Said { verb: Verb, picks: [Pick; 5] }
+
+// Fills in the command's usage, so that most lines get past the parser.
+fn Said.line(self) -> Text {
+  var line: Text = @verb.name
+  for i, slot in @verb.arguments.words().list() {
+    if slot.starts_with("[") and @picks[i] == 0 { break }
+    name = slot.trim_chars(ascii_set("[]"))
+    choices = if name == name.upper_ascii() {
+      numbers
+    } else {
+      name.split('|').map(word => "{word}")
+    }
+
+    line.add(" {choices[@picks[i] % choices.size]}")
+  }
+
+  line
+}
+
+test "every line gets a status and a prompt, and a refused one changes nothing" (said: List<Said>) {
+  var worker = after("{rectangle}\n{finishes}")
+  for step in said.filter(each => each.verb is not :quit) {
+    before = copy worker
+    lines = worker.respond(step.line()).lines().map(line => "{line}")
+    expect lines[0].starts_with("OK ") or (lines[0].starts_with("ERR ") and worker == before)
+    expect lines[1..lines.size - 1].all(line => line.starts_with("  "))
+    expect lines[lines.size - 1].starts_with("? ")
+  }
+}

@@ -31,17 +31,16 @@ pub data Boards {
   bond: Bond = :third,
 }
 
-// A piece's `run` is its row. Positions are from the start of wall 1, as in outline.Point, but with
-// x and y swapped if the rows run across it.
+// A piece's `run` is its row. Positions are from the start of wall 1, along it or away from it
+// into the room.
 pub data Floor { rows: List<Span>, boards: CutList }
 
 pub fn lay(room: Room, boards: Boards) -> Floor {
   claim if succeeds { result.boards.stock.length == boards.length }
 
-  as_walked = outline.walk(room.survey.walls).segments
   walls = match boards.direction {
-    :along => as_walked
-    :across => transposed(as_walked)
+    :along => clockwise(room)
+    :across => transposed(clockwise(room))
   }
 
   rows = place_rows(walls, boards.width)
@@ -55,7 +54,7 @@ pub fn lay(room: Room, boards: Boards) -> Floor {
 
 // In square millimetres.
 pub fn area(room: Room) -> Int {
-  parts = rectangles(outline.walk(room.survey.walls).segments)
+  parts = rectangles(clockwise(room))
   parts.sum(each => each.x.length() * each.y.length())
 }
 
@@ -78,6 +77,16 @@ fn rectangles(walls: [Segment]) -> List<Rectangle> {
   }
 
   found
+}
+
+// Mirrors a room that was walked anticlockwise, so that y always leads from wall 1 into the room.
+fn clockwise(room: Room) -> List<Segment> {
+  walls = room.survey.walls
+  inward = if 2 * walls.count(wall => wall.leg.turn is :right) > walls.size { 1 } else { -1 }
+  outline.walk(walls).segments.map(wall => Segment {
+    from: Point { x: wall.from.x, y: inward * wall.from.y },
+    to: Point { x: wall.to.x, y: inward * wall.to.y },
+  })
 }
 
 fn transposed(walls: [Segment]) -> List<Segment> {

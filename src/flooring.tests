@@ -71,7 +71,9 @@ test "the pieces cover the floor once, and each covers some" (
   bond: Bond,
 ) {
   room = sketch.room()
-  walls = outline.walk(room.survey.walls).segments
+
+  // The plan is the same whichever way round the room was walked.
+  walls = outline.walk(Sketch { ..sketch, is_mirrored: false }.room().survey.walls).segments
   floor = lay(room, Boards { length, width, per_pack: 1, direction, bond })
   for i, row in floor.rows {
     expect row.length() <= width and (i == 0 or floor.rows[i - 1].to == row.from)

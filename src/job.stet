@@ -4,6 +4,7 @@ import ./describe
 import ./hints { Hint }
 import ./measure { Length }
 import ./outline { Fault, Room }
+import ./plans
 import ./protocol { JobCommand, Verb }
 import ./reply { ok, Reply }
 import ./shopping { Finish, Product, Purchase }
@@ -40,7 +41,7 @@ pub fn Job.prompt(self) -> Text {
     }
     :in_wall(wall) => "in wall {wall + 1}: {Verb.door.usage()}, {Verb.window.usage()}, leave"
     :checked(_) => {
-      others = if @chosen.is_empty() { "" } else { ", estimate" }
+      others = if @chosen.is_empty() { "" } else { ", plan, estimate" }
       "finishes: floor, trim, paper{others}"
     }
   }
@@ -57,8 +58,8 @@ pub fn Job.run(edit self, command: JobCommand) -> Reply {
   // A command that's refused changes nothing.
   claim if fails { self == old self }
 
-  // No finish is chosen, and no estimate is issued, unless the outline is sound as it now stands.
-  claim if succeeds and command is :choose(_) | :estimate {
+  // Nothing is chosen, planned or estimated unless the outline is sound as it now stands.
+  claim if succeeds and command is :choose(_) | :plan(_) | :estimate {
     outline.closes(@survey.walls) and outline.never_crosses(@survey.walls)
   }
 
@@ -88,6 +89,11 @@ pub fn Job.run(edit self, command: JobCommand) -> Reply {
     :skip(finish) => {
       _ = @chosen.swap_remove(finish)
       ok("no {finish.name}")
+    }
+    :plan(finish) => {
+      room = @checked_room()
+      product = @chosen.get(finish) else fail OrderError.not_chosen
+      plans.write_out(room, product) catch reason { fail BadProduct { finish, reason } }
     }
     :estimate => @estimate()
     :show => ok("the ceiling is {@survey.height} mm high", describe.measurements(@survey))

@@ -21,6 +21,7 @@ pub table Verb | arguments: Str {
   trim         | "LENGTH"
   paper        | "ROLL_LENGTH WIDTH [REPEAT [half-drop]]"
   skip         | "floor|trim|paper"
+  plan         | "floor|trim|paper"
   estimate     | ""
   show         | ""
   new          | ""
@@ -44,6 +45,7 @@ pub table purpose(verb: Verb) -> Str {
   :trim     => "choose skirting, by the length that it's sold in"
   :paper    => "choose wallpaper"
   :skip     => "do without a finish that you chose"
+  :plan     => "list where each piece goes, and what it's cut from"
   :estimate => "get the shopping list"
   :show     => "list the measurements"
   :new      => "forget this room, and start another"
@@ -64,6 +66,7 @@ pub type JobCommand =
   | check
   | choose(Product)
   | skip(Finish)
+  | plan(Finish)
   | estimate
   | show
 
@@ -97,7 +100,8 @@ pub fn parse(line: [u8]) -> Command {
     }
     (:trim, [length]) => :job(:choose(:trim(parse_length(length))))
     (:paper, [length, width, ..]) => :job(:choose(:paper(parse_paper(length, width, words[3..]))))
-    (:skip, [finish]) => :job(:skip(Finish.from_name(finish) else fail ParseError.usage(verb)))
+    (:skip, [finish]) => :job(:skip(parse_finish(verb, finish)))
+    (:plan, [finish]) => :job(:plan(parse_finish(verb, finish)))
     (:estimate, []) => :job(:estimate)
     (:show, []) => :job(:show)
     (:new, []) => :new
@@ -155,6 +159,10 @@ fn parse_paper(length: Str, width: Str, options: [Str]) -> Paper {
   roll_length = parse_length(length)
   if repeat > roll_length { fail ParseError.repeat_too_long }
   Paper { roll_length, width: parse_length(width), repeat, is_half_drop }
+}
+
+fn parse_finish(verb: Verb, word: Str) -> Finish {
+  Finish.from_name(word) else fail ParseError.usage(verb)
 }
 
 // The worker counts from 1.
