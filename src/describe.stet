@@ -31,6 +31,26 @@ pub fn measurements(measured: Survey) -> List<Text> {
   lines
 }
 
+// The commands that would enter these measurements again.
+pub fn script(measured: Survey) -> List<Text> {
+  var lines: List<Text> = ["new", "height {measured.height}"]
+  for each in measured.walls {
+    lines.push("wall {each.leg.length} {each.leg.turn.name}")
+    if each.openings.is_empty() { continue }
+    lines.push("enter")
+    for Opening { kind, offset, width, height, sill } in each.openings {
+      lines.push(match kind {
+        :door => "door {offset} {width} {height}"
+        :window => "window {offset} {width} {height} {sill}"
+      })
+    }
+
+    lines.push("leave")
+  }
+
+  lines
+}
+
 pub fn size(room: Room) -> Text {
   walls = room.survey.walls
   perimeter = walls.sum(each => each.leg.length)

@@ -32,6 +32,8 @@ pub fn Dialogue.respond(edit self, line: [u8]) -> Text {
   if @is_over { answer.lines() } else { @with_prompt(answer) }
 }
 
+pub fn Dialogue.export(self) -> Reply? { @job?.export() }
+
 pub fn Dialogue.with_prompt(self, answer: Reply) -> Text {
   prompt = @job?.prompt() else "ceiling: {Verb.height.usage()}"
   "{answer.lines()}? {prompt}\n"

@@ -231,3 +231,11 @@ test "every line gets a status and a prompt, and a refused one changes nothing" 
     expect lines[lines.size - 1].starts_with("? ")
   }
 }
+
+test "an export enters the same room again" {
+  var worker = after("{rectangle}\nenter 2\ndoor 100 800 2000\nwindow 1m 1200 1100 900")
+  lines = worker.respond("export").lines().map(line => "{line}")
+  var other = after("{figure_of_eight}\n{lines[1..lines.size - 1].join("\n")}")
+  _ = worker.status("leave")
+  expect other.respond("show") == worker.respond("show")
+}

@@ -97,7 +97,12 @@ pub fn Job.run(edit self, command: JobCommand) -> Reply {
     }
     :estimate => @estimate()
     :show => ok("the ceiling is {@survey.height} mm high", describe.measurements(@survey))
+    :export => @export()
   }
+}
+
+pub fn Job.export(self) -> Reply {
+  ok("paste these lines to enter the room again", describe.script(@survey))
 }
 
 // ## Measuring

@@ -76,3 +76,18 @@ test "a shutdown doesn't wait for an idle client" {
     expect receive("ann") == "BYE the server is stopping\n"
   })
 }
+
+test "the server hands back the measurements before it hangs up" {
+  is_stopping = each(true, false)
+  with_server(() => {
+    _ = send("ann", "height 2.4m\nwall 4m right\n")
+    if is_stopping { send_sigterm() } else { wait(3h) }
+    expect receive("ann").starts_with("""
+      OK paste these lines to enter the room again
+        new
+        height 2400
+        wall 4000 right
+      BYE
+      """)
+  })
+}

@@ -24,6 +24,7 @@ pub table Verb | arguments: Str {
   plan         | "floor|trim|paper"
   estimate     | ""
   show         | ""
+  export       | ""
   new          | ""
   help         | ""
   quit         | ""
@@ -48,6 +49,7 @@ pub table purpose(verb: Verb) -> Str {
   :plan     => "list where each piece goes, and what it's cut from"
   :estimate => "get the shopping list"
   :show     => "list the measurements"
+  :export   => "list them as commands, to paste in another time"
   :new      => "forget this room, and start another"
   :help     => "list the commands"
   :quit     => "hang up"
@@ -69,6 +71,7 @@ pub type JobCommand =
   | plan(Finish)
   | estimate
   | show
+  | export
 
 pub type Command = height(Length) | job(JobCommand) | new | help | quit
 
@@ -104,6 +107,7 @@ pub fn parse(line: [u8]) -> Command {
     (:plan, [finish]) => :job(:plan(parse_finish(verb, finish)))
     (:estimate, []) => :job(:estimate)
     (:show, []) => :job(:show)
+    (:export, []) => :job(:export)
     (:new, []) => :new
     (:help, []) => :help
     (:quit, []) => :quit

@@ -14,6 +14,19 @@ pub const options: listener.Options = listener.Options {
 
 pub fn handle_connection(edit connection: listener.Connection) {
   var conversation = Dialogue()
+  converse(edit connection, edit conversation) catch reason {
+    // Nothing is saved here, so hand the measurements back before hanging up on the worker.
+    if reason is :idle | :draining and conversation.export() is some(measurements) {
+      connection.send(measurements.lines())
+      connection.flush()
+      connection.mark_idle()
+    }
+
+    fail reason
+  }
+}
+
+fn converse(edit connection: listener.Connection, edit conversation: Dialogue) {
   connection.send(conversation.greeting())
 
   // A bad line doesn't close the connection, since a typing slip would then lose the room. That's
