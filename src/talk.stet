@@ -1,15 +1,23 @@
 // Handles one connection, which has its own dialogue and shares nothing with the others.
+import cores
 import net
+import tasks
 import server/listener
 import ./dialogue { Dialogue }
 import ./reply
 
 const max_line_size = 1_024
 
+// These were measured with the largest room and the largest plan that the quotas allow.
+const memory_for_a_room = 512 << 10
+const memory_for_a_reply = 8 << 20
+
 pub const options: listener.Options = listener.Options {
   idle_timeout: 2h,  // A worker may break for lunch halfway round a room.
   shutdown_timeout: 4s,
   files_per_connection: 0,
+  memory_per_connection: memory_for_a_room,
+  limits: tasks.Limits { cpu: :per_slice(10s), memory: 4 * memory_for_a_reply },
 }
 
 pub fn handle_connection(edit connection: listener.Connection) {
@@ -40,8 +48,22 @@ fn converse(edit connection: listener.Connection, edit conversation: Dialogue) {
       continue
     }
 
-    connection.send(conversation.respond(line))
+    answer(edit connection, edit conversation, line)
   }
+}
+
+// A large plan takes a tenth of a second, so it's worked out where it can't hold up other workers.
+fn answer(edit connection: listener.Connection, edit conversation: Dialogue, line: [u8]) {
+  connection.flush()
+  connection.reserve_memory(memory_for_a_reply)
+  (next, text) = cores.compute(() => {
+    var draft = copy conversation
+    response = draft.respond(line)
+    (draft, response)
+  }) else fail listener.EndReason.aborted
+
+  conversation = next
+  connection.send(text)
 }
 
 // The listener calls this whenever a connection ends, unless handle_connection returned normally.

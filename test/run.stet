@@ -25,9 +25,34 @@ fn check_has(transcript: Str, wanted: Str) {
 
 fn check_many_workers(port: net.Port) {
   _ = tasks.map_index(100, i => {
-    transcript = converse(port, "height 2400\nwall {1000 + i} right\nshow\n")
+    walls = "wall {1000 + i} right\n".repeat(4)
+    transcript = converse(port, "height 2400\n{walls}show\ncheck\ntrim 2400\nestimate\n")
     check_has(transcript, "  wall 1 is {1000 + i} mm")
+    check_has(transcript, "  trim: 2 lengths of 2400 mm")
   })
+}
+
+// A staircase of 200 walls with 20 doors in each, and plans that come near the quota of pieces.
+fn check_largest_room(port: net.Port) {
+  doors = List.filled_by(20, i => "door {i * 50} 40 2000\n").join("")
+  var lines = "height 2400\n"
+  for i in 0..200 {
+    length = if i < 198 { "1m" } else { "99m" }
+    turn = if i % 2 == 1 and i < 196 { "left" } else { "right" }
+    lines.add("wall {length} {turn}\nenter\n{doors}")
+  }
+
+  lines.add("check\nfloor 1300 200 8\ntrim 66\npaper 2500 21\n")
+  lines.add("plan floor\nplan trim\nplan paper\nestimate\nshow\nexport\n")
+  lines.add("fix 100 1500 left\ncheck\ndelete 100\ncheck\n")
+
+  transcript = converse(port, lines)
+  check_has(transcript, "200 walls, 396000 mm around, 4950.00 m2 of floor")
+  check_has(transcript, "  row 495: 200 mm wide")
+  check_has(transcript, "OK shopping list\n  floor: 2,391 packs of 8")
+  check_has(transcript, "was a length misread? fix 100 1000 left")
+  check_has(transcript, "was a wall missed? insert 100 1000 left")
+  if transcript.count("\nERR ") != 2 { panic("something besides the last two checks was refused") }
 }
 
 fn main() {
@@ -39,6 +64,7 @@ fn main() {
   if Exec.stream(server, :output)?.next() is none { panic("the server didn't start") }
 
   check_many_workers(port)
+  check_largest_room(port)
 
   // On Windows, :term is a kill.
   stopped = exec.stop(server, :term, 10s)
