@@ -14,3 +14,19 @@
 5. I buy whole packs and rolls: enough for the plan, and none that it leaves unopened.
 6. The plans leave no floor or wall bare.
 7. A line that's refused costs me none of my measurements.
+
+## Other rules
+- Walls that only touch count as crossing. Openings may touch, and one may be above another.
+- Changing a wall or the height, or entering a wall, calls for another `check`. The chosen finishes stay, and are planned afresh. `new` forgets them.
+- Adding or correcting a wall steps out of the one that was entered.
+- There are at most five hints. A gap of up to 20 mm each way is put down to tape error, and that hint only ever lengthens walls.
+- A room that closes gets a warning if every wall is under 1 m, or its ceiling is under 1.5 m or over 6 m.
+- If any chosen finish can't be planned, there's no estimate at all.
+- A saw cut takes 3 mm from boards and skirting.
+- Flooring is measured from wall to wall, with no expansion gap taken off and nothing added for thresholds.
+- A piece of flooring is cut from the part of a board that it would be if that board were laid whole, so tongues, grooves and printed patterns are where they belong. What's ripped off a board's side isn't reused.
+- The floor starts with a whole board, unless that leaves under a quarter of one against some wall. Then the rows or joints are slid to leave more, where they can be.
+- Skirting stops at any opening that reaches the floor. Each piece is cut 50 mm over.
+- Paper goes on every wall, in the order walked, and loses 20 mm to an overlap at each corner. Sideways, the pattern needn't meet at the corner where it started.
+- Each piece of paper has 50 mm over at both ends. An opening saves paper only in strips that lie wholly within its width.
+- Each roll is taken to lose almost one repeat at its start. Positions on a roll are from the first time that the fitter's chosen motif appears.
