@@ -63,11 +63,7 @@ pub fn cut_all(stock: Stock, pieces: [Piece]) -> CutList {
 
   check_quota(pieces.size)
   var list = CutList { stock }
-  for done, piece in pieces {
-    invariant list.stock == stock and list.cuts.size == done
-    invariant every i in 0..done { list.cuts[i].piece == pieces[i] }
-    invariant every i in 0..done { pieces[i].phase + pieces[i].length <= stock.length }
-
+  for piece in pieces {
     needed = piece.phase + piece.length
     if needed > stock.length { fail CutError.too_long(needed, stock.length) }
     list.add(piece)

@@ -76,7 +76,11 @@ pub fn walk(walls: [Wall]) -> Walk {
   var segments = List<Segment>(), at = Point { x: 0, y: 0 }, heading = 0
   for done, wall in walls {
     invariant segments.size == done and heading == facing(walls, done)
+
+    // The worker stands where the walls so far have led.
     invariant at.x == progress(walls, done, 0) and at.y == progress(walls, done, 1)
+
+    // Each of those walls has been put where its measurements say.
     invariant every i, segment in segments { is_placed(walls, i, segment) }
 
     from = at
