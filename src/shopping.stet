@@ -20,6 +20,9 @@ pub fn Product.finish(self) -> Finish {
 
 // Trim and paper are sold singly.
 fn Product.per_pack(self) -> PackSize {
+  // The claims below count with this function, so it needs one of its own.
+  claim if self is :floor(boards) { result == boards.per_pack } else { result == 1 }
+
   match self {
     :floor(boards) => boards.per_pack
     :trim(_) | :paper(_) => 1
