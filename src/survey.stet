@@ -60,10 +60,19 @@ pub type SurveyError =
   | above_the_ceiling(opening: Opening, ceiling: Length)
   | overlaps(other: Opening)
 
-pub fn Survey.new(height: Length) -> Survey { Survey { height } }
+pub fn Survey.new(height: Length) -> Survey {
+  claim result.height == height and result.walls.is_empty()
+
+  Survey { height }
+}
 
 pub fn Survey.set_height(edit self, height: Length) {
-  claim if fails { self == old self }
+  // A height is refused only if it would cut through an opening.
+  claim succeeds == every wall in old @walls {
+    every opening in wall.openings { opening.sill + opening.height <= height }
+  }
+
+  claim if succeeds { @height == height and @walls == old @walls } else { self == old self }
 
   for wall in @walls {
     if wall.openings.first_where(opening => opening.top() > height) is some(tall) {
@@ -82,7 +91,40 @@ pub fn Survey.check_has_wall(self, index: Size) {
 
 pub type Correction = fix(wall: Size, leg: Leg) | insert(wall: Size, leg: Leg) | delete(wall: Size)
 
+// A correction is refused only for a wall that isn't there, one too many, or a stranded opening.
+pub spec fn can_correct(walls: [Wall], correction: Correction) -> Bool {
+  match correction {
+    :fix(wall, leg) => wall < walls.size
+      and every opening in walls[wall].openings { opening.offset + opening.width <= leg.length }
+    :insert(wall, _) => wall <= walls.size and walls.size < max_walls
+    :delete(wall) => wall < walls.size
+  }
+}
+
+// The named wall has changed as asked, and the rest are as they were, with their openings.
+pub spec fn is_corrected(before: [Wall], correction: Correction, after: [Wall]) -> Bool {
+  match correction {
+    :fix(wall, leg) => differ_only_at(before, after, wall)
+      and after[wall].leg == leg
+      and after[wall].openings == before[wall].openings
+    :insert(wall, leg) => wall < after.size
+      and after.without(wall) == before
+      and after[wall].leg == leg
+      and after[wall].openings.is_empty()
+    :delete(wall) => wall < before.size and after == before.without(wall)
+  }
+}
+
+spec fn differ_only_at(before: [Wall], after: [Wall], wall: Size) -> Bool {
+  wall < before.size and wall < after.size and after == before.with_item_at(wall, after[wall])
+}
+
 pub fn Survey.correct(edit self, correction: Correction) {
+  claim succeeds == can_correct(old @walls, correction)
+  claim if succeeds {
+    is_corrected(old @walls, correction, @walls) and @height == old @height
+  }
+
   claim if fails { self == old self }
 
   match correction {
@@ -129,7 +171,33 @@ fn Wall.add_opening(edit self, opening: Opening) {
   @openings.push(opening)
 }
 
+pub spec fn has_room_for(measured: Survey, wall: Size, opening: Opening) -> Bool {
+  wall < measured.walls.size
+    and measured.walls[wall].openings.size < max_openings
+    and opening.offset + opening.width <= measured.walls[wall].leg.length
+    and opening.sill + opening.height <= measured.height
+    and every other in measured.walls[wall].openings { not overlap(other, opening) }
+}
+
+// This wall now has these openings, and nothing else has changed.
+pub spec fn has_new_openings(
+  before: Survey,
+  wall: Size,
+  openings: [Opening],
+  after: Survey,
+) -> Bool {
+  differ_only_at(before.walls, after.walls, wall)
+    and after.walls[wall].openings == openings
+    and after.walls[wall].leg == before.walls[wall].leg
+    and after.height == before.height
+}
+
 pub fn Survey.add_opening(edit self, wall: Size, opening: Opening) {
+  claim succeeds == has_room_for(old self, wall, opening)
+  claim if succeeds {
+    has_new_openings(old self, wall, (old @walls)[wall].openings + [opening], self)
+  }
+
   claim if fails { self == old self }
 
   @check_has_wall(wall)
@@ -138,6 +206,12 @@ pub fn Survey.add_opening(edit self, wall: Size, opening: Opening) {
 }
 
 pub fn Survey.remove_opening(edit self, wall: Size, index: Size) -> Opening {
+  claim succeeds == (wall < old @walls.size and index < (old @walls)[wall].openings.size)
+  claim if succeeds {
+    result == (old @walls)[wall].openings[index]
+      and has_new_openings(old self, wall, (old @walls)[wall].openings.without(index), self)
+  }
+
   claim if fails { self == old self }
 
   @check_has_wall(wall)
