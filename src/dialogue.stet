@@ -18,6 +18,9 @@ pub fn Dialogue.greeting(self) -> Text {
 }
 
 pub fn Dialogue.respond(edit self, line: [u8]) -> Text {
+  // Whatever the line holds, the worker loses nothing unless the reply says OK.
+  claim result.starts_with("OK ") or self == old self
+
   if line.trim().is_empty() { return @with_prompt(ok("still here")) }
   answer = @run(protocol.parse(line)) catch e {
     match e {
@@ -35,11 +38,15 @@ pub fn Dialogue.respond(edit self, line: [u8]) -> Text {
 pub fn Dialogue.export(self) -> Reply? { @job?.export() }
 
 pub fn Dialogue.with_prompt(self, answer: Reply) -> Text {
+  claim if answer.is_ok() { result.starts_with("OK ") }
+
   prompt = @job?.prompt() else "ceiling: {Verb.height.usage()}"
   "{answer.lines()}? {prompt}\n"
 }
 
 fn Dialogue.run(edit self, command: Command) -> Reply {
+  claim if succeeds { result.is_ok() } else { self == old self }
+
   match command {
     :height(height) => {
       if edit @job is some(current) { current.set_height(height) } else { @job = Job(height) }

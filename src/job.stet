@@ -14,6 +14,7 @@ type Stage = walking | in_wall(Size) | checked(Room)
 
 // Products stay chosen when a measurement changes. Plans are never kept, so they can't go stale.
 pub type Job { survey: Survey, stage: Stage = :walking, chosen: Map<Finish, Product> = Map() }
+  claim every finish, product in @chosen { product.finish() == finish }
   claim if @stage is :in_wall(wall) { wall < @survey.walls.size }
   // A check never outlives the measurements that it was made on.
   claim if @stage is :checked(room) { room.survey == @survey }
@@ -48,15 +49,66 @@ pub fn Job.prompt(self) -> Text {
 }
 
 pub fn Job.set_height(edit self, height: Length) {
+  claim if succeeds {
+    @survey.height == height and @survey.walls == old @survey.walls and @chosen == old @chosen
+  }
+
   claim if fails { self == old self }
 
   @survey.set_height(height)
   if @stage is :checked(_) { @stage = :walking }
 }
 
+// Whether a command's measurement is in `after`, and all the others are as they were.
+spec fn is_recorded(before: Job, command: JobCommand, after: Survey) -> Bool {
+  walls = before.survey.walls
+  after.height == before.survey.height and match command {
+    :add_wall(leg) => survey.is_corrected(walls, :insert(walls.size, leg), after.walls)
+    :correct(correction) => survey.is_corrected(walls, correction, after.walls)
+    :add_opening(opening) => before.stage is :in_wall(wall)
+      and survey.has_new_openings(before.survey, wall, walls[wall].openings + [opening], after)
+    :remove_opening(index) => before.stage is :in_wall(wall)
+      and index < walls[wall].openings.size
+      and survey.has_new_openings(before.survey, wall, walls[wall].openings.without(index), after)
+    else => after.walls == walls
+  }
+}
+
+spec fn is_a_valid_measurement(job: Job, command: JobCommand) -> Bool {
+  walls = job.survey.walls
+  match command {
+    :add_wall(_) => walls.size < survey.max_walls
+    :correct(correction) => survey.can_correct(walls, correction)
+    :add_opening(opening) =>
+      job.stage is :in_wall(wall) and survey.has_room_for(job.survey, wall, opening)
+    :remove_opening(index) => job.stage is :in_wall(wall) and index < walls[wall].openings.size
+    else => false
+  }
+}
+
 pub fn Job.run(edit self, command: JobCommand) -> Reply {
   // A command that's refused changes nothing.
-  claim if fails { self == old self }
+  claim if succeeds { result.is_ok() } else { self == old self }
+
+  // A valid measurement is accepted, and no command changes any other.
+  claim if is_a_valid_measurement(old self, command) { succeeds }
+  claim if succeeds { is_recorded(old self, command, @survey) }
+
+  // A finish stays as it was chosen, until it's chosen again or skipped.
+  claim if succeeds {
+    every finish: Finish {
+      match command {
+        :choose(product) if product.finish() == finish => @chosen.get(finish) == product
+        :skip(skipped) if skipped == finish => not @chosen.has(finish)
+        else => @chosen.get(finish) == (old @chosen).get(finish)
+      }
+    }
+  }
+
+  // The check passes exactly when the outline is sound.
+  claim if command is :check {
+    succeeds == (outline.closes(@survey.walls) and outline.never_crosses(@survey.walls))
+  }
 
   // Nothing is chosen, planned or estimated unless the outline is sound as it now stands.
   claim if succeeds and command is :choose(_) | :plan(_) | :estimate {

@@ -2,7 +2,11 @@
 
 pub type Reply { status: Text, details: List<Text> }
 
+pub spec fn Reply.is_ok(self) -> Bool { @status.starts_with("OK ") }
+
 pub fn ok(summary: Str, take details: List<Text> = []) -> Reply {
+  claim result.is_ok()
+
   Reply { status: "OK {summary}", details }
 }
 
@@ -12,6 +16,8 @@ pub fn refused(code: Str, reason: Str, take details: List<Text> = []) -> Reply {
 }
 
 pub fn Reply.lines(self) -> Text {
+  claim if @is_ok() { result.starts_with("OK ") }
+
   var text = "{@status}\n"
   for detail in @details { text.add("  {detail}\n") }
   text
