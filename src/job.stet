@@ -147,7 +147,7 @@ pub fn Job.run(edit self, command: JobCommand) -> Reply {
       product = @chosen.get(finish) else fail OrderError.not_chosen
       plans.write_out(room, product) catch reason { fail BadProduct { finish, reason } }
     }
-    :estimate => @estimate()
+    :estimate => ok("shopping list", @shopping_list().map(needed => describe.purchase(needed)))
     :show => ok("the ceiling is {@survey.height} mm high", describe.measurements(@survey))
     :export => @export()
   }
@@ -202,14 +202,32 @@ fn Job.checked_room(self) -> read Room {
   room
 }
 
-fn Job.estimate(self) -> Reply {
+fn Job.shopping_list(self) -> List<Purchase> {
+  // It has the chosen products and no others, each worked out for the room as it now stands.
+  claim if succeeds {
+    every _, product in @chosen { result.count(needed => needed.product == product) == 1 }
+  }
+
+  claim if succeeds {
+    @stage is :checked(room) and every needed in result {
+      @chosen.get(needed.product.finish()) == needed.product
+        and needed == shopping.purchase(room, needed.product)
+    }
+  }
+
   room = @checked_room()
   products = Finish.all.filter_map(finish => @chosen.get(finish))
   if products.is_empty() { fail OrderError.not_chosen }
-  ok("shopping list", products.map(product => describe.purchase(purchase(room, product))))
+  prove every _, product in @chosen { products.count(each => each == product) == 1 }
+  prove every product in products { @chosen.get(product.finish()) == product }
+  products.map(product => purchase(room, product))
 }
 
 fn purchase(room: Room, product: Product) -> Purchase {
+  claim if succeeds {
+    result.product == product and result == shopping.purchase(room, product)
+  }
+
   shopping.purchase(room, product) catch reason {
     fail BadProduct { finish: product.finish(), reason }
   }

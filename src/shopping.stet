@@ -11,6 +11,8 @@ pub type Finish = floor | trim | paper
 pub type Product = floor(Boards) | trim(Length) | paper(Paper)
 
 pub fn Product.finish(self) -> Finish {
+  claim (result is :floor) == (self is :floor(_)) and (result is :trim) == (self is :trim(_))
+
   match self {
     :floor(_) => :floor
     :trim(_) => :trim
@@ -46,9 +48,37 @@ pub type Purchase {
   // The packs hold enough, and one fewer wouldn't.
   claim (@packs - 1) * @product.per_pack() < @used <= @packs * @product.per_pack()
 
-pub fn Purchase.spare(self) -> Size { @packs * @product.per_pack() - @used }
+pub fn Purchase.spare(self) -> Size {
+  claim @used + result == @packs * @product.per_pack()
+
+  @packs * @product.per_pack() - @used
+}
+
+// The plan cuts into each of the items that are counted as used, and into no others.
+spec fn Purchase.supplies(self, list: CutList) -> Bool {
+  (every cut in list.cuts { cut.item < @used }) and every item in 0..@used {
+    any cut in list.cuts { cut.item == item }
+  }
+}
 
 pub fn purchase(room: Room, product: Product) -> Purchase {
+  // It's the chosen product, in the amount that its layout in this room calls for.
+  claim if succeeds { result.product == product }
+  claim if succeeds {
+    match product {
+      :floor(boards) => result.supplies(flooring.lay(room, boards).boards)
+      :trim(length) => result.supplies(trim.fit(room, length))
+      :paper(paper) => result.supplies(wallpaper.hang(room, paper).rolls)
+    }
+  }
+
+  // Whatever can be laid out can be bought.
+  claim match product {
+    :floor(boards) => if flooring.lay(room, boards) returns _ { succeeds }
+    :trim(length) => if trim.fit(room, length) returns _ { succeeds }
+    :paper(paper) => if wallpaper.hang(room, paper) returns _ { succeeds }
+  }
+
   enough_for(cut_list(room, product), product)
 }
 
