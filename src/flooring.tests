@@ -98,4 +98,6 @@ test "the pieces cover the floor once, and each covers some" (
 
   everywhere = Span { from: -100_000, to: 100_000 }
   expect covered == floor_within(walls, everywhere, everywhere) and covered == area(room)
+  tiles = sketch.site().tiles
+  expect covered == tiles.sum(tile => (tile.high.x - tile.low.x) * (tile.high.y - tile.low.y))
 }

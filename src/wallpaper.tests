@@ -41,9 +41,11 @@ test "a roll that's too short for one strip is refused" {
 }
 
 // Looks at every 37th millimetre, and at both sides of every edge of the wall and its openings.
-fn check_wall_is_covered(wall: Wall, index: Size, hanging: Hanging, width: Length, carried: Int) {
+fn check_wall_is_covered(room: Room, index: Size, hanging: Hanging, width: Length, carried: Int) {
+  wall = room.survey.walls[index]
+  ceiling = room.survey.height
   var xs: List<Int> = List.filled_by(wall.leg.length / 37, i => i * 37) + [wall.leg.length - 1]
-  var heights: List<Int> = [0, 1200, 2399]
+  var heights: List<Int> = [0, ceiling / 2, ceiling - 1]
   for opening in wall.openings {
     xs.extend([opening.offset - 1, opening.end()])
     heights.extend([opening.sill - 1, Int(opening.sill), opening.top()])
@@ -52,10 +54,10 @@ fn check_wall_is_covered(wall: Wall, index: Size, hanging: Hanging, width: Lengt
   for x in xs.filter(each => carried <= each < wall.leg.length) {
     strip = hanging.strips.find_where(each => each.wall == index and 0 <= x - each.offset < width)
     pieces = hanging.rolls.cuts.map(cut => cut.piece).filter(piece => strip == piece.run)
-    for up in heights.filter(each => 0 <= each < 2400) {
+    for up in heights.filter(each => 0 <= each < ceiling) {
       is_open =
         wall.openings.any(hole => hole.offset <= x < hole.end() and hole.sill <= up < hole.top())
-      expect is_open or pieces.any(piece => 0 <= 2399 - up - piece.from < piece.length - 100)
+      expect is_open or pieces.any(piece => 0 <= ceiling - 1 - up - piece.from < piece.length - 100)
     }
   }
 }
@@ -67,7 +69,7 @@ test "no wall is left bare" (sketch: Sketch, is_narrow: Bool) {
 
   var carried = 0  // how much of this wall is covered by what came round the corner
   for index, wall in room.survey.walls {
-    check_wall_is_covered(wall, index, hanging, width, carried)
+    check_wall_is_covered(room, index, hanging, width, carried)
     hung = carried + width * hanging.strips.count(strip => strip.wall == index)
     carried = max(hung - wall.leg.length - 20, 0)
   }
