@@ -1,0 +1,97 @@
+test "a floor's options are the ones that were typed" {
+  (options, direction, bond) = each(
+    ("", Direction.along, Bond.third),
+    ("along", Direction.along, Bond.third),
+    ("across", Direction.across, Bond.third),
+    ("stack", Direction.along, Bond.stack),
+    ("along half", Direction.along, Bond.half),
+    ("across quarter", Direction.across, Bond.quarter),
+  )
+  expect parse("floor 1285 192 9 {options}")
+    == :job(:choose(:floor(Boards { length: 1285, width: 192, per_pack: 9, direction, bond })))
+}
+
+test "a paper's pattern is the one that was typed" {
+  (options, repeat, is_half_drop) =
+    each(("", 1, false), ("0", 1, false), ("64cm", 640, false), ("64cm half-drop", 640, true))
+  expect parse("paper 10.05m 53cm {options}")
+    == :job(:choose(:paper(Paper { roll_length: 10_050, width: 530, repeat, is_half_drop })))
+}
+
+test "a word that doesn't belong is refused, and never ignored" {
+  expect parse(
+    each(
+      "wall 4000 straight",
+      "wall 4000 right 3000",
+      "door 0 800 2000 100",
+      "window 0 800 1000",
+      "floor 1000 200 8 acros",
+      "floor 1000 200 8 half across",
+      "floor 1000 200 8 along across",
+      "paper 10m 530 640 half-drop 5",
+      "plan walls",
+      "skip",
+      "new room",
+    )
+  ) fails :usage(_)
+  expect parse(
+    each("paper 10m 530 half-drop", "height 2.4", "height 100001", "door -1 800 2000")
+  ) fails :bad_length
+}
+
+type Unit = bare | mm | cm | m
+
+fn Unit.write(self, length: Offset) -> Text {
+  match self {
+    :bare => "{length}"
+    :mm => "{length}mm"
+    :cm => "{length / 10}.{length % 10}cm"
+    :m => "{length / 1000}.{(length % 1000).zero_pad(3)}m"
+  }
+}
+
+// The line for a command, as README.md's table gives it.
+fn typed(command: JobCommand, unit: Unit) -> Text {
+  match command {
+    :add_wall(leg) => "wall {unit.write(leg.length)} {leg.turn.name}"
+    :enter(none) => "enter"
+    :enter(some(wall)) => "enter {wall + 1}"
+    :add_opening(Opening { kind, offset, width, height, sill }) => {
+      line = "{kind.name} {unit.write(offset)} {unit.write(width)} {unit.write(height)}"
+      if kind is :door { line } else { "{line} {unit.write(sill)}" }
+    }
+    :remove_opening(index) => "remove {index + 1}"
+    :correct(:fix(wall, leg)) => "fix {wall + 1} {unit.write(leg.length)} {leg.turn.name}"
+    :correct(:insert(wall, leg)) => "insert {wall + 1} {unit.write(leg.length)} {leg.turn.name}"
+    :correct(:delete(wall)) => "delete {wall + 1}"
+    :choose(:floor(Boards { length, width, per_pack, direction, bond })) => {
+      "floor {unit.write(length)} {unit.write(width)} {per_pack} {direction.name} {bond.name}"
+    }
+    :choose(:trim(length)) => "trim {unit.write(length)}"
+    :choose(:paper(Paper { roll_length, width, repeat, is_half_drop })) => {
+      drop = if is_half_drop { " half-drop" } else { "" }
+      "paper {unit.write(roll_length)} {unit.write(width)} {unit.write(repeat)}{drop}"
+    }
+    :skip(finish) => "skip {finish.name}"
+    :plan(finish) => "plan {finish.name}"
+    :leave => "leave"
+    :check => "check"
+    :estimate => "estimate"
+    :show => "show"
+    :export => "export"
+  }
+}
+
+test "any command is read as it was meant, in any unit and either case" (
+  command: JobCommand,
+  unit: Unit,
+) {
+  // A door's sill can't be typed, since it's always on the floor.
+  meant: JobCommand = match command {
+    :add_opening(opening) if opening.kind is :door => :add_opening(Opening { ..opening, sill: 0 })
+    else => command
+  }
+
+  line = typed(meant, unit)
+  expect parse(line) == :job(meant) and parse(line.upper_ascii()) == :job(meant)
+}
