@@ -56,6 +56,23 @@ pub fn Site.room(self) -> Room {
   outline.enclose(entered)
 }
 
+// The lines that a worker would type to enter it.
+pub fn Site.typed(self) -> List<Text> {
+  var lines: List<Text> = ["height {@height}"]
+  for wall in @walls {
+    lines.push("wall {wall.leg.length} {wall.leg.turn.name}")
+    if wall.openings.is_empty() { continue }
+    lines.append(["enter"] + wall.openings.map(opening => typed_opening(opening)) + ["leave"])
+  }
+
+  lines
+}
+
+pub fn typed_opening(opening: Opening) -> Text {
+  line = "{opening.kind.name} {opening.offset} {opening.width} {opening.height}"
+  if opening.kind is :door { line } else { "{line} {opening.sill}" }
+}
+
 pub fn Sketch.room(self) -> Room { @site().room() }
 
 pub fn Sketch.site(self) -> Site {
