@@ -1,7 +1,7 @@
 // Does the job as a worker and a fitter would. It types a room and a product into the dialogue, and
 // then follows the plan's text in the room as it was drawn. The allowances are those in NOTES.md.
 import ./dialogue { Dialogue }
-import ./rooms { Site, Sketch, Tile }
+import ./rooms { Site, SiteWall, Sketch, Tile }
 
 // Returns the lines of a reply that says OK, without its prompt.
 fn ask(edit worker: Dialogue, line: Str) -> List<Text> {
@@ -163,4 +163,124 @@ test "following the floor plan covers ordinary rooms, either way and in each bon
     direction,
     bond,
   })
+}
+
+// ## Skirting
+
+type TrimLength = Int where 100 <= it <= 5_000
+
+fn fit_skirting(site: Site, length: TrimLength) {
+  (plan, purchase) = plan_and_purchase(site, "trim", "{length}")
+  runs = read_runs(plan, "", "length")
+  count = runs.sum(run => run.pieces.size).with_noun("piece", "pieces")
+  expect plan[0] == "OK {count}, each with 50 mm over for mitres"
+
+  // The pieces and the doorways follow one another, from one corner to the next.
+  var unread = runs.reversed()
+  for i, wall in site.walls {
+    var filled =
+      wall.openings.filter(hole => hole.sill == 0).map(hole => (Int(hole.offset), Int(hole.width)))
+    if unread.last()?.heading == "wall {i + 1}" and unread.pop() is some(run) {
+      filled.append(run.pieces.map(piece => (piece.at, piece.length - 50)))
+    }
+
+    var at = 0
+    for (from, width) in filled.sorted() {
+      expect from == at and width > 0
+      at += width
+    }
+
+    expect at == wall.leg.length
+  }
+
+  expect unread.is_empty()
+  expect purchase == "trim: {cut_up(runs, length, 3).with_noun("length", "lengths")} of {length} mm"
+}
+
+test "following the trim plan fills the foot of any wall" (sketch: Sketch, length: TrimLength) {
+  fit_skirting(sketch.site(), length)
+}
+
+test "following the trim plan fills the foot of ordinary walls" {
+  fit_skirting(rooms.drawn(u32(each(0..32))), 2400)
+}
+
+// ## Wallpaper
+
+type PaperWidth = Int where 50 <= it <= 1_200
+type Repeat = Int where 0 <= it <= 1_000
+type Extra = Int where 0 <= it <= 20_000
+
+// The roll is `extra` longer than one that's sure to give a strip.
+data Paper { width: PaperWidth, repeat: Repeat, is_half_drop: Bool, extra: Extra }
+
+fn hang_paper(site: Site, paper: Paper) {
+  Paper { width, repeat, is_half_drop, extra } = paper
+  roll = site.height + 100 + 2 * repeat + extra
+  drop = if is_half_drop { "half-drop" } else { "" }
+  (plan, purchase) = plan_and_purchase(site, "paper", "{roll} {width} {repeat} {drop}")
+  strips = read_runs(plan, "depth ", "roll")
+  expect plan[0].contains(", with 50 mm over at both ends of each piece")
+  expect plan[0].ends_with("; measure every roll from the same motif") == (repeat > 1)
+
+  // What each wall has been given, with y measured down from the ceiling.
+  var hung = site.walls.map(_ => List<Patch>())
+  for strip in strips {
+    [number, wall, offset] = numbers_in(strip.heading) else panic("not a strip: {strip.heading}")
+    expect strip.heading == "strip {number}: wall {wall}, at {offset}"
+    expect 0 <= offset < site.walls[wall - 1].leg.length
+    shift = if is_half_drop and number % 2 == 0 { repeat / 2 } else { 0 }
+    for piece in strip.pieces {
+      expect (piece.start - piece.at - shift) % max(repeat, 1) == 0
+      expect piece.at >= 0 and piece.at + piece.length - 100 <= site.height
+      paste(edit hung, site, wall - 1, Patch {
+        x: offset,
+        y: piece.at,
+        width,
+        height: piece.length - 100,
+      })
+    }
+  }
+
+  for i, wall in site.walls { check_is_papered(wall, site.height, hung[i]) }
+  rolls = cut_up(strips, roll - max(repeat - 1, 0), 0).with_noun("roll", "rolls")
+  expect purchase == "paper: {rolls} of {roll} x {width} mm"
+}
+
+// What's left of a piece at a corner goes on the next wall, less the 20 mm that it overlaps.
+fn paste(edit hung: List<List<Patch>>, site: Site, wall: Size, piece: Patch) {
+  hung[wall].push(piece)
+  left = piece.x + piece.width - site.walls[wall].leg.length - 20
+  if left > 0 and wall + 1 < site.walls.size {
+    paste(edit hung, site, wall + 1, Patch { ..piece, x: 0, width: left })
+  }
+}
+
+// No two pieces overlap, so the wall is covered if the areas under them add up to it.
+fn check_is_papered(wall: SiteWall, ceiling: Int, pieces: [Patch]) {
+  whole = Patch { x: 0, y: 0, width: wall.leg.length, height: ceiling }
+  holes = wall.openings.map(hole => Patch {
+    x: hole.offset,
+    y: ceiling - hole.sill - hole.height,
+    width: hole.width,
+    height: hole.height,
+  })
+
+  var bare = whole.width * whole.height - holes.sum(hole => hole.width * hole.height)
+  for i, piece in pieces {
+    expect pieces[..i].all(other => other.area_within(piece) == 0)
+    bare -= piece.area_within(whole) - holes.sum(hole => hole.area_within(piece))
+  }
+
+  expect bare == 0
+}
+
+test "following the paper plan covers any wall, in pattern" (sketch: Sketch, paper: Paper) {
+  hang_paper(sketch.site(), paper)
+}
+
+test "following the paper plan covers ordinary walls, plain, straight or half-drop" {
+  seed = each(0..33)
+  (repeat, is_half_drop) = [(0, false), (640, false), (640, true)][seed % 3]
+  hang_paper(rooms.drawn(u32(seed)), Paper { width: 530, repeat, is_half_drop, extra: 6_000 })
 }
