@@ -1,3 +1,7 @@
+import random
+import ./rooms { Site, SiteWall, Sketch }
+import ./survey { Leg, Opening }
+
 const rectangle = "height 2400\nwall 4000 right\nwall 3000 right\nwall 4000 right\nwall 3000 right"
 
 // Returns a dialogue that has accepted each of these lines.
@@ -238,4 +242,115 @@ test "an export enters the same room again" {
   var other = after("{figure_of_eight}\n{lines[1..lines.size - 1].join("\n")}")
   _ = worker.status("leave")
   expect other.respond("show") == worker.respond("show")
+}
+
+test "an export is the lines that were typed, for any room" (sketch: Sketch) {
+  site = sketch.site()
+  expect_holds(after(site.typed().join("\n")), site)
+}
+
+// The export is this site, and pasting it over another room gives the same measurements.
+fn expect_holds(take worker: Dialogue, site: Site) {
+  exported = worker.details("export")
+  expect exported == (["new"] + site.typed()).map(line => "  {line}")
+  var other = after("{figure_of_eight}\n{exported.join("\n")}")
+  expect other.details("show") == worker.details("show")
+}
+
+fn Dialogue.details(edit self, line: Str) -> List<Text> {
+  lines = @respond(line).lines().map(each => "{each}")
+  lines[1..lines.size - 1]
+}
+
+// ## A worker's notebook
+// A plain model of measuring. It makes any change, and then looks at whether everything still fits.
+
+data Notebook { site: Site, entered: Int? = none }
+
+fn Notebook.all_fits(self) -> Bool {
+  @site.walls.all(wall => {
+    var taken = Set<(Int, Int)>()
+    for hole in wall.openings {
+      for x in hole.offset..hole.offset + hole.width {
+        for y in hole.sill..hole.sill + hole.height {
+          if x >= wall.leg.length or y >= @site.height or not taken.add((x, y)) { return false }
+        }
+      }
+    }
+
+    true
+  })
+}
+
+// Makes up a change in a tiny room. Returns its line, and false if it names something that isn't
+// there.
+fn Notebook.change(edit self, edit rng: random.Rng) -> (Text, Bool) {
+  count = @site.walls.size
+  wall = rng.below(count + 2)
+  leg = Leg { length: 1 + rng.below(6), turn: if rng.below(2) == 0 { :left } else { :right } }
+  match rng.below(16) {
+    0 => {
+      @site.height = 1 + rng.below(5)
+      ("height {@site.height}", true)
+    }
+    1 => {
+      @site.walls.push(SiteWall { leg, openings: [] })
+      @entered = none
+      ("wall {leg.length} {leg.turn.name}", true)
+    }
+    2 => {
+      if wall <= count { @site.walls.insert(wall, SiteWall { leg, openings: [] }) }
+      @entered = none
+      ("insert {wall + 1} {leg.length} {leg.turn.name}", wall <= count)
+    }
+    3 => {
+      if wall < count { @site.walls[wall].leg = leg }
+      @entered = none
+      ("fix {wall + 1} {leg.length} {leg.turn.name}", wall < count)
+    }
+    4 => {
+      if wall < count { _ = @site.walls.remove(wall) }
+      @entered = none
+      ("delete {wall + 1}", wall < count)
+    }
+    5 => ("leave", @entered.take() is not none)
+    6..=8 => {
+      @entered = wall
+      ("enter {wall + 1}", wall < count)
+    }
+    9 => {
+      index = rng.below(3)
+      line = "remove {index + 1}"
+      edit holder = @site.walls.get(@entered else -1) else return (line, false)
+      if index >= holder.openings.size { return (line, false) }
+      _ = holder.openings.remove(index)
+      (line, true)
+    }
+    else => {
+      is_door = rng.below(2) == 0
+      opening = Opening {
+        kind: if is_door { :door } else { :window },
+        offset: rng.below(4),
+        width: 1 + rng.below(2),
+        height: 1 + rng.below(2),
+        sill: if is_door { 0 } else { rng.below(3) },
+      }
+
+      if @entered is some(index) { @site.walls[index].openings.push(opening) }
+      (rooms.typed_opening(opening), @entered is not none)
+    }
+  }
+}
+
+test "the server accepts and keeps just what a notebook would" (seed: u64) {
+  var rng = random.new(seed), worker = after("height 4")
+  var notebook = Notebook { site: Site { height: 4, walls: [], tiles: [] } }
+  for _ in 0..100 {
+    var draft = copy notebook
+    (line, is_there) = draft.change(edit rng)
+    is_valid = is_there and draft.all_fits()
+    expect worker.status(line).starts_with(if is_valid { "OK " } else { "ERR " })
+    if is_valid { notebook = draft }
+    expect_holds(worker, notebook.site)
+  }
 }
