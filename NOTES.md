@@ -2,7 +2,7 @@
 
 ## Open questions
 - **How nearly must an outline close?** The spec gives no tolerance, so it has to close to the millimetre. The server points out a gap that looks like tape error, but never changes a measurement by itself.
-- **Should rooms be saved?** The spec doesn't ask for it, so a room lasts as long as its connection, and a dropped connection loses it. `export` gives lines that enter it again, and the server sends those unasked before it hangs up for a shutdown or a long silence.
+- **Should rooms be saved?** The spec doesn't ask for it, so a room lasts as long as its connection, and a dropped connection loses it. `export` gives lines that enter it again, and the server sends those unasked before it hangs up for a shutdown, a long silence, or a wait for memory that fails.
 - **Is trim more than skirting?** It's taken to be skirting alone, with no casings or coving.
 - **Should the list include spares?** It has what the plans use, rounded up to whole packs, and no percentage on top.
 

@@ -24,7 +24,7 @@ pub fn handle_connection(edit connection: listener.Connection) {
   var conversation = Dialogue()
   converse(edit connection, edit conversation) catch reason {
     // Nothing is saved here, so hand the measurements back before hanging up on the worker.
-    if reason is :idle | :draining and conversation.export() is some(measurements) {
+    if reason is :idle | :draining | :full and conversation.export() is some(measurements) {
       connection.send(measurements.lines())
       connection.flush()
       connection.mark_idle()
