@@ -46,12 +46,15 @@ pub type CutError = too_long(needed: Int, usable: Length) | too_many_pieces
 
 pub fn CutList.item_count(self) -> Size { @free_from.size }
 
+pub spec fn CutList.pieces(self) -> [Piece] { @cuts.map(cut => cut.piece) }
+
 // Takes the pieces in the order given, and cuts each from the first item that has room for it.
 pub fn cut_all(stock: Stock, pieces: [Piece]) -> CutList {
   require every piece in pieces { piece.phase < stock.repeat }
 
   // Every piece is cut, exactly once.
   claim if succeeds { result.stock == stock and result.cuts.size == pieces.size }
+  claim if succeeds { result.pieces() == pieces }
   claim if succeeds {
     every i, piece in pieces { result.cuts[i].piece == piece }
   }

@@ -8,10 +8,24 @@ pub fn Span.length(self) -> Size { @to - @from }
 
 pub fn Span.has(self, point: Int) -> Bool { @from <= point < @to }
 
+pub spec fn any_has(all: [Span], point: Int) -> Bool {
+  any span in all { span.from <= point < span.to }
+}
+
 // Returns what's left of `whole`, in order. The holes can be in any order, and can overlap.
 pub fn without(whole: Span, holes: [Span]) -> List<Span> {
+  claim every point in whole.from..whole.to { any_has(result, point) != any_has(holes, point) }
+  claim every part in result { whole.from <= part.from and part.to <= whole.to }
+
   var parts = List<Span>(), at = whole.from
-  for hole in holes.sorted_by(each => each.from) {
+  sorted = holes.sorted_by(each => each.from)
+  for done, hole in sorted {
+    // Everything before `at` is settled, and no hole so far reaches beyond it.
+    invariant at >= whole.from
+    invariant every point in whole.from..at { any_has(parts, point) != any_has(sorted, point) }
+    invariant every part in parts { whole.from <= part.from and part.to <= min(at, whole.to) }
+    invariant every i in 0..done { sorted[i].to <= at }
+
     if hole.from >= whole.to { break }
     if at < hole.from { parts.push(Span { from: at, to: hole.from }) }
     at = max(at, hole.to)
@@ -46,9 +60,22 @@ pub fn Grid.count(self, span: Span) -> Size { (@phase(span.from) + span.length()
 
 // Cuts a span at each of the lines.
 pub fn Grid.split(self, span: Span) -> List<Span> {
+  claim every point in span.from..span.to { any_has(result, point) }
+  claim every part in result {
+    span.from <= part.from and part.to <= min(span.to, part.from + @pitch)
+  }
+
   first_line = span.from - @phase(span.from)
-  List.filled_by(@count(span), i => {
+  parts = List.filled_by(@count(span), i => {
     line = first_line + i * @pitch
     Span { from: max(line, span.from), to: min(line + @pitch, span.to) }
   })
+
+  prove every point in span.from..span.to { any_has(parts, point) } by {
+    i = (point - first_line) / @pitch
+    prove 0 <= i < parts.size
+    prove parts[i].from <= point < parts[i].to
+  }
+
+  parts
 }

@@ -7,21 +7,61 @@ import ./survey { Wall }
 
 pub const mitre_allowance = 50  // extra on each piece
 
+// ## What it means to be skirted
+
+spec fn is_doorway(wall: Wall, x: Int) -> Bool {
+  any opening in wall.openings {
+    opening.sill == 0 and 0 <= x - opening.offset < opening.width
+  }
+}
+
+// Whether the piece reaches this point of this wall, once the 50 mm for its mitres is cut off.
+spec fn covers(piece: Piece, wall: Int, x: Int) -> Bool {
+  piece.run == wall and 0 <= x - piece.from < piece.length - 50
+}
+
+spec fn is_skirted(pieces: [Piece], wall: Int, x: Int) -> Bool {
+  any piece in pieces { covers(piece, wall, x) }
+}
+
+// Every millimetre along the foot of each wall is a doorway, or has skirting.
+spec fn nothing_is_bare(walls: [Wall], pieces: [Piece]) -> Bool {
+  every index, wall in walls {
+    every x in 0..wall.leg.length { is_doorway(wall, x) or is_skirted(pieces, index, x) }
+  }
+}
+
+// ## Fitting
+
 // A piece's `run` is its wall.
 pub fn fit(room: Room, stock_length: Length) -> CutList {
-  claim if succeeds { result.stock.length == stock_length }
+  claim if succeeds {
+    result.stock.length == stock_length and result.stock.kerf == 3
+  }
+
+  claim if succeeds { nothing_is_bare(room.survey.walls, result.pieces()) }
 
   reach = Length.of(stock_length - mitre_allowance)
     else fail CutError.too_long(mitre_allowance + 1, stock_length)
 
   var pieces = List<Piece>()
   for index, wall in room.survey.walls {
-    for stretch in between_doorways(wall) {
+    invariant nothing_is_bare(room.survey.walls[..index], pieces)
+
+    stretches = between_doorways(wall)
+    for done, stretch in stretches {
+      invariant nothing_is_bare(room.survey.walls[..index], pieces)
+      invariant every each in stretches[..done] {
+        every x in each.from..each.to { is_skirted(pieces, index, x) }
+      }
+
       grid = joints(stretch, reach)
       cutting.check_quota(pieces.size + grid.count(stretch))
-      for span in grid.split(stretch) {
-        pieces.push(Piece { run: index, from: span.from, length: span.length() + mitre_allowance })
-      }
+      pieces.append(grid.split(stretch).map(span => Piece {
+        run: index,
+        from: span.from,
+        length: span.length() + mitre_allowance,
+      }))
     }
   }
 
@@ -32,6 +72,8 @@ pub fn fit(room: Room, stock_length: Length) -> CutList {
 
 // A window that comes down to the floor counts as a doorway.
 fn between_doorways(wall: Wall) -> List<Span> {
+  claim every x in 0..wall.leg.length { spans.any_has(result, x) != is_doorway(wall, x) }
+
   doorways = wall.openings
     .filter(opening => opening.sill == 0)
     .map(opening => Span { from: opening.offset, to: opening.end() })
