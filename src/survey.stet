@@ -20,7 +20,7 @@ pub fn Opening.end(self) -> Int { @offset + @width }
 pub fn Opening.top(self) -> Int { @sill + @height }
 
 // Whether the opening takes up the square millimetre that starts at this point of its wall.
-spec fn covers(opening: Opening, along: Int, up: Int) -> Bool {
+pub spec fn covers(opening: Opening, along: Int, up: Int) -> Bool {
   0 <= along - opening.offset < opening.width and 0 <= up - opening.sill < opening.height
 }
 

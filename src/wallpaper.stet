@@ -1,4 +1,6 @@
 // Hangs strips of paper around a room, from the start of wall 1.
+part proofs/wallpaper
+
 import ./cutting { CutList, Piece, Stock }
 import ./measure { Length }
 import ./outline { Room }
@@ -25,6 +27,44 @@ pub data Strip { wall: Size, offset: Size }
 // A piece's `run` is its strip, and its `from` is how far below the ceiling it starts.
 pub data Hanging { strips: List<Strip>, rolls: CutList }
 
+// ## What it means to be papered
+
+// How much width of paper it takes to get to the start of a wall, with 20 mm lost at each corner.
+spec fn distance_to(walls: [Wall], wall: Int) -> Int {
+  if not (1 <= wall <= walls.size) { return 0 }
+  distance_to(walls, wall - 1) + walls[wall - 1].leg.length + 20
+}
+
+// Whether a strip hangs over this point of this wall, which may be round a corner from its own.
+spec fn reaches(walls: [Wall], strip: Strip, width: Int, wall: Int, x: Int) -> Bool {
+  0 <= (distance_to(walls, wall) + x) - (distance_to(walls, strip.wall) + strip.offset) < width
+}
+
+// Whether a piece of this strip is at this depth, once its 50 mm at each end is trimmed off.
+spec fn has_paper(pieces: [Piece], strip: Int, depth: Int) -> Bool {
+  any piece in pieces {
+    piece.run == strip and 0 <= depth - piece.from < piece.length - 100
+  }
+}
+
+spec fn is_open(room: Room, wall: Wall, x: Int, depth: Int) -> Bool {
+  any opening in wall.openings { survey.covers(opening, x, room.survey.height - 1 - depth) }
+}
+
+// Every square millimetre of every wall is in an opening, or under a piece of paper.
+spec fn nothing_is_bare(room: Room, strips: [Strip], width: Int, pieces: [Piece]) -> Bool {
+  walls = room.survey.walls
+  every index, wall in walls {
+    every x in 0..wall.leg.length {
+      every depth in 0..room.survey.height {
+        is_open(room, wall, x, depth) or any i, strip in strips {
+          reaches(walls, strip, width, index, x) and has_paper(pieces, i, depth)
+        }
+      }
+    }
+  }
+}
+
 // How far through the pattern this strip is, at the ceiling.
 spec fn drop_of(paper: Paper, strip: Int) -> Int {
   if paper.is_half_drop and strip % 2 == 1 { paper.repeat / 2 } else { 0 }
@@ -33,6 +73,8 @@ spec fn drop_of(paper: Paper, strip: Int) -> Int {
 spec fn is_in_phase(paper: Paper, piece: Piece) -> Bool {
   piece.phase == (drop_of(paper, piece.run) + piece.from) % paper.repeat
 }
+
+// ## Hanging
 
 pub fn hang(room: Room, paper: Paper) -> Hanging {
   // Every piece fits within a single roll, wherever in the pattern that roll happens to begin.
@@ -49,10 +91,15 @@ pub fn hang(room: Room, paper: Paper) -> Hanging {
     }
   }
 
+  claim if succeeds {
+    nothing_is_bare(room, result.strips, paper.width, result.rolls.pieces())
+  }
+
   strips = place_strips(room.survey.walls, paper.width)
   var pieces = List<Piece>()
   for index, strip in strips {
     invariant every piece in pieces { is_in_phase(paper, piece) }
+    invariant is_hung(room, strips, paper.width, pieces, index)
 
     bare = bare_parts(room, strip, paper.width)
     pieces.append(bare.map(span => piece_for(paper, index, span)))
@@ -61,6 +108,7 @@ pub fn hang(room: Room, paper: Paper) -> Hanging {
 
   // Short pieces come last, to use up the ends of the rolls.
   pieces.sort_by(piece => -piece.length)
+  proof hung_strips_leave_nothing_bare(room, strips, paper.width, pieces)
 
   // A roll may begin just past the pattern's start, so nearly a whole repeat can be lost.
   stock = Stock { length: paper.roll_length - (paper.repeat - 1), repeat: paper.repeat }
@@ -68,13 +116,23 @@ pub fn hang(room: Room, paper: Paper) -> Hanging {
 }
 
 fn place_strips(walls: [Wall], width: Length) -> List<Strip> {
+  claim if succeeds { are_reached(walls, result, width, walls.size) }
+
   var strips = List<Strip>(), offset = 0
   for index, wall in walls {
+    invariant offset >= 0 and are_reached(walls, strips, width, index)
+    invariant is_reached_up_to(walls, strips, width, index, offset)
+
     while offset < wall.leg.length {
+      invariant offset >= 0 and are_reached(walls, strips, width, index)
+      invariant is_reached_up_to(walls, strips, width, index, offset)
+
       strips.push(Strip { wall: index, offset })
       cutting.check_quota(strips.size)
       offset += width
     }
+
+    proof round_the_corner(walls, strips, width, index, offset)
 
     // An offcut that's no wider than the overlap is of no use, so a new strip starts the next wall.
     offset = max(offset - wall.leg.length - corner_overlap, 0)
@@ -86,6 +144,10 @@ fn place_strips(walls: [Wall], width: Length) -> List<Strip> {
 // Returns the parts of a strip that need paper, measured down from the ceiling. An opening saves
 // paper only where it takes up the strip's whole width.
 fn bare_parts(room: Room, strip: Strip, width: Length) -> List<Span> {
+  claim every depth in 0..room.survey.height {
+    spans.any_has(result, depth) != is_spared(room, strip, width, depth)
+  }
+
   height = room.survey.height
   holes = room.survey.walls[strip.wall].openings
     .filter(opening => opening.offset <= strip.offset and strip.offset + width <= opening.end())
