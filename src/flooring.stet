@@ -3,6 +3,8 @@
 // The boards form one grid over the whole floor, and each piece is cut from the very part of a
 // board that it takes up in that grid. So joints and printed patterns line up on both sides of an
 // alcove, and an offcut is only reused where it still has the tongue or groove that it needs.
+part proofs/flooring
+
 import ./cutting { CutList, Piece, Stock }
 import ./measure { Length }
 import ./outline { Point, Room, Segment }
@@ -35,6 +37,12 @@ pub data Boards {
 // into the room.
 pub data Floor { rows: List<Span>, boards: CutList }
 
+// Whether the square millimetre that starts at this point is floor. It is if a straight line from
+// there to the outside goes through an odd number of walls.
+spec fn encloses(walls: [Segment], x: Int, y: Int) -> Bool {
+  walls.count(wall => wall.from.x <= x and (wall.from.y <= y) != (wall.to.y <= y)) % 2 == 1
+}
+
 pub fn lay(room: Room, boards: Boards) -> Floor {
   claim if succeeds { result.boards.stock.length == boards.length }
 
@@ -62,25 +70,67 @@ pub fn area(room: Room) -> Int {
 
 data Rectangle { x: Span, y: Span }
 
-// Slices the floor at every corner. In each slice, the floor lies between the first and second
-// walls that cross it, the third and fourth, and so on.
+// Slices the floor at every corner.
 fn rectangles(walls: [Segment]) -> List<Rectangle> {
-  var levels = walls.map(wall => wall.from.y).sorted(), found = List<Rectangle>()
-  levels.dedup()
-  for i in 1..levels.size {
-    y = Span { from: levels[i - 1], to: levels[i] }
-    crossing = walls.filter(wall => (wall.from.y <= y.from) != (wall.to.y <= y.from))
-    sides = crossing.map(wall => wall.from.x).sorted()
-    for pair in sides.chunks(2) {
-      found.push(Rectangle { x: Span { from: pair[0], to: pair[1] }, y })
+  proved require is_loop(walls)
+  claim every x: Int {
+    every y: Int {
+      if encloses(walls, x, y) { is_in_any(result, x, y) }
     }
+  }
+
+  levels = corner_levels(walls)
+  proof floor_is_within_levels(walls, levels)
+  var found = List<Rectangle>()
+  for i in 1..levels.size {
+    invariant levels.is_empty() or is_found_below(walls, found, levels[i - 1])
+
+    y = Span { from: levels[i - 1], to: levels[i] }
+    proof no_corner_between(walls, levels, i)
+    found.append(floor_at(walls, y.from).map(x => Rectangle { x, y }))
   }
 
   found
 }
 
+fn corner_levels(walls: [Segment]) -> List<Int> {
+  claim every wall in walls { result.has(wall.from.y) }
+  claim every j in 0..result.size {
+    every i in 0..j { result[i] < result[j] }
+  }
+
+  var levels = walls.map(wall => wall.from.y).sorted()
+  levels.dedup()
+  levels
+}
+
+// Along a line, the floor lies between the first and second walls that cross it, the third and
+// fourth, and so on.
+fn floor_at(walls: [Segment], y: Int) -> List<Span> {
+  claim every x: Int {
+    if encloses(walls, x, y) { spans.any_has(result, x) }
+  }
+
+  crossing = walls.filter(wall => (wall.from.y <= y) != (wall.to.y <= y))
+  sides = crossing.map(wall => wall.from.x).sorted()
+  parts =
+    List.filled_by(sides.size.ceil_div(2), i => Span { from: sides[2 * i], to: sides[2 * i + 1] })
+  prove every x: Int {
+    if encloses(walls, x, y) { spans.any_has(parts, x) }
+  } by {
+    passed = sides.count(side => side <= x)
+    prove passed == walls.count(wall => wall.from.x <= x and (wall.from.y <= y) != (wall.to.y <= y))
+    count_splits_sorted(sides, x)
+    prove parts[passed / 2].from <= x < parts[passed / 2].to
+  }
+
+  parts
+}
+
 // Mirrors a room that was walked anticlockwise, so that y always leads from wall 1 into the room.
 fn clockwise(room: Room) -> List<Segment> {
+  claim is_loop(result)
+
   walls = room.survey.walls
   inward = if 2 * walls.count(wall => wall.leg.turn is :right) > walls.size { 1 } else { -1 }
   outline.walk(walls).segments.map(wall => Segment {
@@ -90,15 +140,33 @@ fn clockwise(room: Room) -> List<Segment> {
 }
 
 fn transposed(walls: [Segment]) -> List<Segment> {
-  walls.map(wall => Segment {
+  proved require is_loop(walls)
+  claim is_loop(result)
+  claim every x: Int {
+    every y: Int { encloses(result, y, x) == encloses(walls, x, y) }
+  }
+
+  swapped = walls.map(wall => Segment {
     from: Point { x: wall.from.y, y: wall.from.x },
     to: Point { x: wall.to.y, y: wall.to.x },
   })
+
+  prove every x: Int {
+    every y: Int { encloses(swapped, y, x) == encloses(walls, x, y) }
+  } by {
+    either_line_will_do(walls, x, y, walls.size)
+    prove swapped.count(wall => wall.from.x <= y and (wall.from.y <= x) != (wall.to.y <= x))
+      == walls.count(wall => wall.from.y <= y and (wall.from.x <= x) != (wall.to.x <= x))
+  }
+
+  swapped
 }
 
 // ## Rows and pieces
 
 fn place_rows(walls: [Segment], width: Length) -> List<Span> {
+  proved require is_loop(walls)
+
   depths = rectangles(transposed(walls)).map(each => each.x)
   [whole] = spans.merged(depths) else panic("a room is all in one piece")
   grid = grid_without_slivers(depths, Grid { origin: whole.from, pitch: width })
@@ -111,6 +179,8 @@ data Stretch { row: Size, span: Span }
 
 // A row needs boards wherever any of its width is floor. They're notched round corners on site.
 fn stretches_of_rows(walls: [Segment], rows: [Span]) -> List<Stretch> {
+  proved require is_loop(walls)
+
   parts = rectangles(walls)
   var stretches = List<Stretch>()
   for row, y in rows {

@@ -37,8 +37,15 @@ pub fn without(whole: Span, holes: [Span]) -> List<Span> {
 
 // Joins the spans that overlap or touch, and returns them in order.
 pub fn merged(all: [Span]) -> List<Span> {
+  claim every point: Int { any_has(result, point) == any_has(all, point) }
+
   var joined = List<Span>()
-  for span in all.sorted_by(each => each.from) {
+  sorted = all.sorted_by(each => each.from)
+  for done, span in sorted {
+    invariant every point: Int { any_has(joined, point) == any_has(sorted[..done], point) }
+    invariant joined.is_empty()
+      or (done > 0 and joined[joined.size - 1].from <= sorted[done - 1].from)
+
     if joined.last() is some(last) and span.from <= last.to {
       joined[joined.size - 1] = Span { from: last.from, to: max(last.to, span.to) }
     } else {
