@@ -37,14 +37,49 @@ pub data Boards {
 // into the room.
 pub data Floor { rows: List<Span>, boards: CutList }
 
+// ## What it means to be floored
+
 // Whether the square millimetre that starts at this point is floor. It is if a straight line from
 // there to the outside goes through an odd number of walls.
 spec fn encloses(walls: [Segment], x: Int, y: Int) -> Bool {
   walls.count(wall => wall.from.x <= x and (wall.from.y <= y) != (wall.to.y <= y)) % 2 == 1
 }
 
+// Whether a piece lies over the point that's this far along the rows, and this far across them.
+spec fn is_boarded(rows: [Span], pieces: [Piece], lengthways: Int, sideways: Int) -> Bool {
+  any i, row in rows {
+    row.from <= sideways < row.to and has_board(pieces, i, lengthways)
+  }
+}
+
+spec fn has_board(pieces: [Piece], row: Int, at: Int) -> Bool {
+  any piece in pieces { piece.run == row and 0 <= at - piece.from < piece.length }
+}
+
+// ## Laying
+
 pub fn lay(room: Room, boards: Boards) -> Floor {
-  claim if succeeds { result.boards.stock.length == boards.length }
+  claim if succeeds {
+    result.boards.stock.length == boards.length and result.boards.stock.kerf == 3
+  }
+
+  claim if succeeds {
+    every row in result.rows { row.to - row.from <= boards.width }
+  }
+
+  // Every square millimetre inside the outline is under a piece, in rows that run the chosen way.
+  claim if succeeds {
+    every x: Int {
+      every y: Int {
+        if encloses(clockwise(room), x, y) {
+          match boards.direction {
+            :along => is_boarded(result.rows, result.boards.pieces(), x, y)
+            :across => is_boarded(result.rows, result.boards.pieces(), y, x)
+          }
+        }
+      }
+    }
+  }
 
   walls = match boards.direction {
     :along => clockwise(room)
@@ -52,10 +87,24 @@ pub fn lay(room: Room, boards: Boards) -> Floor {
   }
 
   rows = place_rows(walls, boards.width)
-  var pieces = place_pieces(stretches_of_rows(walls, rows), boards)
+  stretches = stretches_of_rows(walls, rows)
+  var pieces = place_pieces(stretches, boards)
 
   // The heads of boards are cut first, so that their tails are left for the starts of rows.
   pieces.sort_by(piece => (piece.phase, -piece.length))
+  prove are_laid(stretches, pieces)
+  prove every x: Int {
+    every y: Int {
+      if encloses(walls, x, y) { is_boarded(rows, pieces, x, y) }
+    }
+  } by {
+    prove spans.any_has(rows, y)
+    if rows.find_where(row => row.from <= y < row.to) is some(row) {
+      prove is_in_a_stretch(stretches, row, x)
+      prove has_board(pieces, row, x)
+    }
+  }
+
   stock = Stock { length: boards.length, repeat: boards.length, kerf: cutting.saw_kerf }
   Floor { rows, boards: cutting.cut_all(stock, pieces) }
 }
@@ -129,7 +178,11 @@ fn floor_at(walls: [Segment], y: Int) -> List<Span> {
 
 // Mirrors a room that was walked anticlockwise, so that y always leads from wall 1 into the room.
 fn clockwise(room: Room) -> List<Segment> {
-  claim is_loop(result)
+  // The claim on `lay` finds the outline with this function, so it needs one of its own.
+  claim result.size == room.survey.walls.size and is_loop(result)
+  claim every i, wall in result { wall.from.x == outline.progress(room.survey.walls, i, 0) }
+  claim (every i, wall in result { wall.from.y == outline.progress(room.survey.walls, i, 1) })
+    or (every i, wall in result { wall.from.y == -outline.progress(room.survey.walls, i, 1) })
 
   walls = room.survey.walls
   inward = if 2 * walls.count(wall => wall.leg.turn is :right) > walls.size { 1 } else { -1 }
@@ -166,8 +219,27 @@ fn transposed(walls: [Segment]) -> List<Segment> {
 
 fn place_rows(walls: [Segment], width: Length) -> List<Span> {
   proved require is_loop(walls)
+  claim if succeeds {
+    every row in result { row.to - row.from <= width }
+  }
+
+  claim if succeeds {
+    every x: Int {
+      every y: Int {
+        if encloses(walls, x, y) { spans.any_has(result, y) }
+      }
+    }
+  }
 
   depths = rectangles(transposed(walls)).map(each => each.x)
+  prove every x: Int {
+    every y: Int {
+      if encloses(walls, x, y) { spans.any_has(depths, y) }
+    }
+  } by {
+    prove is_in_any(rectangles(transposed(walls)), y, x)
+  }
+
   [whole] = spans.merged(depths) else panic("a room is all in one piece")
   grid = grid_without_slivers(depths, Grid { origin: whole.from, pitch: width })
   cutting.check_quota(grid.count(whole))
@@ -180,19 +252,34 @@ data Stretch { row: Size, span: Span }
 // A row needs boards wherever any of its width is floor. They're notched round corners on site.
 fn stretches_of_rows(walls: [Segment], rows: [Span]) -> List<Stretch> {
   proved require is_loop(walls)
+  claim if succeeds { cover_rows(walls, rows, result) }
 
   parts = rectangles(walls)
   var stretches = List<Stretch>()
   for row, y in rows {
-    touched = parts.filter(each => each.y.from < y.to and y.from < each.y.to)
-    for span in spans.merged(touched.map(each => each.x)) { stretches.push(Stretch { row, span }) }
+    invariant cover_rows(walls, rows[..row], stretches)
+
+    stretches.append(floor_touching(parts, y).map(span => Stretch { row, span }))
     cutting.check_quota(stretches.size)
   }
 
   stretches
 }
 
+fn floor_touching(parts: [Rectangle], row: Span) -> List<Span> {
+  claim every x: Int {
+    every y in row.from..row.to {
+      if is_in_any(parts, x, y) { spans.any_has(result, x) }
+    }
+  }
+
+  touched = parts.filter(each => each.y.from < row.to and row.from < each.y.to)
+  spans.merged(touched.map(each => each.x))
+}
+
 fn place_pieces(stretches: [Stretch], boards: Boards) -> List<Piece> {
+  claim if succeeds { are_laid(stretches, result) }
+
   // With each row slid back by its stagger, all the joints fall on one grid.
   slid = stretches.map(stretch => {
     back = stagger(boards, stretch.row)
@@ -202,17 +289,17 @@ fn place_pieces(stretches: [Stretch], boards: Boards) -> List<Piece> {
   joints = grid_without_slivers(slid, Grid { origin: slid[0].from, pitch: boards.length })
 
   var pieces = List<Piece>()
-  for Stretch { row, span } in stretches {
+  for done, Stretch { row, span } in stretches {
+    invariant are_laid(stretches[..done], pieces)
+
     grid = Grid { ..joints, origin: joints.origin + stagger(boards, row) }
     cutting.check_quota(pieces.size + grid.count(span))
-    for each in grid.split(span) {
-      pieces.push(Piece {
-        run: row,
-        from: each.from,
-        length: each.length(),
-        phase: grid.phase(each.from),
-      })
-    }
+    pieces.append(grid.split(span).map(each => Piece {
+      run: row,
+      from: each.from,
+      length: each.length(),
+      phase: grid.phase(each.from),
+    }))
   }
 
   pieces
@@ -225,6 +312,8 @@ fn stagger(boards: Boards, row: Size) -> Int {
 // Keeps the usual grid unless it leaves less than a quarter of a board against some wall. Then it
 // slides the grid to whichever wall, or point halfway between two, leaves the most.
 fn grid_without_slivers(between_walls: [Span], usual: Grid) -> Grid {
+  claim result.pitch == usual.pitch
+
   if 4 * thinnest(between_walls, usual) >= usual.pitch { return usual }
 
   var edges = List<Int>()

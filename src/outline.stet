@@ -18,7 +18,7 @@ spec fn facing(walls: [Wall], count: Int) -> Int {
 }
 
 // How far the first `count` walls have taken the worker in one direction, less the way back.
-spec fn progress(walls: [Wall], count: Int, direction: Int) -> Int {
+pub spec fn progress(walls: [Wall], count: Int, direction: Int) -> Int {
   if not (1 <= count <= walls.size) { return 0 }
   before = progress(walls, count - 1, direction)
   if facing(walls, count - 1) == direction { return before + walls[count - 1].leg.length }

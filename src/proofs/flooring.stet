@@ -77,3 +77,28 @@ proof fn either_line_will_do(walls: [Segment], x: Int, y: Int, count: Int) {
 
   if count > 0 { either_line_will_do(walls, x, y, count - 1) }
 }
+
+// ## Rows and pieces
+
+spec fn is_in_a_stretch(stretches: [Stretch], row: Int, x: Int) -> Bool {
+  any stretch in stretches {
+    stretch.row == row and stretch.span.from <= x < stretch.span.to
+  }
+}
+
+// All the floor in these rows is in one stretch or another.
+spec fn cover_rows(walls: [Segment], rows: [Span], stretches: [Stretch]) -> Bool {
+  every i, row in rows {
+    every x: Int {
+      every y in row.from..row.to {
+        if encloses(walls, x, y) { is_in_a_stretch(stretches, i, x) }
+      }
+    }
+  }
+}
+
+spec fn are_laid(stretches: [Stretch], pieces: [Piece]) -> Bool {
+  every stretch in stretches {
+    every x in stretch.span.from..stretch.span.to { has_board(pieces, stretch.row, x) }
+  }
+}
