@@ -49,6 +49,7 @@ pub fn Job.prompt(self) -> Text {
 }
 
 pub fn Job.set_height(edit self, height: Length) {
+  claim succeeds == survey.fit_under(old @survey.walls, height)
   claim if succeeds {
     @survey.height == height and @survey.walls == old @survey.walls and @chosen == old @chosen
   }

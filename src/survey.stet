@@ -66,12 +66,15 @@ pub fn Survey.new(height: Length) -> Survey {
   Survey { height }
 }
 
-pub fn Survey.set_height(edit self, height: Length) {
-  // A height is refused only if it would cut through an opening.
-  claim succeeds == every wall in old @walls {
+// A height is refused only if it would cut through an opening.
+pub spec fn fit_under(walls: [Wall], height: Length) -> Bool {
+  every wall in walls {
     every opening in wall.openings { opening.sill + opening.height <= height }
   }
+}
 
+pub fn Survey.set_height(edit self, height: Length) {
+  claim succeeds == fit_under(old @walls, height)
   claim if succeeds { @height == height and @walls == old @walls } else { self == old self }
 
   for wall in @walls {
