@@ -97,12 +97,6 @@ pub fn lay(room: Room, boards: Boards) -> Floor {
     every y: Int {
       if encloses(walls, x, y) { is_boarded(rows, pieces, x, y) }
     }
-  } by {
-    prove spans.any_has(rows, y)
-    if rows.find_where(row => row.from <= y < row.to) is some(row) {
-      prove is_in_a_stretch(stretches, row, x)
-      prove has_board(pieces, row, x)
-    }
   }
 
   stock = Stock { length: boards.length, repeat: boards.length, kerf: cutting.saw_kerf }
@@ -208,8 +202,6 @@ fn transposed(walls: [Segment]) -> List<Segment> {
     every y: Int { encloses(swapped, y, x) == encloses(walls, x, y) }
   } by {
     either_line_will_do(walls, x, y, walls.size)
-    prove swapped.count(wall => wall.from.x <= y and (wall.from.y <= x) != (wall.to.y <= x))
-      == walls.count(wall => wall.from.y <= y and (wall.from.x <= x) != (wall.to.x <= x))
   }
 
   swapped
@@ -232,14 +224,6 @@ fn place_rows(walls: [Segment], width: Length) -> List<Span> {
   }
 
   depths = rectangles(transposed(walls)).map(each => each.x)
-  prove every x: Int {
-    every y: Int {
-      if encloses(walls, x, y) { spans.any_has(depths, y) }
-    }
-  } by {
-    prove is_in_any(rectangles(transposed(walls)), y, x)
-  }
-
   [whole] = spans.merged(depths) else panic("a room is all in one piece")
   grid = grid_without_slivers(depths, Grid { origin: whole.from, pitch: width })
   cutting.check_quota(grid.count(whole))

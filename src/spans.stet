@@ -80,7 +80,6 @@ pub fn Grid.split(self, span: Span) -> List<Span> {
 
   prove every point in span.from..span.to { any_has(parts, point) } by {
     i = (point - first_line) / @pitch
-    prove 0 <= i < parts.size
     prove parts[i].from <= point < parts[i].to
   }
 

@@ -50,7 +50,6 @@ pub fn fit(room: Room, stock_length: Length) -> CutList {
 
     stretches = between_doorways(wall)
     for done, stretch in stretches {
-      invariant nothing_is_bare(room.survey.walls[..index], pieces)
       invariant every each in stretches[..done] {
         every x in each.from..each.to { is_skirted(pieces, index, x) }
       }

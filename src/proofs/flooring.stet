@@ -1,5 +1,8 @@
-// Why no floor is left bare.
+// Why no floor is left bare: each point inside the outline is in a rectangle, each rectangle's
+// share of a row is in a stretch, and each stretch is filled with pieces.
 part of flooring
+
+// ## The shape of the floor
 
 // Each wall runs along x or y, and ends where the next begins.
 spec fn is_loop(walls: [Segment]) -> Bool {
@@ -57,9 +60,6 @@ proof fn no_corner_between(walls: [Segment], levels: [Int], i: Int) {
   }
 
   prove every wall in walls { levels.has(wall.to.y) }
-  prove every level in levels { level <= levels[i - 1] or levels[i] <= level }
-  prove every wall in walls { wall.from.y <= levels[i - 1] or levels[i] <= wall.from.y }
-  prove every wall in walls { wall.to.y <= levels[i - 1] or levels[i] <= wall.to.y }
 }
 
 // Lines from a point along x and along y fence off a quarter of the plane. The walk crosses that

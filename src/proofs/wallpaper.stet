@@ -2,11 +2,6 @@
 // opening.
 part of wallpaper
 
-proof fn later_is_further(walls: [Wall], earlier: Int, later: Int) {
-  require 0 <= earlier < later <= walls.size
-  claim distance_to(walls, earlier) + walls[earlier].leg.length <= distance_to(walls, later)
-}
-
 // Whether one opening takes up the strip's whole width at this depth.
 spec fn is_spared(room: Room, strip: Strip, width: Int, depth: Int) -> Bool {
   strip.wall < room.survey.walls.size and any opening in room.survey.walls[strip.wall].openings {
@@ -21,11 +16,6 @@ proof fn spared_is_open(room: Room, strip: Strip, width: Int, wall: Int, x: Int,
   require 0 <= wall < room.survey.walls.size, 0 <= x < room.survey.walls[wall].leg.length
   require reaches(room.survey.walls, strip, width, wall, x)
   claim if is_spared(room, strip, width, depth) { is_open(room, room.survey.walls[wall], x, depth) }
-
-  if is_spared(room, strip, width, depth) {
-    if wall < strip.wall { later_is_further(room.survey.walls, wall, strip.wall) }
-    if strip.wall < wall { later_is_further(room.survey.walls, strip.wall, wall) }
-  }
 }
 
 spec fn is_reached(walls: [Wall], strips: [Strip], width: Int, wall: Int, x: Int) -> Bool {
@@ -48,9 +38,7 @@ proof fn round_the_corner(walls: [Wall], strips: [Strip], width: Int, wall: Int,
   claim is_reached_up_to(walls, strips, width, wall + 1, end - walls[wall].leg.length - 20)
 
   lost = walls[wall].leg.length + 20
-  prove every x in 0..end - lost { is_reached(walls, strips, width, wall + 1, x) } by {
-    prove is_reached(walls, strips, width, wall, x + lost)
-  }
+  prove every x in 0..end - lost { is_reached(walls, strips, width, wall + 1, x) }
 }
 
 // The first `count` strips have paper from ceiling to floor, except where they're spared.
@@ -77,10 +65,8 @@ proof fn hung_strips_leave_nothing_bare(room: Room, strips: [Strip], width: Int,
       }
     }
   } by {
-    prove is_reached(walls, strips, width, index, x)
     if strips.find_where(strip => reaches(walls, strip, width, index, x)) is some(i) {
       spared_is_open(room, strips[i], width, index, x, depth)
-      prove is_spared(room, strips[i], width, depth) or has_paper(pieces, i, depth)
     }
   }
 }
