@@ -93,6 +93,11 @@ test "check says whether the outline closes" {
     == "ERR open: the walls miss the start by 0 mm along wall 1, and 100 mm across it"
 }
 
+test "check says when only the last turn is wrong" {
+  var worker = after("{rectangle}\nfix 4 3000 left")
+  expect worker.status("check") == "ERR open: the last turn doesn't lead into wall 1"
+}
+
 const figure_of_eight = """
   height 2400
   wall 2m right
@@ -150,7 +155,7 @@ test "the finishes are planned again for a room that has changed" {
   var worker = after("{rectangle}\n{finishes}\nheight 4m\ncheck")
   expect worker.respond("estimate").contains("paper: 14 rolls")
   for line in ["height 9.4m", "check"] { expect worker.status(line).starts_with("OK") }
-  expect worker.status("estimate")
+  expect worker.status(each("estimate", "plan paper"))
     == "ERR short: the paper has to give 9500 mm in one piece, and only 9411 mm can be relied on"
 }
 
