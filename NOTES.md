@@ -12,7 +12,7 @@
 3. Every strip or piece comes whole out of one roll, board or length, and no two need the same part of it.
 4. The pattern lines up from one strip to the next.
 5. I buy whole packs and rolls: enough for the plan, and none that it leaves unopened.
-6. The plans leave no floor or wall bare.
+6. The plans leave no floor or wall bare, and no gap in the skirting but a doorway.
 7. A line that's refused costs me none of my measurements.
 
 ## Other rules
@@ -28,5 +28,5 @@
 - The floor starts with a whole board, unless that leaves under a quarter of one against some wall. Then the rows or joints are slid to leave more, where they can be.
 - Skirting stops at any opening that reaches the floor. Each piece is cut 50 mm over.
 - Paper goes on every wall, in the order walked, and loses 20 mm to an overlap at each corner. Sideways, the pattern needn't meet at the corner where it started.
-- Each piece of paper has 50 mm over at both ends. An opening saves paper only in strips that lie wholly within its width.
+- Each piece of paper has 50 mm over at both ends. An opening saves paper only in strips that lie wholly within its width. A strip that needs no paper keeps its number, and is left out of the plan.
 - Each roll is taken to lose almost one repeat at its start. Positions on a roll are from the first time that the fitter's chosen motif appears.
