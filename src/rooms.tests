@@ -1,5 +1,4 @@
 // Rooms for the other tests to use.
-import arrays
 import random
 import ./measure { Length }
 import ./outline { Point, Room }
@@ -185,9 +184,12 @@ fn cut_openings(edit rng: random.Rng, length: Length, ceiling: Length) -> List<O
 // The same room for each seed, with sizes such as a real one has.
 pub fn drawn(seed: u32) -> Site {
   var rng = random.new(seed)
+  var columns: [Side; 6] = [1; 6], rows: [Side; 5] = [1; 5]
+  for edit side in columns { side = 1 + rng.below(1_500) }
+  for edit side in rows { side = 1 + rng.below(1_500) }
   Sketch {
-    columns: arrays.map([0; 6], _ => Side(1 + rng.below(1_500))),
-    rows: arrays.map([0; 5], _ => Side(1 + rng.below(1_500))),
+    columns,
+    rows,
     height: 2_000 + rng.below(2_000),
     is_mirrored: rng.below(2) == 0,
     seed,
