@@ -1,0 +1,71 @@
+// A worker gets the room back when a busy server hangs up. A simulated server has no memory limit,
+// and its work takes no time, so this needs the built one.
+import exec
+import net
+import settings
+
+// Returns what arrives, until it includes `wanted` or the server hangs up.
+fn read_until(client: net.Conn, wanted: Str) -> Text {
+  var received = List<u8>()
+  while not received.contains(wanted) and client.next() is some(chunk) { received.extend(chunk) }
+  received.utf8_lossy()
+}
+
+// With 32 MB, the server works on one reply at a time, so these large plans keep others waiting.
+fn keep_busy(port: net.Port) -> List<net.Conn> {
+  room = "height 2400\n{"wall 70m right\n".repeat(4)}check\nfloor 1300 200 8\n"
+  clients = List.filled_by(16, _ => net.connect("127.0.0.1", port))
+  for client in clients { client.add("{room}{"plan floor\n".repeat(20)}".bytes) }
+  _ = read_until(clients[0], "OK floor:")
+  clients
+}
+
+fn start_server(port: net.Port, memory: Setting) -> exec.Child {
+  program = Env.get("PROGRAM") else panic("PROGRAM isn't set")
+  command = exec.any_program(program, ["--listen", "127.0.0.1:{port}"])
+  limit = exec.EnvVar { name: "STET_MEMORY", value: memory }
+  :started(server) = exec.start(command, exec.Start { output: :pipe, settings: [limit] })
+    else panic("the server didn't start")
+  if Exec.stream(server, :output)?.next() is none { panic("the server didn't start") }
+  server
+}
+
+fn check_failed_wait_for_memory(port: net.Port) {
+  server = start_server(port, "32M")
+  worker = net.connect("127.0.0.1", port)
+  worker.add("height 2400\nwall 4000 left\n".bytes)
+  _ = read_until(worker, "? wall 2:")
+  others = keep_busy(port)
+
+  // The wait for memory would last 30 s, but it ends at once when the worker stops sending.
+  worker.add("show\n".bytes)
+  Net.shutdown(worker)
+  goodbye = read_until(worker, "BYE the server is full\n")
+  if not goodbye.ends_with("  new\n  height 2400\n  wall 4000 left\nBYE the server is full\n") {
+    panic("with {others.size} others waiting, the worker got {goodbye}")
+  }
+
+  _ = exec.stop(server, :term, 10s)
+}
+
+// The worker has sent more work than can be done in the time that a shutdown allows.
+fn check_shutdown(port: net.Port) {
+  server = start_server(port, "1G")
+  worker = net.connect("127.0.0.1", port)
+  walls = "wall 70000 right\n".repeat(4)
+  worker.add("height 2400\n{walls}check\n{"floor 1300 200 8\n".repeat(1_000)}".bytes)
+  _ = read_until(worker, "OK floor:")
+  _ = exec.stop(server, :term, 10s)
+
+  goodbye = read_until(worker, "BYE the server is stopping\n")
+  exported = "  new\n  height 2400\n{"  wall 70000 right\n".repeat(4)}"
+  if not goodbye.ends_with("{exported}BYE the server is stopping\n") {
+    panic("the worker got {goodbye.last_bytes(200)}")
+  }
+}
+
+fn main() {
+  port = settings.port("PORT") else panic("PORT isn't set")
+  check_failed_wait_for_memory(port)
+  check_shutdown(port)
+}
