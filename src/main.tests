@@ -77,17 +77,20 @@ test "a shutdown doesn't wait for an idle client" {
   })
 }
 
-test "the server hands back the measurements before it hangs up" {
+test "the server hands back the measurements before it hangs up, wherever the worker has got to" {
   is_stopping = each(true, false)
+  unfinished = each("", "wall 3", "x".repeat(1_025), "x".repeat(100_000))
   with_server(() => {
-    _ = send("ann", "height 2.4m\nwall 4m right\n")
+    _ = send("ann", "height 2.4m\nwall 4m right\n{unfinished}")
     if is_stopping { send_sigterm() } else { wait(3h) }
-    expect receive("ann").starts_with("""
+    why = if is_stopping { "the server is stopping" } else { "you've been silent for too long" }
+    expect receive("ann") == """
       OK paste these lines to enter the room again
         new
         height 2400
         wall 4000 right
-      BYE
-      """)
+      BYE {why}
+
+      """
   })
 }

@@ -3,6 +3,7 @@
 import exec
 import net
 import settings
+import tasks
 
 // Returns what arrives, until it includes `wanted` or the server hangs up.
 fn read_until(client: net.Conn, wanted: Str) -> Text {
@@ -48,24 +49,48 @@ fn check_failed_wait_for_memory(port: net.Port) {
   _ = exec.stop(server, :term, 10s)
 }
 
-// The worker has sent more work than can be done in the time that a shutdown allows.
-fn check_shutdown(port: net.Port) {
-  server = start_server(port, "1G")
-  worker = net.connect("127.0.0.1", port)
+// The workers have sent more than can be done in the time that a shutdown allows. So it finds them
+// being worked on, waiting for a core or for memory, or reading a reply.
+fn check_shutdown(port: net.Port, memory: Setting, count: Size) {
+  server = start_server(port, memory)
+  workers = List.filled_by(count, _ => net.connect("127.0.0.1", port))
   walls = "wall 70000 right\n".repeat(4)
-  worker.add("height 2400\n{walls}check\n{"floor 1300 200 8\n".repeat(1_000)}".bytes)
-  _ = read_until(worker, "OK floor:")
-  _ = exec.stop(server, :term, 10s)
-
-  goodbye = read_until(worker, "BYE the server is stopping\n")
-  exported = "  new\n  height 2400\n{"  wall 70000 right\n".repeat(4)}"
-  if not goodbye.ends_with("{exported}BYE the server is stopping\n") {
-    panic("the worker got {goodbye.last_bytes(200)}")
+  for worker in workers {
+    worker.add("height 2400\n{walls}check\n".bytes)
+    _ = read_until(worker, "? finishes:")
   }
+
+  for worker in workers {
+    worker.add("floor 1300 200 8\nplan floor\n".repeat(500).bytes)
+  }
+
+  (goodbyes, _) = tasks.all(
+    () => tasks.map(workers, worker => last_words(worker)),
+    () => {
+      _ = tasks.sleep(300ms)
+      exec.stop(server, :term, 10s)
+    },
+  )
+
+  exported = "  new\n  height 2400\n{"  wall 70000 right\n".repeat(4)}"
+  for goodbye in goodbyes {
+    if not goodbye.ends_with("{exported}BYE the server is stopping\n") {
+      panic("with {memory} of memory, one of {count} workers got {goodbye}")
+    }
+  }
+}
+
+// Returns the end of what arrives before the server hangs up.
+fn last_words(client: net.Conn) -> Text {
+  var received = List<u8>()
+  while client.next() is some(chunk) { received = concat([received.last_items(200), chunk]) }
+  received.last_items(200).utf8_lossy()
 }
 
 fn main() {
   port = settings.port("PORT") else panic("PORT isn't set")
   check_failed_wait_for_memory(port)
-  check_shutdown(port)
+  check_shutdown(port, "1G", 1)
+  check_shutdown(port, "1G", 60)
+  check_shutdown(port, "64M", 20)
 }
