@@ -42,7 +42,7 @@ fn converse(edit connection: listener.Connection, edit conversation: Dialogue) {
   while not conversation.is_over {
     connection.mark_idle()  // A shutdown doesn't wait for a connection that is between requests.
     line = connection.read_line(max_line_size) catch :too_long {
-      connection.skip_line()
+      discard_line(edit connection)
       refusal = reply.refused("limit", "a line can have {max_line_size} bytes")
       connection.send(conversation.with_prompt(refusal))
       continue
@@ -52,18 +52,39 @@ fn converse(edit connection: listener.Connection, edit conversation: Dialogue) {
   }
 }
 
+// The listener's own skip_line won't let anything be sent once it's been interrupted, and the room
+// would then be lost.
+fn discard_line(edit connection: listener.Connection) {
+  loop {
+    if connection.buffered().find('\n') is some(end) { return connection.skip(end + 1) }
+    connection.skip(connection.buffered_size())
+    connection.fill_buffer()
+  }
+}
+
 // A large plan takes a tenth of a second, so it's worked out where it can't hold up other workers.
+// A shutdown drops the line unanswered, which leaves its time for handing the room back.
 fn answer(edit connection: listener.Connection, edit conversation: Dialogue, line: [u8]) {
   connection.flush()
   connection.reserve_memory(memory_for_a_reply)
-  (next, text) = cores.compute(() => {
-    var draft = copy conversation
-    response = draft.respond(line)
-    (draft, response)
-  }) else fail listener.EndReason.aborted
+  (next, text) = tasks.cancel_when(() => work_out(conversation, line), wait_for_shutdown)
+    else fail listener.EndReason.draining
 
   conversation = next
   connection.send(text)
+}
+
+// Returns none if it's canceled.
+fn work_out(conversation: Dialogue, line: [u8]) -> (Dialogue, Text)? {
+  cores.compute(() => {
+    var draft = copy conversation
+    response = draft.respond(line)
+    (draft, response)
+  })
+}
+
+fn wait_for_shutdown() {
+  while not listener.is_draining() and tasks.sleep(100ms) is :woke {}
 }
 
 // The listener calls this whenever a connection ends, unless handle_connection returned normally.
