@@ -26,6 +26,14 @@ test "the first hint names the slip" {
   expect hints_for(legs)[0] == "hint: {expected}"
 }
 
+test "a wall that's measured a second time is named" {
+  (legs, expected) = each(
+    ("4000r 3000r 4000r 3000r 4000r", "delete 5"),
+    ("4000r 3000r 3002r 4000r 3000r", "delete 3"),
+  )
+  expect hints_for(legs).first() == "hint: was a wall entered twice? {expected}"
+}
+
 test "tape error is closed by lengthening, and doesn't hide a blunder" {
   expect hints_for("4004r 3000r 4000r 3020r")
     == ["hint: is it just tape error? fix 3 4004 right; fix 2 3020 right"]
