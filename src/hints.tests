@@ -1,5 +1,5 @@
 import ./describe
-import ./rooms
+import ./rooms { Sketch }
 
 fn hints_for(legs: Str) -> List<Text> {
   suggest(rooms.measured(legs)).map(hint => describe.hint(hint))
@@ -67,6 +67,64 @@ test "whichever length is misread, one of the hints is the truth" {
   var measured = truth
   measured.correct(resized(truth, wall, truth.walls[wall].leg.length + each(-1000, -50, 21, 3000)))
   expect suggest(measured).any(hint => corrected(measured, hint.corrections) == truth)
+}
+
+type Slip = wrong_turn | misread | missed | measured_twice | walked_past_the_start
+
+type TapeError = Int where -20 <= it <= 20
+
+// What the worker enters, having made this slip at this wall.
+fn Slip.made_in(self, take legs: List<Leg>, wall: Size, error: TapeError) -> List<Leg> {
+  match self {
+    :wrong_turn => legs[wall].turn = if legs[wall].turn is :left { :right } else { :left }
+    :misread => legs[wall].length += 500
+    :missed => _ = legs.remove(wall)
+    :measured_twice => legs.insert(wall + 1, measured_again(legs[wall], error))
+    :walked_past_the_start => legs.push(measured_again(legs[0], error))
+  }
+
+  legs
+}
+
+fn measured_again(leg: Leg, error: TapeError) -> Leg {
+  Leg { ..leg, length: max(leg.length + error, 1) }
+}
+
+// Some hint leads back to the real room, give or take tape error, unless five others come first.
+fn check_is_hinted(site: rooms.Site, slip: Slip, wall: Size, error: TapeError) {
+  truth = site.walls.map(each => each.leg)
+  var measured = Survey(site.height)
+  for i, leg in slip.made_in(truth, wall % truth.size, error) { measured.correct(:insert(i, leg)) }
+
+  hints = suggest(measured)
+  expect hints.size == 5 or hints.any(hint => {
+    var mended = copy measured
+    for correction in hint.corrections { mended.correct(correction) }
+    is_about(mended.walls.map(each => each.leg), truth)
+  })
+}
+
+fn is_about(legs: [Leg], truth: [Leg]) -> Bool {
+  if legs.size != truth.size { return false }
+  for i, leg in legs {
+    if leg.turn != truth[i].turn or (leg.length - truth[i].length).abs() > 20 { return false }
+  }
+
+  true
+}
+
+test "one slip at any wall of any room is among the hints" (
+  sketch: Sketch,
+  slip: Slip,
+  wall: Size,
+  error: TapeError,
+) {
+  check_is_hinted(sketch.site(), slip, wall, error)
+}
+
+test "each slip is among the hints in ordinary rooms" {
+  seed = each(0..21)
+  check_is_hinted(rooms.drawn(u32(seed)), each(Slip.all), seed, [0, -20, 20][seed % 3])
 }
 
 test "any hint, once followed, gives a sound outline" (legs: List<Leg>) {
