@@ -136,9 +136,12 @@ fn wall_guesses(measured: Survey) -> List<Hint> {
   var guesses = List<Hint>()
   if measured.walls.size % 2 == 0 { return guesses }
   for i in 1..measured.walls.size {
-    if measured.walls[i].leg != measured.walls[i - 1].leg { continue }
-    extra = if measured.walls[i].openings.is_empty() { i } else { i - 1 }
-    guesses.push(Hint { mistake: :entered_twice, corrections: [:delete(extra)] })
+    if entered_twice(measured, i - 1, i) is some(guess) { guesses.push(guess) }
+  }
+
+  // A worker who walks on past the start enters wall 1 again.
+  if entered_twice(measured, 0, measured.walls.size - 1) is some(guess) {
+    guesses.push_unique(guess)
   }
 
   // The last wall is the easiest to forget.
@@ -154,6 +157,14 @@ fn wall_guesses(measured: Survey) -> List<Hint> {
   }
 
   guesses
+}
+
+// Two readings of one wall may differ by tape error. The second is dropped, unless it has openings.
+fn entered_twice(measured: Survey, first: Size, second: Size) -> Hint? {
+  (a, b) = (measured.walls[first].leg, measured.walls[second].leg)
+  if a.turn != b.turn or (a.length - b.length).abs() > max_tape_error { return none }
+  extra = if measured.walls[second].openings.is_empty() { second } else { first }
+  Hint { mistake: :entered_twice, corrections: [:delete(extra)] }
 }
 
 fn length_guesses(measured: Survey) -> List<Hint> {
