@@ -61,6 +61,25 @@ test "a wall isn't suspected of being too short for its own door" {
     == ["hint: was a length misread? fix 3 4100 right"]
 }
 
+test "a wrong length is still suspected when the likeliest reading wouldn't fit" {
+  // Wall 1 is really 3153 mm. With its digits swapped back it's 3150, which would cut the door.
+  var measured = rooms.measured("3510r 3000r 3153r 3000r")
+  measured.add_opening(0, survey.Opening {
+    kind: :door,
+    offset: 2353,
+    width: 800,
+    height: 2000,
+    sill: 0,
+  })
+
+  expect suggest(measured).map(hint => describe.hint(hint))[0]
+    == "hint: are two digits swapped? fix 1 3153 right"
+
+  // Wall 12 is really 60 mm. In another unit it's 56, and the outline would cross itself.
+  expect hints_for("1r 1l 2r 63r 1r 1l 1l 1r 2r 1l 1r 560r 1r 57l 1l 58l 1r 1r 1l 1r")
+    .has("hint: is a length in the wrong unit? fix 12 60 right")
+}
+
 test "whichever length is misread, one of the hints is the truth" {
   truth = rooms.measured(rooms.l_shape)
   wall = each(0..6)
