@@ -20,7 +20,7 @@
 - Changing a wall or the height, or entering a wall, calls for another `check`. The chosen finishes stay, and are planned afresh. `new` forgets them.
 - A shutdown doesn't wait for lines that haven't been answered. The export has every measurement that got an `OK`, and no others.
 - Adding or correcting a wall steps out of the one that was entered.
-- There are at most five hints. A gap of up to 20 mm each way is put down to tape error, and that hint only ever lengthens walls.
+- There are at most five hints. A gap of up to 20 mm each way is put down to tape error, and that hint only ever lengthens walls. A hint about a wrong length gives the one that closes the outline, which may differ from the tape by that much.
 - A room that closes gets a warning if every wall is under 1 m, or its ceiling is under 1.5 m or over 6 m.
 - If any chosen finish can't be planned, there's no estimate at all.
 - A saw cut takes 3 mm from boards and skirting.

@@ -191,28 +191,24 @@ fn suspect_lengths(measured: Survey, walls: [Size]) -> List<Hint> {
   for wall in walls.sorted_by(i => -shortfall(path, i)) {
     if shortfall(path, wall).abs() <= max_tape_error { continue }
     needed = closing_length(measured, path, wall) else continue
-    (mistake, meant) = explain_length(measured.walls[wall].leg.length, needed)
-    guesses.push(Hint { mistake, corrections: [resized(measured, wall, meant)] })
+    mistake = explain_length(measured.walls[wall].leg.length, needed)
+    guesses.push(Hint { mistake, corrections: [resized(measured, wall, needed)] })
   }
 
   likeliest_first(guesses)
 }
 
-// Returns the slip that could have turned about `needed` into `entered`, and the length meant.
-fn explain_length(entered: Length, needed: Length) -> (Mistake, Length) {
+// Returns the slip that could have turned about `needed` into `entered`.
+fn explain_length(entered: Length, needed: Length) -> Mistake {
   // A slip has to account for nine tenths of the difference, or it's just a coincidence.
   leeway = min(max_tape_error, (needed - entered).abs() / 10)
-  if near(in_other_units(entered), needed, leeway) is some(meant) { return (:wrong_unit, meant) }
-  if near(with_digits_swapped(entered), needed, leeway) is some(meant) {
-    return (:swapped_digits, meant)
-  }
-
-  (:misread, needed)
+  if any_is_near(in_other_units(entered), needed, leeway) { return :wrong_unit }
+  if any_is_near(with_digits_swapped(entered), needed, leeway) { return :swapped_digits }
+  :misread
 }
 
-fn near(readings: [Int], needed: Length, leeway: Int) -> Length? {
-  nearest = try readings.min_by(reading => (reading - needed).abs())
-  if (nearest - needed).abs() <= leeway { Length.of(nearest) } else { none }
+fn any_is_near(readings: [Int], needed: Length, leeway: Int) -> Bool {
+  readings.any(reading => (reading - needed).abs() <= leeway)
 }
 
 fn in_other_units(length: Length) -> List<Int> {

@@ -72,8 +72,10 @@ test "a wrong length is still suspected when the likeliest reading wouldn't fit"
     sill: 0,
   })
 
-  expect suggest(measured).map(hint => describe.hint(hint))[0]
-    == "hint: are two digits swapped? fix 1 3153 right"
+  expect suggest(measured).map(hint => describe.hint(hint)) == [
+    "hint: are two digits swapped? fix 3 3510 right",
+    "hint: are two digits swapped? fix 1 3153 right",
+  ]
 
   // Wall 12 is really 60 mm. In another unit it's 56, and the outline would cross itself.
   expect hints_for("1r 1l 2r 63r 1r 1l 1l 1r 2r 1l 1r 560r 1r 57l 1l 58l 1r 1r 1l 1r")
