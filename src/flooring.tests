@@ -40,6 +40,12 @@ test "a sliver is shared between both sides of the room" {
   expect lengths_in_row(floor, 0) == [510, 1000, 510]
 }
 
+test "the joints in an L are slid clear of every wall" {
+  room = rooms.room("2390r 1500l 2140l 2780l 4530l 1280l")
+  floor = lay(room, Boards { length: 1285, width: 192, per_pack: 9, bond: :half })
+  expect floor.boards.cuts.map(cut => Int(cut.piece.length)).min() == 337
+}
+
 test "a row stops at a partition, and starts again beyond it" {
   room = rooms.room("3000r 400r 1000r 200l 1000l 200r 1000r 400r")
   floor = lay(room, Boards { ..planks, bond: :stack })
