@@ -107,3 +107,67 @@ test "the pieces cover the floor once, and each covers some" (
   tiles = sketch.site().tiles
   expect covered == tiles.sum(tile => (tile.high.x - tile.low.x) * (tile.high.y - tile.low.y))
 }
+
+// ## Slivers
+
+// Where floor starts and where it ends, each measured from some line between boards.
+data Sides { starts: Set<Int>, ends: Set<Int> }
+
+// The least board that's left against any side, if the boards are slid this far.
+fn Sides.least_left(self, pitch: Int, slide: Int) -> Int {
+  after = @starts.map(start => pitch - (start - slide).floor_mod(pitch))
+  before = @ends.map(end => pitch - (slide - end).floor_mod(pitch))
+  (after + before).min() else panic("a floor has sides")
+}
+
+// Tries every millimetre.
+fn Sides.check_no_slide_helps(self, pitch: Int) {
+  least = @least_left(pitch, 0)
+  if 4 * least >= pitch { return }
+  for slide in 1..pitch { expect @least_left(pitch, slide) <= least }
+}
+
+fn ends_of_rows(floor: Floor) -> Sides {
+  pieces = floor.boards.cuts.map(cut => cut.piece)
+  starts = Set.of(pieces.map(piece => (piece.run, piece.from)))
+  ends = Set.of(pieces.map(piece => (piece.run, piece.from + piece.length)))
+  firsts = pieces.filter(piece => not ends.has((piece.run, piece.from)))
+  lasts = pieces.filter(piece => not starts.has((piece.run, piece.from + piece.length)))
+  Sides {
+    starts: Set.of(firsts.map(piece => Int(piece.phase))),
+    ends: Set.of(lasts.map(piece => piece.phase + piece.length)),
+  }
+}
+
+// The floor is on the right of each of these walls.
+fn sides_of_rows(walls: [Segment], direction: Direction, line: Int) -> Sides {
+  var sides = Sides { starts: Set(), ends: Set() }
+  for Segment { from, to } in walls {
+    (at, onward) = match direction {
+      :along => (from.y, to.x - from.x)
+      :across => (from.x, from.y - to.y)
+    }
+
+    if onward > 0 { sides.starts.add(at - line) }
+    if onward < 0 { sides.ends.add(at - line) }
+  }
+
+  sides
+}
+
+test "under a quarter of a board is left against a wall only if no slide leaves more" (
+  sketch: Sketch,
+  length: BoardSide,
+  width: BoardSide,
+  direction: Direction,
+  bond: Bond,
+) {
+  floor = lay(sketch.room(), Boards { length, width, per_pack: 1, direction, bond })
+  ends_of_rows(floor).check_no_slide_helps(length)
+
+  // A single row has no line between boards to measure from.
+  if floor.rows.size > 1 {
+    walls = outline.walk(Sketch { ..sketch, is_mirrored: false }.room().survey.walls).segments
+    sides_of_rows(walls, direction, floor.rows[0].to).check_no_slide_helps(width)
+  }
+}
