@@ -276,7 +276,7 @@ fn place_pieces(stretches: [Stretch], boards: Boards) -> List<Piece> {
   for done, Stretch { row, span } in stretches {
     invariant are_laid(stretches[..done], pieces)
 
-    grid = Grid { ..joints, origin: joints.origin + stagger(boards, row) }
+    grid = joints.slid(stagger(boards, row))
     cutting.check_quota(pieces.size + grid.count(span))
     pieces.append(grid.split(span).map(each => Piece {
       run: row,
@@ -294,7 +294,7 @@ fn stagger(boards: Boards, row: Size) -> Int {
 }
 
 // Keeps the usual grid unless it leaves less than a quarter of a board against some wall. Then it
-// slides the grid to whichever wall, or point halfway between two, leaves the most.
+// slides the grid to wherever leaves the most.
 fn grid_without_slivers(between_walls: [Span], usual: Grid) -> Grid {
   claim result.pitch == usual.pitch
 
@@ -305,22 +305,35 @@ fn grid_without_slivers(between_walls: [Span], usual: Grid) -> Grid {
   edges.sort()
   edges.dedup()
 
-  var shifts = List<Int>()
-  for i, edge in edges {
-    next = if i + 1 < edges.size { edges[i + 1] } else { edges[0] + usual.pitch }
-    shifts.extend([edge, (edge + next) / 2])
-  }
+  // The best place has a line at a wall, or else is balanced between one wall and the next.
+  grids = edges.flat_map(edge => {
+    at_wall = usual.slid(edge)
+    [at_wall, balanced(between_walls, at_wall.slid(1))]
+  })
 
-  grids = shifts.map(shift => Grid { ..usual, origin: usual.origin + shift })
   grids.max_by(grid => thinnest(between_walls, grid)) else panic("a room has walls")
 }
 
-// The least distance from either end of a span to the next line inward.
+// Slides the grid until the thinnest first part and the thinnest last part are even.
+fn balanced(between_walls: [Span], grid: Grid) -> Grid {
+  claim result.pitch == grid.pitch
+
+  (first, last) = thinnest_ends(between_walls, grid)
+  grid.slid((last - first).floor_div(2))
+}
+
 fn thinnest(between_walls: [Span], grid: Grid) -> Int {
-  var least: Int = grid.pitch
+  (first, last) = thinnest_ends(between_walls, grid)
+  min(first, last)
+}
+
+// The least distance to the next line inward, from the start of any span and from the end of any.
+fn thinnest_ends(between_walls: [Span], grid: Grid) -> (Int, Int) {
+  var first: Int = grid.pitch, last: Int = grid.pitch
   for span in between_walls {
-    least = min(least, min(grid.pitch - grid.phase(span.from), grid.phase(span.to - 1) + 1))
+    first = min(first, grid.pitch - grid.phase(span.from))
+    last = min(last, grid.phase(span.to - 1) + 1)
   }
 
-  least
+  (first, last)
 }

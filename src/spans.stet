@@ -59,6 +59,8 @@ pub fn merged(all: [Span]) -> List<Span> {
 // Lines that are `pitch` apart, one of which is at `origin`.
 pub data Grid { origin: Int, pitch: Length }
 
+pub fn Grid.slid(self, distance: Int) -> Grid { Grid { ..self, origin: @origin + distance } }
+
 // How far a point is past the line before it.
 pub fn Grid.phase(self, point: Int) -> Offset { (point - @origin).floor_mod(@pitch) }
 
