@@ -42,6 +42,20 @@ test "a bad line doesn't lose the room" {
   })
 }
 
+test "a line that's too long is dropped to its end, and no further" {
+  size = each(1_025, 100_000)
+  with_server(() => {
+    _ = receive("ann")
+    expect send("ann", "{" ".repeat(size)}quit\nheight 2400\n") == """
+      ERR limit: a line can have 1024 bytes
+      ? ceiling: height LENGTH
+      OK the ceiling is 2400 mm high
+      ? wall 1: wall LENGTH left|right
+
+      """
+  })
+}
+
 test "workers who measure at once each have a room of their own" {
   with_server(() => {
     replies = simulate(only: [], () => tasks.map_index(3, i => {
