@@ -1,4 +1,5 @@
 import ./describe
+import ./dialogue { Dialogue }
 import ./rooms { Sketch }
 
 fn hints_for(legs: Str) -> List<Text> {
@@ -161,4 +162,55 @@ test "any hint, once followed, gives a sound outline" (legs: List<Leg>) {
 test "a room that closes in the wrong unit is doubted" {
   expect doubts(rooms.room(rooms.rectangle)).is_empty()
   expect doubts(rooms.room("400r 300r 400r 300r", 240)).size == 2
+}
+
+// ## Following a hint
+// These type a hint's own words into the dialogue, as a worker would.
+
+fn type_in(edit worker: Dialogue, commands: Str) {
+  for line in commands.split_text("; ") { expect worker.respond(line).starts_with("OK ") }
+}
+
+fn details(edit worker: Dialogue, line: Str) -> List<Text> {
+  worker.respond(line).lines().filter(each => each.starts_with("  ")).map(each => "{each.trim()}")
+}
+
+fn follow(edit worker: Dialogue, hint: Str) {
+  commands = hint.cut_text("? ").1 else panic("not a hint: {hint}")
+  type_in(edit worker, "{commands}; check")
+}
+
+// Each wall is its length and then any openings, as in "4000; door 400 840 2040". It turns right.
+fn walked(walls: [Str]) -> Dialogue {
+  var worker = Dialogue()
+  type_in(edit worker, "new; height 2400")
+  for wall in walls {
+    (length, openings) = wall.cut_text("; ")
+    type_in(edit worker, "wall {length} right")
+    if openings is some(lines) { type_in(edit worker, "enter; {lines}") }
+  }
+
+  worker
+}
+
+const twice = "hint: was a wall entered twice?"
+
+test "a wall that's entered twice keeps the door of one entry and the window of the other" {
+  var worker =
+    walked(["4000; door 400 840 2040", "3000", "4000", "3000", "4000; window 2000 1200 1200 900"])
+  hint = details(edit worker, "check")[0]
+  follow(edit worker, hint)
+  expect details(edit worker, "enter 1")
+    == ["opening 1: door 840 x 2040 at 400", "opening 2: window 1200 x 1200 at 2000 (sill 900)"]
+  expect hint == "{twice} delete 5; enter 1; window 2000 1200 1200 900; leave"
+}
+
+test "the shorter entry is deleted, and an opening that was measured again is left out" {
+  (window, carried) =
+    each(("; window 1500 600 600 1200", "; enter 2; window 1500 600 600 1200; leave"), ("", ""))
+  var worker =
+    walked(["4000", "3000; door 100 840 2040{window}", "3002; door 102 840 2040", "4000", "3000"])
+  hint = details(edit worker, "check")[0]
+  expect hint == "{twice} delete 2; fix 4 3002 right{carried}"
+  follow(edit worker, hint)
 }
