@@ -1,6 +1,7 @@
+import random
 import ./describe
 import ./dialogue { Dialogue }
-import ./rooms { Sketch }
+import ./rooms { Site, SiteWall, Sketch }
 
 fn hints_for(legs: Str) -> List<Text> {
   suggest(rooms.measured(legs)).map(hint => describe.hint(hint))
@@ -96,27 +97,37 @@ type Slip = wrong_turn | misread | missed | measured_twice | walked_past_the_sta
 type TapeError = Int where -20 <= it <= 20
 
 // What the worker enters, having made this slip at this wall.
-fn Slip.made_in(self, take legs: List<Leg>, wall: Size, error: TapeError) -> List<Leg> {
+fn Slip.made_in(self, site: Site, wall: Size, error: TapeError) -> List<SiteWall> {
+  var walls = copy site.walls
   match self {
-    :wrong_turn => legs[wall].turn = if legs[wall].turn is :left { :right } else { :left }
-    :misread => legs[wall].length += 500
-    :missed => _ = legs.remove(wall)
-    :measured_twice => legs.insert(wall + 1, measured_again(legs[wall], error))
-    :walked_past_the_start => legs.push(measured_again(legs[0], error))
+    :wrong_turn => walls[wall].leg.turn = if walls[wall].leg.turn is :left { :right } else { :left }
+    :misread => walls[wall].leg.length += 500
+    :missed => _ = walls.remove(wall)
+    :measured_twice => walls.insert(wall + 1, measured_again(site, wall, error))
+    :walked_past_the_start => walls.push(measured_again(site, 0, error))
   }
 
-  legs
+  walls
 }
 
-fn measured_again(leg: Leg, error: TapeError) -> Leg {
-  Leg { ..leg, length: max(leg.length + error, 1) }
+// The second entry has openings of its own, which may overlap those of the first.
+fn measured_again(site: Site, wall: Size, error: TapeError) -> SiteWall {
+  leg = site.walls[wall].leg
+  length = max(leg.length + error, 1)
+  var rng = random.new(u64(length))
+  SiteWall {
+    leg: Leg { ..leg, length },
+    openings: rooms.cut_openings(edit rng, length, site.height),
+  }
 }
 
 // Some hint leads back to the real room, give or take tape error, unless five others come first.
-fn check_is_hinted(site: rooms.Site, slip: Slip, wall: Size, error: TapeError) {
+fn check_is_hinted(site: Site, slip: Slip, wall: Size, error: TapeError) {
   truth = site.walls.map(each => each.leg)
   var measured = Survey(site.height)
-  for i, leg in slip.made_in(truth, wall % truth.size, error) { measured.correct(:insert(i, leg)) }
+  for i, entry in slip.made_in(site, wall % truth.size, error) {
+    measured.correct(:insert(i, entry.leg))
+  }
 
   hints = suggest(measured)
   expect hints.size == 5 or hints.any(hint => {
@@ -213,4 +224,71 @@ test "the shorter entry is deleted, and an opening that was measured again is le
   hint = details(edit worker, "check")[0]
   expect hint == "{twice} delete 2; fix 4 3002 right{carried}"
   follow(edit worker, hint)
+}
+
+// The doors and windows of each wall, as they're typed.
+fn openings_in(lines: [Text]) -> List<List<Text>> {
+  var walls = List<List<Text>>()
+  for line in lines {
+    match line.cut(' ').0 {
+      "wall" => walls.push([])
+      "door" | "window" => walls[walls.size - 1].push(line)
+      else => {}
+    }
+  }
+
+  walls
+}
+
+// What's left if two entries are one wall. The kept one gains each opening that it has room for.
+fn merged(take site: Site, kept: Size, deleted: Size) -> Site {
+  gained =
+    site.walls[deleted].openings.filter(each => rooms.is_clear(each, site.walls[kept].openings))
+  site.walls[kept].openings.append(gained)
+  _ = site.walls.remove(deleted)
+  site
+}
+
+// Every opening is on its own wall. A wall that's gone was a second entry of one next to it.
+fn has_every_opening(now: [List<Text>], entered: Site) -> Bool {
+  before = openings_in(entered.typed())
+  if now == before { return true }
+  for i in 0..=before.size {
+    if now == before[..i] + [List<Text>()] + before[i..] { return true }
+  }
+
+  for i, wall in entered.walls {
+    next = (i + 1) % entered.walls.size
+    if not is_about([wall.leg], [entered.walls[next].leg]) { continue }
+    for site in [merged(entered, i, next), merged(entered, next, i)] {
+      if now == openings_in(site.typed()) { return true }
+    }
+  }
+
+  false
+}
+
+fn check_each_hint(site: Site, slip: Slip, wall: Size, error: TapeError) {
+  entered = Site { ..site, walls: slip.made_in(site, wall % site.walls.size, error) }
+  var worker = Dialogue()
+  type_in(edit worker, entered.typed().join("; "))
+  for hint in details(edit worker, "check").filter(line => line.starts_with("hint: ")) {
+    var follower = copy worker
+    follow(edit follower, hint)
+    expect has_every_opening(openings_in(details(edit follower, "export")), entered)
+  }
+}
+
+test "any hint can be typed in, passes the check, and keeps every opening" (
+  sketch: Sketch,
+  slip: Slip,
+  wall: Size,
+  error: TapeError,
+) {
+  check_each_hint(sketch.site(), slip, wall, error)
+}
+
+test "each hint in ordinary rooms can be typed in, and keeps every opening" {
+  seed = each(0..30)
+  check_each_hint(rooms.drawn(u32(seed)), each(Slip.all), seed, [0, -20, 20][seed % 3])
 }

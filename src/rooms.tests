@@ -161,24 +161,27 @@ fn pick(edit rng: random.Rng, from: Int, to: Int) -> Int {
 }
 
 // Doors and windows, side by side and one above another, in no particular order.
-fn cut_openings(edit rng: random.Rng, length: Length, ceiling: Length) -> List<Opening> {
+pub fn cut_openings(edit rng: random.Rng, length: Length, ceiling: Length) -> List<Opening> {
   var openings = List<Opening>()
   for _ in 0..rng.below(6) {
     kind = OpeningKind.all[rng.below(2)]
     offset = pick(edit rng, 0, length - 1)
     sill = if kind is :door { 0 } else { pick(edit rng, 0, ceiling - 1) }
     (end, top) = (pick(edit rng, offset + 1, length), pick(edit rng, sill + 1, ceiling))
-    is_clear = openings.all(other => {
-      max(offset, other.offset) >= min(end, other.offset + other.width)
-        or max(sill, other.sill) >= min(top, other.sill + other.height)
-    })
-
-    if is_clear {
-      openings.push(Opening { kind, offset, width: end - offset, height: top - sill, sill })
-    }
+    opening = Opening { kind, offset, width: end - offset, height: top - sill, sill }
+    if is_clear(opening, openings) { openings.push(opening) }
   }
 
   openings
+}
+
+// Whether the opening overlaps none of the others.
+pub fn is_clear(opening: Opening, others: [Opening]) -> Bool {
+  Opening { offset, width, height, sill, .. } = opening
+  others.all(other => {
+    max(offset, other.offset) >= min(offset + width, other.offset + other.width)
+      or max(sill, other.sill) >= min(sill + height, other.sill + other.height)
+  })
 }
 
 // The same room for each seed, with sizes such as a real one has.
