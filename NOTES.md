@@ -17,6 +17,7 @@
 5. I buy whole packs and rolls: enough for the plan, and none that it leaves unopened.
 6. The plans leave no floor or wall bare, and no gap in the skirting but a doorway.
 7. A line that's refused costs me none of my measurements.
+8. If I type a hint's commands in order, each is accepted, the outline then passes `check`, and I still have every door and window, apart from one that overlaps an opening on the kept entry of a doubled wall.
 
 ## Other rules
 - Walls that only touch count as crossing. Openings may touch, and one may be above another.
@@ -24,7 +25,7 @@
 - A shutdown doesn't wait for lines that haven't been answered. The export has every measurement that got an `OK`, and no others.
 - Adding or correcting a wall steps out of the one that was entered.
 - There are at most five hints. A gap of up to 20 mm each way is put down to tape error, and that hint only ever lengthens walls. A hint about a wrong length gives the one that closes the outline, which may differ from the tape by that much.
-- The hint for a wall that was entered twice deletes the second entry, or the first if the second has openings. It doesn't move any openings across.
+- The hint for a wall that was entered twice deletes the second entry, or the first if only the second has openings. README.md says what it does if both have. Deleting wall 1 makes the next one wall 1, which is then what `along` and `across` go by.
 - A room that closes gets a warning if every wall is under 1 m, or its ceiling is under 1.5 m or over 6 m.
 - If any chosen finish can't be planned, there's no estimate at all.
 - A saw cut takes 3 mm from boards and skirting.

@@ -38,17 +38,18 @@ pub fn script(measured: Survey) -> List<Text> {
     lines.push("wall {each.leg.length} {each.leg.turn.name}")
     if each.openings.is_empty() { continue }
     lines.push("enter")
-    for Opening { kind, offset, width, height, sill } in each.openings {
-      lines.push(match kind {
-        :door => "door {offset} {width} {height}"
-        :window => "window {offset} {width} {height} {sill}"
-      })
-    }
-
+    for hole in each.openings { lines.push(opening_command(hole)) }
     lines.push("leave")
   }
 
   lines
+}
+
+fn opening_command(hole: Opening) -> Text {
+  match hole.kind {
+    :door => "door {hole.offset} {hole.width} {hole.height}"
+    :window => "window {hole.offset} {hole.width} {hole.height} {hole.sill}"
+  }
 }
 
 pub fn size(room: Room) -> Text {
@@ -59,7 +60,14 @@ pub fn size(room: Room) -> Text {
 }
 
 pub fn hint(found: Hint) -> Text {
-  "hint: {found.mistake.question} {found.corrections.map(each => command(each)).join("; ")}"
+  var commands = found.corrections.map(each => command(each))
+  if found.carried is some(carried) {
+    commands.push("enter {carried.wall + 1}")
+    for hole in carried.openings { commands.push(opening_command(hole)) }
+    commands.push("leave")
+  }
+
+  "hint: {found.mistake.question} {commands.join("; ")}"
 }
 
 // The line that the worker would type to make a correction.

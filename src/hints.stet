@@ -2,7 +2,7 @@
 // only the guesses that the outline's own check accepts once they're put right.
 import ./measure { Length }
 import ./outline { Room, Walk }
-import ./survey { Correction, Leg, Survey, Turn }
+import ./survey { Correction, Leg, Opening, Survey, Turn, Wall }
 
 const max_tape_error = 20  // in mm, in each direction, over the whole outline
 const max_hints = 5
@@ -20,9 +20,12 @@ pub table Mistake | question: Str {
   two_lengths     | "are two lengths wrong?"
 }
 
-pub data Hint { mistake: Mistake, corrections: List<Correction> }
+// Openings from a deleted wall, to add to another. `wall` is its index after the corrections.
+pub data Carried { wall: Size, openings: List<Opening> }
 
-// Each hint's corrections, made in order, give a sound outline.
+pub data Hint { mistake: Mistake, corrections: List<Correction>, carried: Carried? = none }
+
+// Each hint's corrections, made in order, give a sound outline with room for what it carries.
 pub fn suggest(measured: Survey) -> List<Hint> {
   if confirm(measured, Hint { mistake: :tape_error, corrections: [] }) is some(hint) {
     return if hint.corrections.is_empty() { [] } else { [hint] }
@@ -60,9 +63,15 @@ fn likeliest_first(guesses: [Hint]) -> List<Hint> { guesses.sorted_by(guess => I
 fn confirm(measured: Survey, guess: Hint) -> Hint? {
   trial = try corrected(measured, guess.corrections)
   nudges = tape_corrections(trial)
-  nudged = try corrected(trial, nudges)
+  var nudged = try corrected(trial, nudges)
+  if guess.carried is some(Carried { wall, openings }) {
+    for opening in openings {
+      nudged.add_opening(wall, opening) catch _ { return none }
+    }
+  }
+
   _ = outline.enclose(nudged) catch _ { return none }
-  Hint { mistake: guess.mistake, corrections: guess.corrections + nudges }
+  Hint { ..guess, corrections: guess.corrections + nudges }
 }
 
 // Returns none if a correction is refused, as when a wall would be too short for its door.
@@ -159,12 +168,33 @@ fn wall_guesses(measured: Survey) -> List<Hint> {
   guesses
 }
 
-// Two readings of one wall may differ by tape error. The second is dropped, unless it has openings.
+// Two readings of one wall may differ by tape error.
 fn entered_twice(measured: Survey, first: Size, second: Size) -> Hint? {
   (a, b) = (measured.walls[first].leg, measured.walls[second].leg)
   if a.turn != b.turn or (a.length - b.length).abs() > max_tape_error { return none }
-  extra = if measured.walls[second].openings.is_empty() { second } else { first }
-  Hint { mistake: :entered_twice, corrections: [:delete(extra)] }
+  is_first_kept = keeps_first(measured.walls[first], measured.walls[second])
+  (kept, extra) = if is_first_kept { (first, second) } else { (second, first) }
+  Hint {
+    mistake: :entered_twice,
+    corrections: [:delete(extra)],
+    carried: carried_over(measured, extra, kept),
+  }
+}
+
+// If both entries have openings, the longer is kept, since the other's are sure to fit within it.
+fn keeps_first(first: Wall, second: Wall) -> Bool {
+  if second.openings.is_empty() { return true }
+  not first.openings.is_empty() and first.leg.length >= second.leg.length
+}
+
+// An opening that overlaps one in the kept wall is taken to be that one, measured again.
+fn carried_over(measured: Survey, deleted: Size, kept: Size) -> Carried? {
+  present = measured.walls[kept].openings
+  openings = measured.walls[deleted].openings.filter(
+    opening => not present.any(other => survey.overlap(other, opening))
+  )
+  if openings.is_empty() { return none }
+  Carried { wall: if kept > deleted { kept - 1 } else { kept }, openings }
 }
 
 fn length_guesses(measured: Survey) -> List<Hint> {

@@ -226,6 +226,41 @@ test "the shorter entry is deleted, and an opening that was measured again is le
   follow(edit worker, hint)
 }
 
+test "which entry is kept depends on its length only if both have openings" {
+  (door, window) = ("door 400 840 2040", "window 2802 1200 1200 900")
+  (first, second, commands) = each(
+    ("4000", "4002", "delete 5"),
+    ("4000; {door}", "4002", "delete 5"),
+    ("4002", "4000; {door}", "delete 1"),
+    ("4002; {window}", "4000; {door}", "delete 5; fix 3 4002 right; enter 1; {door}; leave"),
+    ("4000; {door}", "4002; {window}", "delete 1; fix 2 4002 right; enter 4; {door}; leave"),
+  )
+  var worker = walked([first, "3000", "4000", "3000", second])
+  hint = details(edit worker, "check")[0]
+  expect hint == "{twice} {commands}"
+  follow(edit worker, hint)
+}
+
+test "openings that only touch a kept one are carried, in their order" {
+  touching = "door 1240 840 2040; window 400 840 300 2040; window 0 400 2040 0"
+  var worker = walked(["4000; door 400 840 2040", "4000; {touching}", "3000", "4000", "3000"])
+  hint = details(edit worker, "check")[0]
+  expect hint == "{twice} delete 2; enter 1; {touching}; leave"
+  follow(edit worker, hint)
+}
+
+test "a doubled wall is named only if the kept entry would have at most 20 openings" {
+  count = each(20, 21)
+  doors = List.filled_by(count, i => "door {i * 100} 90 2000")
+
+  // Ten doors are in both entries, and count once.
+  (first, second) = (doors[..15].join("; "), doors[5..].join("; "))
+  var worker = walked(["4000; {first}", "3000", "4000", "3000", "4000; {second}"])
+  offered = details(edit worker, "check").filter(line => line.starts_with(twice))
+  expect offered.size == if count == 20 { 1 } else { 0 }
+  for hint in offered { follow(edit worker, hint) }
+}
+
 // The doors and windows of each wall, as they're typed.
 fn openings_in(lines: [Text]) -> List<List<Text>> {
   var walls = List<List<Text>>()

@@ -25,7 +25,7 @@ pub spec fn covers(opening: Opening, along: Int, up: Int) -> Bool {
 }
 
 // Openings may touch, as a door does with the fanlight above it.
-fn overlap(a: Opening, b: Opening) -> Bool {
+pub fn overlap(a: Opening, b: Opening) -> Bool {
   claim result == any along: Int {
     any up: Int { covers(a, along, up) and covers(b, along, up) }
   }
