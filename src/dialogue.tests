@@ -138,6 +138,20 @@ test "the shopping list has whole packs, lengths and rolls" {
   expect worker.respond("estimate").contains("4 spare)\n  paper: 7 rolls")
 }
 
+test "a patterned paper's line ends with its repeat, when it's chosen and in the list" {
+  var worker = after("{rectangle}\nheight 2200\ncheck")
+  (pattern, line) = each(
+    ("64", "paper: 7 rolls of 10050 x 530 mm, repeat 64 mm"),
+    ("64cm half-drop", "paper: 9 rolls of 10050 x 530 mm, repeat 640 mm, half drop"),
+    ("1", "paper: 7 rolls of 10050 x 530 mm, repeat 1 mm"),
+    ("", "paper: 7 rolls of 10050 x 530 mm"),
+    ("0", "paper: 7 rolls of 10050 x 530 mm"),
+    ("0 half-drop", "paper: 7 rolls of 10050 x 530 mm"),
+  )
+  expect worker.status("paper 10.05m 53cm {pattern}") == "OK {line}"
+  expect worker.details("estimate")[0] == "  {line}"
+}
+
 test "there are no finishes until the outline passes its check" {
   var worker = after(each(figure_of_eight, "{rectangle}\nfix 1 4001 right", "height 2400"))
   expect worker.status("check").starts_with("ERR")
