@@ -16,6 +16,9 @@ fn plan_and_purchase(site: Site, finish: Str, product: Str) -> (List<Text>, Text
   for line in site.typed() + ["check"] { _ = ask(edit worker, line) }
   quoted = ask(edit worker, "{finish} {product}")[0].trim_prefix("OK ")
   expect ask(edit worker, "estimate") == ["OK shopping list", "  {quoted}"]
+
+  // Every size that was typed is said back, so a slip can be seen. A repeat of 0 means none.
+  expect numbers_in(product).all(size => size == 0 or numbers_in(quoted).has(size))
   (ask(edit worker, "plan {finish}"), quoted)
 }
 
@@ -244,7 +247,10 @@ fn hang_paper(site: Site, paper: Paper) {
 
   for i, wall in site.walls { check_is_papered(wall, site.height, hung[i]) }
   rolls = cut_up(strips, roll - max(repeat - 1, 0), 0).with_noun("roll", "rolls")
-  expect purchase == "paper: {rolls} of {roll} x {width} mm"
+  var expected = "paper: {rolls} of {roll} x {width} mm"
+  if repeat > 0 { expected.add(", repeat {repeat} mm") }
+  if repeat > 0 and is_half_drop { expected.add(", half drop") }
+  expect purchase == expected
 }
 
 // What's left of a piece at a corner goes on the next wall, less the 20 mm that it overlaps.
