@@ -4,6 +4,7 @@ import ./hints { Hint }
 import ./outline { Room }
 import ./shopping { Purchase }
 import ./survey { Correction, Leg, Opening, Survey, Wall }
+import ./wallpaper { Paper }
 
 pub fn wall(index: Int, leg: Leg) -> Text {
   "wall {index + 1} is {leg.length} mm, then {leg.turn.name}"
@@ -88,7 +89,14 @@ pub fn purchase(needed: Purchase) -> Text {
     }
     :trim(length) => "trim: {needed.packs.with_noun("length", "lengths")} of {length} mm"
     :paper(paper) => {
-      "paper: {needed.packs.with_noun("roll", "rolls")} of {paper.roll_length} x {paper.width} mm"
+      rolls = needed.packs.with_noun("roll", "rolls")
+      "paper: {rolls} of {paper.roll_length} x {paper.width} mm{pattern(paper)}"
     }
   }
+}
+
+fn pattern(paper: Paper) -> Text {
+  if paper.repeat == 0 { return "" }
+  drop = if paper.is_half_drop { ", half drop" } else { "" }
+  ", repeat {paper.repeat} mm{drop}"
 }

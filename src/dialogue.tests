@@ -130,7 +130,7 @@ test "the shopping list has whole packs, lengths and rolls" {
     OK shopping list
       floor: 8 packs of 8, boards 1000 x 200 mm (60 used, 4 spare)
       trim: 7 lengths of 2400 mm
-      paper: 9 rolls of 10050 x 530 mm
+      paper: 9 rolls of 10050 x 530 mm, repeat 640 mm
     ? finishes:
     """)
   expect worker.status("skip trim") == "OK no trim"

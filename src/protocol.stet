@@ -151,15 +151,13 @@ fn parse_boards(length: Str, width: Str, per_pack: Str, options: [Str]) -> Board
 }
 
 fn parse_paper(length: Str, width: Str, options: [Str]) -> Paper {
-  (labelled_repeat, is_half_drop) = match options {
+  (repeat, is_half_drop) = match options {
     [] => (Offset(0), false)
     [word] => (parse_offset(word), false)
     [word, "half-drop"] => (parse_offset(word), true)
     else => fail ParseError.usage(:paper)
   }
 
-  // Plain paper is labelled with a repeat of 0, and it matches at every millimetre.
-  repeat = if labelled_repeat == 0 { 1 } else { labelled_repeat }
   roll_length = parse_length(length)
   if repeat > roll_length { fail ParseError.repeat_too_long }
   Paper { roll_length, width: parse_length(width), repeat, is_half_drop }

@@ -12,8 +12,13 @@ test "a floor's options are the ones that were typed" {
 }
 
 test "a paper's pattern is the one that was typed" {
-  (options, repeat, is_half_drop) =
-    each(("", 1, false), ("0", 1, false), ("64cm", 640, false), ("64cm half-drop", 640, true))
+  (options, repeat, is_half_drop) = each(
+    ("", 0, false),
+    ("0", 0, false),
+    ("1", 1, false),
+    ("64cm", 640, false),
+    ("64cm half-drop", 640, true),
+  )
   expect parse("paper 10.05m 53cm {options}")
     == :job(:choose(:paper(Paper { roll_length: 10_050, width: 530, repeat, is_half_drop })))
 }

@@ -2,7 +2,7 @@
 part proofs/wallpaper
 
 import ./cutting { CutList, Piece, Stock }
-import ./measure { Length }
+import ./measure { Length, Offset }
 import ./outline { Room }
 import ./spans { Span }
 import ./survey { Wall }
@@ -12,14 +12,22 @@ pub const trimming = 50  // extra at the top and at the bottom of each piece
 // A strip is split at a corner, and the rest of it is hung on the next wall with this overlap.
 const corner_overlap = 20
 
-// Plain paper has a `repeat` of 1. With a half drop, every second strip is half a repeat further
+// Plain paper has a `repeat` of 0. With a half drop, every second strip is half a repeat further
 // on.
 pub data Paper {
   roll_length: Length,
   width: Length,
-  repeat: Length = 1,
+  repeat: Offset = 0,
   is_half_drop: Bool = false,
 } where repeat <= roll_length
+
+// How often the paper matches itself. Plain paper does so at every millimetre.
+fn Paper.period(self) -> Length {
+  // The claims below measure with this function, so it needs one of its own.
+  claim if @repeat == 0 { result == 1 } else { result == @repeat }
+
+  max(@repeat, 1)
+}
 
 // Where a strip's first edge is.
 pub data Strip { wall: Size, offset: Size }
@@ -67,11 +75,11 @@ spec fn nothing_is_bare(room: Room, strips: [Strip], width: Int, pieces: [Piece]
 
 // How far through the pattern this strip is, at the ceiling.
 spec fn drop_of(paper: Paper, strip: Int) -> Int {
-  if paper.is_half_drop and strip % 2 == 1 { paper.repeat / 2 } else { 0 }
+  if paper.is_half_drop and strip % 2 == 1 { paper.period() / 2 } else { 0 }
 }
 
 spec fn is_in_phase(paper: Paper, piece: Piece) -> Bool {
-  piece.phase == (drop_of(paper, piece.run) + piece.from) % paper.repeat
+  piece.phase == (drop_of(paper, piece.run) + piece.from) % paper.period()
 }
 
 // ## Hanging
@@ -80,14 +88,15 @@ pub fn hang(room: Room, paper: Paper) -> Hanging {
   // Every piece fits within a single roll, wherever in the pattern that roll happens to begin.
   claim if succeeds {
     every cut in result.rolls.cuts {
-      every lost in 0..paper.repeat { lost + cut.start + cut.piece.length <= paper.roll_length }
+      every lost in 0..paper.period() { lost + cut.start + cut.piece.length <= paper.roll_length }
     }
   }
 
   // The pattern is level all round the room, above and below openings too.
   claim if succeeds {
     every cut in result.rolls.cuts {
-      cut.start % paper.repeat == (drop_of(paper, cut.piece.run) + cut.piece.from) % paper.repeat
+      cut.start % paper.period()
+        == (drop_of(paper, cut.piece.run) + cut.piece.from) % paper.period()
     }
   }
 
@@ -111,7 +120,7 @@ pub fn hang(room: Room, paper: Paper) -> Hanging {
   proof hung_strips_leave_nothing_bare(room, strips, paper.width, pieces)
 
   // A roll may begin just past the pattern's start, so nearly a whole repeat can be lost.
-  stock = Stock { length: paper.roll_length - (paper.repeat - 1), repeat: paper.repeat }
+  stock = Stock { length: paper.roll_length - (paper.period() - 1), repeat: paper.period() }
   Hanging { strips, rolls: cutting.cut_all(stock, pieces) }
 }
 
@@ -156,11 +165,11 @@ fn bare_parts(room: Room, strip: Strip, width: Length) -> List<Span> {
 fn piece_for(paper: Paper, strip: Size, span: Span) -> Piece {
   claim is_in_phase(paper, result)
 
-  drop = if paper.is_half_drop { strip % 2 * (paper.repeat / 2) } else { 0 }
+  drop = if paper.is_half_drop { strip % 2 * (paper.period() / 2) } else { 0 }
   Piece {
     run: strip,
     from: span.from,
     length: span.length() + 2 * trimming,
-    phase: (span.from + drop) % paper.repeat,
+    phase: (span.from + drop) % paper.period(),
   }
 }
