@@ -5,7 +5,6 @@
 - **Should rooms be saved?** The spec doesn't ask for it, so a room lasts as long as its connection, and a dropped connection loses it. So does leaving a long reply unread for a minute, or through a shutdown. `export` gives lines that enter it again, and the server sends those unasked before it hangs up for a shutdown, a long silence, or a wait for memory that fails.
 - **Is trim more than skirting?** It's taken to be skirting alone, with no casings or coving.
 - **Should the list include spares?** It has what the plans use, rounded up to whole packs, and no percentage on top. So there may be none to spare, and none for thresholds.
-- **Should a product's odd sizes be doubted?** They're taken as typed. A repeat of `64`, meant as `64cm`, gives 7 rolls where a room of 4 by 3 m and 2.2 m high needs 9. The server could warn as it does of a tiny room.
 - **Should a half drop be cut from whichever match comes first?** Every roll is measured from one motif, so a dropped strip can cost a repeat and a half at the roll's start. That refuses a 3.2 m roll with a 64 cm half drop under a 2.4 m ceiling, though a fitter could get any strip from it.
 - **How low a sill stops the skirting?** Only a sill of 0 does, since the skirting's height isn't asked for. So it's planned across a French window on a 20 mm threshold.
 
@@ -29,7 +28,7 @@
 - The hint for a wall that was entered twice deletes the second entry, or the first if only the second has openings. README.md says what it does if both have. Deleting wall 1 makes the next one wall 1, which is then what `along` and `across` go by.
 - A room that closes gets a warning if every wall is under 1 m, or its ceiling is under 1.5 m or over 6 m.
 - A repeat of 0 means plain paper, so its line gives no repeat and no half drop.
-- If any chosen finish can't be planned, there's no estimate at all.
+- If any chosen finish can't be planned, there's no estimate at all. A refusal has no hints about unlikely sizes.
 - A saw cut takes 3 mm from boards and skirting.
 - Flooring is measured from wall to wall, with no expansion gap taken off and nothing added for thresholds.
 - A piece of flooring is cut from the part of a board that it would be if that board were laid whole, so tongues, grooves and printed patterns are where they belong. What's ripped off a board's side isn't reused.

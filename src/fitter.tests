@@ -10,12 +10,18 @@ fn ask(edit worker: Dialogue, line: Str) -> List<Text> {
   lines[..lines.size - 1]
 }
 
+fn doubt(name: Str, size: Int, is_unlikely: Bool) -> List<Text> {
+  if is_unlikely { ["  hint: is the {name} really {size} mm?"] } else { [] }
+}
+
 // Returns the text of the one finish's plan, and its line in the shopping list.
-fn plan_and_purchase(site: Site, finish: Str, product: Str) -> (List<Text>, Text) {
+fn plan_and_purchase(site: Site, finish: Str, product: Str, doubts: [Text]) -> (List<Text>, Text) {
   var worker = Dialogue()
   for line in site.typed() + ["check"] { _ = ask(edit worker, line) }
-  quoted = ask(edit worker, "{finish} {product}")[0].trim_prefix("OK ")
-  expect ask(edit worker, "estimate") == ["OK shopping list", "  {quoted}"]
+  chosen = ask(edit worker, "{finish} {product}")
+  quoted = chosen[0].trim_prefix("OK ")
+  expect chosen[1..] == doubts
+  expect ask(edit worker, "estimate") == ["OK shopping list", "  {quoted}"] + doubts
 
   // Every size that was typed is said back, so a slip can be seen. A repeat of 0 means none.
   expect numbers_in(product).all(size => size == 0 or numbers_in(quoted).has(size))
@@ -104,8 +110,9 @@ fn patch_of(tile: Tile) -> Patch {
 
 fn lay_floor(site: Site, boards: Boards) {
   Boards { length, width, per_pack, direction, bond } = boards
-  (plan, purchase) =
-    plan_and_purchase(site, "floor", "{length} {width} {per_pack} {direction.name} {bond.name}")
+  product = "{length} {width} {per_pack} {direction.name} {bond.name}"
+  doubts = doubt("board length", length, length < 300) + doubt("board width", width, width < 50)
+  (plan, purchase) = plan_and_purchase(site, "floor", product, doubts)
   (lengthways, sideways) = if direction is :along { ("x", "y") } else { ("y", "x") }
   rows = read_runs(plan, "{lengthways} ", "board")
   count = rows.size.with_noun("row", "rows")
@@ -173,7 +180,8 @@ test "following the floor plan covers ordinary rooms, either way and in each bon
 type TrimLength = Int where 100 <= it <= 5_000
 
 fn fit_skirting(site: Site, length: TrimLength) {
-  (plan, purchase) = plan_and_purchase(site, "trim", "{length}")
+  doubts = doubt("skirting length", length, length < 1_000)
+  (plan, purchase) = plan_and_purchase(site, "trim", "{length}", doubts)
   runs = read_runs(plan, "", "length")
   count = runs.sum(run => run.pieces.size).with_noun("piece", "pieces")
   expect plan[0] == "OK {count}, each with 50 mm over for mitres"
@@ -221,7 +229,8 @@ fn hang_paper(site: Site, paper: Paper) {
   Paper { width, repeat, is_half_drop, extra } = paper
   roll = site.height + 100 + 2 * repeat + extra
   drop = if is_half_drop { "half-drop" } else { "" }
-  (plan, purchase) = plan_and_purchase(site, "paper", "{roll} {width} {repeat} {drop}")
+  doubts = doubt("paper width", width, width < 200) + doubt("repeat", repeat, 1 <= repeat <= 99)
+  (plan, purchase) = plan_and_purchase(site, "paper", "{roll} {width} {repeat} {drop}", doubts)
   strips = read_runs(plan, "depth ", "roll")
   expect plan[0].contains(", with 50 mm over at both ends of each piece")
   expect plan[0].ends_with("; measure every roll from the same motif") == (repeat > 1)

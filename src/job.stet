@@ -137,7 +137,7 @@ pub fn Job.run(edit self, command: JobCommand) -> Reply {
     :choose(product) => {
       needed = purchase(@checked_room(), product)
       @chosen[product.finish()] = product
-      ok(describe.purchase(needed))
+      ok(describe.purchase(needed), hints.product_doubts(product))
     }
     :skip(finish) => {
       _ = @chosen.swap_remove(finish)
@@ -148,7 +148,11 @@ pub fn Job.run(edit self, command: JobCommand) -> Reply {
       product = @chosen.get(finish) else fail OrderError.not_chosen
       plans.write_out(room, product) catch reason { fail BadProduct { finish, reason } }
     }
-    :estimate => ok("shopping list", @shopping_list().map(needed => describe.purchase(needed)))
+    :estimate => {
+      list = @shopping_list()
+      doubts = list.flat_map(needed => hints.product_doubts(needed.product))
+      ok("shopping list", list.map(needed => describe.purchase(needed)) + doubts)
+    }
     :show => ok("the ceiling is {@survey.height} mm high", describe.measurements(@survey))
     :export => @export()
   }
