@@ -267,6 +267,20 @@ test "a plan says where each piece goes, and what it's cut from" {
   expect worker.status("plan floor") == "ERR order: choose the finish first"
 }
 
+test "skirting stops at a French window whose sill is under 100 mm" {
+  sill = each(20, 99, 100)
+  var worker = after("{rectangle}\nenter 1\nwindow 1000 1800 2100 {sill}\ncheck")
+  (lengths, pieces) = if sill < 100 {
+    (6, "1050 mm at 0, 1250 mm at 2800")
+  } else {
+    (7, "2400 mm at 0, 1700 mm at 2350")
+  }
+
+  expect worker.status("trim 2400") == "OK trim: {lengths} lengths of 2400 mm"
+  places = worker.details("plan trim").map(line => "{line.cut(':').0.trim()}")
+  expect places[..4].join(", ") == "wall 1, {pieces}, wall 2"
+}
+
 // ## Any conversation
 
 const numbers: List<Text> = [
