@@ -189,8 +189,7 @@ fn fit_skirting(site: Site, length: TrimLength) {
   // The pieces and the doorways follow one another, from one corner to the next.
   var unread = runs.reversed()
   for i, wall in site.walls {
-    var filled =
-      wall.openings.filter(hole => hole.sill == 0).map(hole => (Int(hole.offset), Int(hole.width)))
+    var filled = rooms.doorways(wall.openings)
     if unread.last()?.heading == "wall {i + 1}" and unread.pop() is some(run) {
       filled.append(run.pieces.map(piece => (piece.at, piece.length - 50)))
     }

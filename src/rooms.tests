@@ -160,13 +160,19 @@ fn pick(edit rng: random.Rng, from: Int, to: Int) -> Int {
   [from, to, from + rng.below(to - from + 1), from + rng.below(to - from + 1)][rng.below(4)]
 }
 
+// Half of the windows are French ones, with sills around the height of the skirting.
+fn pick_sill(edit rng: random.Rng, ceiling: Length) -> Int {
+  highest = [99, 100, ceiling - 1, ceiling - 1][rng.below(4)]
+  pick(edit rng, 0, min(highest, ceiling - 1))
+}
+
 // Doors and windows, side by side and one above another, in no particular order.
 pub fn cut_openings(edit rng: random.Rng, length: Length, ceiling: Length) -> List<Opening> {
   var openings = List<Opening>()
   for _ in 0..rng.below(6) {
     kind = OpeningKind.all[rng.below(2)]
     offset = pick(edit rng, 0, length - 1)
-    sill = if kind is :door { 0 } else { pick(edit rng, 0, ceiling - 1) }
+    sill = if kind is :door { 0 } else { pick_sill(edit rng, ceiling) }
     (end, top) = (pick(edit rng, offset + 1, length), pick(edit rng, sill + 1, ceiling))
     opening = Opening { kind, offset, width: end - offset, height: top - sill, sill }
     if is_clear(opening, openings) { openings.push(opening) }
@@ -182,6 +188,18 @@ pub fn is_clear(opening: Opening, others: [Opening]) -> Bool {
     max(offset, other.offset) >= min(offset + width, other.offset + other.width)
       or max(sill, other.sill) >= min(sill + height, other.sill + other.height)
   })
+}
+
+// Where each gap in the skirting starts, and its width. One low opening can be above another.
+pub fn doorways(openings: [Opening]) -> List<(Int, Int)> {
+  var gaps = List<(Int, Int)>(), reached = 0
+  for hole in openings.filter(each => each.sill < 100).sorted_by(each => each.offset) {
+    from = max(hole.offset, reached)
+    reached = max(hole.offset + hole.width, reached)
+    if from < reached { gaps.push((from, reached - from)) }
+  }
+
+  gaps
 }
 
 // The same room for each seed, with sizes such as a real one has.
@@ -208,4 +226,7 @@ test "the drawn rooms have every feature that the other tests count on" {
   expect sites.any(site => site.tiles.any(tile => tile.low.x < 0 and tile.low.y < 0))
   expect walls.any(wall => wall.openings.any(hole => hole.kind is :door and hole.width > 530))
   expect walls.any(wall => wall.openings.count(hole => hole.offset == 0) > 1)
+  for sill in [99, 100] {
+    expect walls.any(wall => wall.openings.any(hole => hole.sill == sill))
+  }
 }

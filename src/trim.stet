@@ -11,7 +11,7 @@ pub const mitre_allowance = 50  // extra on each piece
 
 spec fn is_doorway(wall: Wall, x: Int) -> Bool {
   any opening in wall.openings {
-    opening.sill == 0 and 0 <= x - opening.offset < opening.width
+    opening.sill < 100 and 0 <= x - opening.offset < opening.width
   }
 }
 
@@ -31,6 +31,13 @@ spec fn nothing_is_bare(walls: [Wall], pieces: [Piece]) -> Bool {
   }
 }
 
+// No piece runs across any millimetre of a doorway.
+spec fn doorways_are_clear(walls: [Wall], pieces: [Piece]) -> Bool {
+  every index, wall in walls {
+    every x in 0..wall.leg.length { not (is_doorway(wall, x) and is_skirted(pieces, index, x)) }
+  }
+}
+
 // ## Fitting
 
 // A piece's `run` is its wall.
@@ -40,6 +47,7 @@ pub fn fit(room: Room, stock_length: Length) -> CutList {
   }
 
   claim if succeeds { nothing_is_bare(room.survey.walls, result.pieces()) }
+  claim if succeeds { doorways_are_clear(room.survey.walls, result.pieces()) }
 
   reach = Length.of(stock_length - mitre_allowance)
     else fail CutError.too_long(mitre_allowance + 1, stock_length)

@@ -37,8 +37,7 @@ test "the foot of each wall is a doorway or has one piece" (sketch: Sketch, leng
   room = sketch.room()
   list = fit(room, length)
   for index, wall in room.survey.walls {
-    doorways = wall.openings.filter(hole => hole.sill == 0)
-    filled = on_wall(list, index) + doorways.map(hole => (Int(hole.offset), Int(hole.width)))
+    filled = on_wall(list, index) + rooms.doorways(wall.openings)
     var at = 0
     for (from, width) in filled.sorted() {
       expect from == at
