@@ -6,7 +6,6 @@
 - **Is trim more than skirting?** It's taken to be skirting alone, with no casings or coving.
 - **Should the list include spares?** It has what the plans use, rounded up to whole packs, and no percentage on top. So there may be none to spare, and none for thresholds.
 - **Should a half drop be cut from whichever match comes first?** Every roll is measured from one motif, so a dropped strip can cost a repeat and a half at the roll's start. That refuses a 3.2 m roll with a 64 cm half drop under a 2.4 m ceiling, though a fitter could get any strip from it.
-- **How low a sill stops the skirting?** Only a sill of 0 does, since the skirting's height isn't asked for. So it's planned across a French window on a 20 mm threshold.
 
 ## Rules that must always hold
 1. I never get an estimate for an outline that crosses itself or doesn't close, or for measurements that I've changed since they were checked.
@@ -14,7 +13,7 @@
 3. Every strip or piece comes whole out of one roll, board or length, and no two need the same part of it.
 4. The pattern lines up from one strip to the next.
 5. I buy whole packs and rolls: enough for the plan, and none that it leaves unopened.
-6. The plans leave no floor or wall bare, and no gap in the skirting but a doorway.
+6. The plans leave no floor or wall bare. Skirting covers the foot of every wall, except that it never crosses an opening whose sill is under 100 mm.
 7. A line that's refused costs me none of my measurements.
 8. If I type a hint's commands in order, each is accepted, the outline then passes `check`, and I still have every door and window, apart from one that overlaps an opening on the kept entry of a doubled wall.
 9. Every length that I gave for a product is in its line of the shopping list.
@@ -33,7 +32,7 @@
 - Flooring is measured from wall to wall, with no expansion gap taken off and nothing added for thresholds.
 - A piece of flooring is cut from the part of a board that it would be if that board were laid whole, so tongues, grooves and printed patterns are where they belong. What's ripped off a board's side isn't reused.
 - The floor starts with a whole board, unless that leaves under a quarter of one against some wall. Then the rows or joints are slid to leave as much as they can.
-- Skirting stops at any opening that reaches the floor. Each piece is cut 50 mm over.
+- Each piece of skirting is cut 50 mm over.
 - Paper goes on every wall, in the order walked, and loses 20 mm to an overlap at each corner. Sideways, the pattern needn't meet at the corner where it started.
 - Each piece of paper has 50 mm over at both ends. An opening saves paper only in strips that lie wholly within its width. A strip that needs no paper keeps its number, and is left out of the plan.
 - Each roll is taken to lose almost one repeat at its start. Positions on a roll are from the first time that the fitter's chosen motif appears.

@@ -6,6 +6,7 @@ import ./spans { Grid, Span }
 import ./survey { Wall }
 
 pub const mitre_allowance = 50  // extra on each piece
+const skirting_height = 100     // assumed, since the worker isn't asked
 
 // ## What it means to be skirted
 
@@ -55,9 +56,11 @@ pub fn fit(room: Room, stock_length: Length) -> CutList {
   var pieces = List<Piece>()
   for index, wall in room.survey.walls {
     invariant nothing_is_bare(room.survey.walls[..index], pieces)
+    invariant doorways_are_clear(room.survey.walls, pieces)
 
     stretches = between_doorways(wall)
     for done, stretch in stretches {
+      invariant doorways_are_clear(room.survey.walls, pieces)
       invariant every each in stretches[..done] {
         every x in each.from..each.to { is_skirted(pieces, index, x) }
       }
@@ -77,12 +80,12 @@ pub fn fit(room: Room, stock_length: Length) -> CutList {
   cutting.cut_all(Stock { length: stock_length, kerf: cutting.saw_kerf }, pieces)
 }
 
-// A window that comes down to the floor counts as a doorway.
+// A window with no room for skirting under it counts as a doorway.
 fn between_doorways(wall: Wall) -> List<Span> {
   claim every x in 0..wall.leg.length { spans.any_has(result, x) != is_doorway(wall, x) }
 
   doorways = wall.openings
-    .filter(opening => opening.sill == 0)
+    .filter(opening => opening.sill < skirting_height)
     .map(opening => Span { from: opening.offset, to: opening.end() })
   spans.without(Span { from: 0, to: wall.leg.length }, doorways)
 }

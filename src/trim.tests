@@ -23,6 +23,14 @@ test "skirting stops for a door, and runs under a window" {
   expect list.item_count() == 7
 }
 
+test "two low windows, one above the other, leave one gap" {
+  var measured = rooms.measured(rooms.rectangle)
+  vent = Opening { kind: :window, offset: 800, width: 400, height: 50, sill: 10 }
+  measured.add_opening(0, Opening { ..vent, offset: 1000, width: 1800, height: 2100, sill: 99 })
+  measured.add_opening(0, vent)
+  expect on_wall(fit(outline.enclose(measured), 2400), 0) == [(0, 800), (2800, 1200)]
+}
+
 test "a wall doesn't end in a stub" {
   expect on_wall(fit(rooms.room(rooms.rectangle), 4040), 0) == [(0, 3003), (3003, 997)]
 }
