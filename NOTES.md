@@ -1,11 +1,7 @@
 # Notes
 
 ## Open questions
-- **How nearly must an outline close?** The spec gives no tolerance, so it has to close to the millimetre. The server points out a gap that looks like tape error, but never changes a measurement by itself.
-- **Should rooms be saved?** The spec doesn't ask for it, so a room lasts as long as its connection, and a dropped connection loses it. So does leaving a long reply unread for a minute, or through a shutdown. `export` gives lines that enter it again, and the server sends those unasked before it hangs up for a shutdown, a long silence, or a wait for memory that fails.
-- **Is trim more than skirting?** It's taken to be skirting alone, with no casings or coving.
-- **Should the list include spares?** It has what the plans use, rounded up to whole packs, and no percentage on top. So there may be none to spare, and none for thresholds.
-- **Should a half drop be cut from whichever match comes first?** Every roll is measured from one motif, so a dropped strip can cost a repeat and a half at the roll's start. That refuses a 3.2 m roll with a 64 cm half drop under a 2.4 m ceiling, though a fitter could get any strip from it.
+None.
 
 ## Rules that must always hold
 1. I never get an estimate for an outline that crosses itself or doesn't close, or for measurements that I've changed since they were checked.
@@ -19,8 +15,10 @@
 9. Every length that I gave for a product is in its line of the shopping list.
 
 ## Other rules
+- An outline closes to the millimetre, and the server never changes a measurement itself.
 - Walls that only touch count as crossing. Openings may touch, and one may be above another.
 - Changing a wall or the height, or entering a wall, calls for another `check`. The chosen finishes stay, and are planned afresh. `new` forgets them.
+- A room lasts as long as its connection, so a dropped connection loses it. So does leaving a long reply unread for a minute, or through a shutdown. The server sends the export unasked before it hangs up for a shutdown, a long silence, or a wait for memory that fails.
 - A shutdown doesn't wait for lines that haven't been answered. The export has every measurement that got an `OK`, and no others.
 - Adding or correcting a wall steps out of the one that was entered.
 - There are at most five hints. A gap of up to 20 mm each way is put down to tape error, and that hint only ever lengthens walls. A hint about a wrong length gives the one that closes the outline, which may differ from the tape by that much.
@@ -28,11 +26,12 @@
 - A room that closes gets a warning if every wall is under 1 m, or its ceiling is under 1.5 m or over 6 m.
 - A repeat of 0 means plain paper, so its line gives no repeat and no half drop.
 - If any chosen finish can't be planned, there's no estimate at all. A refusal has no hints about unlikely sizes.
+- The list has what the plans use, rounded up to whole packs, with nothing on top for spares or thresholds.
 - A saw cut takes 3 mm from boards and skirting.
-- Flooring is measured from wall to wall, with no expansion gap taken off and nothing added for thresholds.
+- Flooring is measured from wall to wall, with no expansion gap taken off.
 - A piece of flooring is cut from the part of a board that it would be if that board were laid whole, so tongues, grooves and printed patterns are where they belong. What's ripped off a board's side isn't reused.
 - The floor starts with a whole board, unless that leaves under a quarter of one against some wall. Then the rows or joints are slid to leave as much as they can.
-- Each piece of skirting is cut 50 mm over.
+- Trim is skirting alone, with no casings or coving. Each piece is cut 50 mm over.
 - Paper goes on every wall, in the order walked, and loses 20 mm to an overlap at each corner. Sideways, the pattern needn't meet at the corner where it started.
 - Each piece of paper has 50 mm over at both ends. An opening saves paper only in strips that lie wholly within its width. A strip that needs no paper keeps its number, and is left out of the plan.
-- Each roll is taken to lose almost one repeat at its start. Positions on a roll are from the first time that the fitter's chosen motif appears.
+- Each roll is taken to lose almost one repeat at its start. Positions on a roll are from the first time that the fitter's chosen motif appears, also for a half drop. So a dropped strip can cost a repeat and a half at the roll's start.
