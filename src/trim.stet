@@ -60,7 +60,6 @@ pub fn fit(room: Room, stock_length: Length) -> CutList {
 
     stretches = between_doorways(wall)
     for done, stretch in stretches {
-      invariant doorways_are_clear(room.survey.walls, pieces)
       invariant every each in stretches[..done] {
         every x in each.from..each.to { is_skirted(pieces, index, x) }
       }

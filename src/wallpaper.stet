@@ -129,8 +129,10 @@ fn place_strips(walls: [Wall], width: Length) -> List<Strip> {
 
   var strips = List<Strip>(), offset = 0
   for index, wall in walls {
-    // The earlier walls are covered, and so is this one as far as `offset`.
+    // The earlier walls are covered.
     invariant offset >= 0 and are_reached(walls, strips, width, index)
+
+    // So is this one, as far as `offset`.
     invariant is_reached_up_to(walls, strips, width, index, offset)
 
     while offset < wall.leg.length {
