@@ -1,12 +1,12 @@
 // One worker's conversation: a line goes in, and a reply and the next question come out.
-import ./job { BadOutline, BadProduct, Job, OrderError }
 import ./protocol { Command, ParseError, Verb }
 import ./refusals
 import ./reply { ok, Reply }
 import ./survey { SurveyError }
+import ./worksheet { BadOutline, BadProduct, OrderError, Worksheet }
 
-// There's no job until the ceiling's height is known.
-pub type Dialogue { job: Job? = none, pub readonly is_over: Bool = false }
+// There's no worksheet until the ceiling's height is known.
+pub type Dialogue { sheet: Worksheet? = none, pub readonly is_over: Bool = false }
 
 pub fn Dialogue.new() -> Dialogue { Dialogue {} }
 
@@ -35,12 +35,12 @@ pub fn Dialogue.respond(edit self, line: [u8]) -> Text {
   if @is_over { answer.lines() } else { @with_prompt(answer) }
 }
 
-pub fn Dialogue.export(self) -> Reply? { @job?.export() }
+pub fn Dialogue.export(self) -> Reply? { @sheet?.export() }
 
 pub fn Dialogue.with_prompt(self, answer: Reply) -> Text {
   claim if answer.is_ok() { result.starts_with("OK ") }
 
-  prompt = @job?.prompt() else "ceiling: {Verb.height.usage()}"
+  prompt = @sheet?.prompt() else "ceiling: {Verb.height.usage()}"
   "{answer.lines()}? {prompt}\n"
 }
 
@@ -49,15 +49,20 @@ fn Dialogue.run(edit self, command: Command) -> Reply {
 
   match command {
     :height(height) => {
-      if edit @job is some(current) { current.set_height(height) } else { @job = Job(height) }
+      if edit @sheet is some(current) {
+        current.set_height(height)
+      } else {
+        @sheet = Worksheet(height)
+      }
+
       ok("the ceiling is {height} mm high")
     }
-    :job(job_command) => {
-      edit current = @job else fail OrderError.no_height
-      current.run(job_command)
+    :room(room_command) => {
+      edit current = @sheet else fail OrderError.no_height
+      current.run(room_command)
     }
     :new => {
-      @job = none
+      @sheet = none
       ok("new room")
     }
     :help => ok("commands", Verb.all.map(verb => "{verb.usage()} - {protocol.purpose(verb)}"))

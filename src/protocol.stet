@@ -58,7 +58,7 @@ pub table purpose(verb: Verb) -> Str {
 pub fn Verb.usage(self) -> Text { "{@name} {@arguments}".trim_end() }
 
 // A command about a room whose height is known. Walls and openings are indexed from 0 here.
-pub type JobCommand =
+pub type RoomCommand =
   | add_wall(Leg)
   | enter(wall: Size?)
   | add_opening(Opening)
@@ -73,7 +73,7 @@ pub type JobCommand =
   | show
   | export
 
-pub type Command = height(Length) | job(JobCommand) | new | help | quit
+pub type Command = height(Length) | room(RoomCommand) | new | help | quit
 
 pub type ParseError = unknown | usage(Verb) | bad_length | bad_pack_size | repeat_too_long
 
@@ -83,31 +83,31 @@ pub fn parse(line: [u8]) -> Command {
   verb = Verb.from_name(words.first() else "") else fail ParseError.unknown
   match (verb, words[1..]) {
     (:height, [height]) => :height(parse_length(height))
-    (:wall, [length, turn]) => :job(:add_wall(parse_leg(verb, length, turn)))
-    (:enter, []) => :job(:enter(none))
-    (:enter, [wall]) => :job(:enter(parse_index(verb, wall)))
+    (:wall, [length, turn]) => :room(:add_wall(parse_leg(verb, length, turn)))
+    (:enter, []) => :room(:enter(none))
+    (:enter, [wall]) => :room(:enter(parse_index(verb, wall)))
     (:door, [offset, width, height]) => parse_opening(:door, offset, width, height, "0")
     (:window, [offset, width, height, sill]) => parse_opening(:window, offset, width, height, sill)
-    (:remove, [opening]) => :job(:remove_opening(parse_index(verb, opening)))
-    (:leave, []) => :job(:leave)
+    (:remove, [opening]) => :room(:remove_opening(parse_index(verb, opening)))
+    (:leave, []) => :room(:leave)
     (:fix, [wall, length, turn]) => {
-      :job(:correct(:fix(parse_index(verb, wall), parse_leg(verb, length, turn))))
+      :room(:correct(:fix(parse_index(verb, wall), parse_leg(verb, length, turn))))
     }
     (:insert, [wall, length, turn]) => {
-      :job(:correct(:insert(parse_index(verb, wall), parse_leg(verb, length, turn))))
+      :room(:correct(:insert(parse_index(verb, wall), parse_leg(verb, length, turn))))
     }
-    (:delete, [wall]) => :job(:correct(:delete(parse_index(verb, wall))))
-    (:check, []) => :job(:check)
+    (:delete, [wall]) => :room(:correct(:delete(parse_index(verb, wall))))
+    (:check, []) => :room(:check)
     (:floor, [length, width, per_pack, ..]) => {
-      :job(:choose(:floor(parse_boards(length, width, per_pack, words[4..]))))
+      :room(:choose(:floor(parse_boards(length, width, per_pack, words[4..]))))
     }
-    (:trim, [length]) => :job(:choose(:trim(parse_length(length))))
-    (:paper, [length, width, ..]) => :job(:choose(:paper(parse_paper(length, width, words[3..]))))
-    (:skip, [finish]) => :job(:skip(parse_finish(verb, finish)))
-    (:plan, [finish]) => :job(:plan(parse_finish(verb, finish)))
-    (:estimate, []) => :job(:estimate)
-    (:show, []) => :job(:show)
-    (:export, []) => :job(:export)
+    (:trim, [length]) => :room(:choose(:trim(parse_length(length))))
+    (:paper, [length, width, ..]) => :room(:choose(:paper(parse_paper(length, width, words[3..]))))
+    (:skip, [finish]) => :room(:skip(parse_finish(verb, finish)))
+    (:plan, [finish]) => :room(:plan(parse_finish(verb, finish)))
+    (:estimate, []) => :room(:estimate)
+    (:show, []) => :room(:show)
+    (:export, []) => :room(:export)
     (:new, []) => :new
     (:help, []) => :help
     (:quit, []) => :quit
@@ -120,7 +120,7 @@ fn parse_leg(verb: Verb, length: Str, turn: Str) -> Leg {
 }
 
 fn parse_opening(kind: OpeningKind, offset: Str, width: Str, height: Str, sill: Str) -> Command {
-  :job(:add_opening(Opening {
+  :room(:add_opening(Opening {
     kind,
     offset: parse_offset(offset),
     width: parse_length(width),

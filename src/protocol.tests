@@ -8,7 +8,7 @@ test "a floor's options are the ones that were typed" {
     ("across quarter", Direction.across, Bond.quarter),
   )
   expect parse("floor 1285 192 9 {options}")
-    == :job(:choose(:floor(Boards { length: 1285, width: 192, per_pack: 9, direction, bond })))
+    == :room(:choose(:floor(Boards { length: 1285, width: 192, per_pack: 9, direction, bond })))
 }
 
 test "a paper's pattern is the one that was typed" {
@@ -20,7 +20,7 @@ test "a paper's pattern is the one that was typed" {
     ("64cm half-drop", 640, true),
   )
   expect parse("paper 10.05m 53cm {options}")
-    == :job(:choose(:paper(Paper { roll_length: 10_050, width: 530, repeat, is_half_drop })))
+    == :room(:choose(:paper(Paper { roll_length: 10_050, width: 530, repeat, is_half_drop })))
 }
 
 test "a word that doesn't belong is refused, and never ignored" {
@@ -56,7 +56,7 @@ fn Unit.write(self, length: Offset) -> Text {
 }
 
 // The line for a command, as README.md's table gives it.
-fn typed(command: JobCommand, unit: Unit) -> Text {
+fn typed(command: RoomCommand, unit: Unit) -> Text {
   match command {
     :add_wall(leg) => "wall {unit.write(leg.length)} {leg.turn.name}"
     :enter(none) => "enter"
@@ -88,15 +88,15 @@ fn typed(command: JobCommand, unit: Unit) -> Text {
 }
 
 test "any command is read as it was meant, in any unit and either case" (
-  command: JobCommand,
+  command: RoomCommand,
   unit: Unit,
 ) {
   // A door's sill can't be typed, since it's always on the floor.
-  meant: JobCommand = match command {
+  meant: RoomCommand = match command {
     :add_opening(opening) if opening.kind is :door => :add_opening(Opening { ..opening, sill: 0 })
     else => command
   }
 
   line = typed(meant, unit)
-  expect parse(line) == :job(meant) and parse(line.upper_ascii()) == :job(meant)
+  expect parse(line) == :room(meant) and parse(line.upper_ascii()) == :room(meant)
 }

@@ -2,12 +2,12 @@
 import ./cutting
 import ./describe
 import ./flooring
-import ./job { BadOutline, BadProduct, OrderError }
 import ./measure
 import ./outline { Fault }
 import ./protocol { ParseError }
 import ./reply { refused, Reply }
 import ./survey { SurveyError }
+import ./worksheet { BadOutline, BadProduct, OrderError }
 
 pub fn of_line(error: ParseError) -> Reply {
   match error {

@@ -5,7 +5,7 @@ import ./hints { Hint }
 import ./measure { Length }
 import ./outline { Fault, Room }
 import ./plans
-import ./protocol { JobCommand, Verb }
+import ./protocol { RoomCommand, Verb }
 import ./reply { ok, Reply }
 import ./shopping { Finish, Product, Purchase }
 import ./survey { Correction, Survey, SurveyError }
@@ -13,7 +13,7 @@ import ./survey { Correction, Survey, SurveyError }
 type Stage = walking | in_wall(Size) | checked(Room)
 
 // Products stay chosen when a measurement changes. Plans are never kept, so they can't go stale.
-pub type Job { survey: Survey, stage: Stage = :walking, chosen: Map<Finish, Product> = Map() }
+pub type Worksheet { survey: Survey, stage: Stage = :walking, chosen: Map<Finish, Product> = Map() }
   claim every finish, product in @chosen { product.finish() == finish }
   claim if @stage is :in_wall(wall) { wall < @survey.walls.size }
   // A check never outlives the measurements that it was made on.
@@ -26,10 +26,10 @@ pub data BadOutline { fault: Fault, hints: List<Hint> }
 
 pub data BadProduct { finish: Finish, reason: CutError }
 
-pub fn Job.new(height: Length) -> Job { Job { survey: Survey(height) } }
+pub fn Worksheet.new(height: Length) -> Worksheet { Worksheet { survey: Survey(height) } }
 
 // What the worker is asked for next.
-pub fn Job.prompt(self) -> Text {
+pub fn Worksheet.prompt(self) -> Text {
   match @stage {
     :walking => {
       others = match @survey.walls.size {
@@ -48,7 +48,7 @@ pub fn Job.prompt(self) -> Text {
   }
 }
 
-pub fn Job.set_height(edit self, height: Length) {
+pub fn Worksheet.set_height(edit self, height: Length) {
   claim succeeds == survey.fit_under(old @survey.walls, height)
   claim if succeeds {
     @survey.height == height and @survey.walls == old @survey.walls and @chosen == old @chosen
@@ -61,7 +61,7 @@ pub fn Job.set_height(edit self, height: Length) {
 }
 
 // Whether a command's measurement is in `after`, and all the others are as they were.
-spec fn is_recorded(before: Job, command: JobCommand, after: Survey) -> Bool {
+spec fn is_recorded(before: Worksheet, command: RoomCommand, after: Survey) -> Bool {
   walls = before.survey.walls
   after.height == before.survey.height and match command {
     :add_wall(leg) => survey.is_corrected(walls, :insert(walls.size, leg), after.walls)
@@ -75,19 +75,19 @@ spec fn is_recorded(before: Job, command: JobCommand, after: Survey) -> Bool {
   }
 }
 
-spec fn is_a_valid_measurement(job: Job, command: JobCommand) -> Bool {
-  walls = job.survey.walls
+spec fn is_a_valid_measurement(sheet: Worksheet, command: RoomCommand) -> Bool {
+  walls = sheet.survey.walls
   match command {
     :add_wall(_) => walls.size < survey.max_walls
     :correct(correction) => survey.can_correct(walls, correction)
     :add_opening(opening) =>
-      job.stage is :in_wall(wall) and survey.has_room_for(job.survey, wall, opening)
-    :remove_opening(index) => job.stage is :in_wall(wall) and index < walls[wall].openings.size
+      sheet.stage is :in_wall(wall) and survey.has_room_for(sheet.survey, wall, opening)
+    :remove_opening(index) => sheet.stage is :in_wall(wall) and index < walls[wall].openings.size
     else => false
   }
 }
 
-pub fn Job.run(edit self, command: JobCommand) -> Reply {
+pub fn Worksheet.run(edit self, command: RoomCommand) -> Reply {
   // A command that's refused changes nothing.
   claim if succeeds { result.is_ok() } else { self == old self }
 
@@ -158,13 +158,13 @@ pub fn Job.run(edit self, command: JobCommand) -> Reply {
   }
 }
 
-pub fn Job.export(self) -> Reply {
+pub fn Worksheet.export(self) -> Reply {
   ok("paste these lines to enter the room again", describe.script(@survey))
 }
 
 // ## Measuring
 
-fn Job.correct(edit self, correction: Correction) -> Reply {
+fn Worksheet.correct(edit self, correction: Correction) -> Reply {
   @survey.correct(correction)
   @stage = :walking
   match correction {
@@ -173,7 +173,7 @@ fn Job.correct(edit self, correction: Correction) -> Reply {
   }
 }
 
-fn Job.check_outline(edit self) -> Reply {
+fn Worksheet.check_outline(edit self) -> Reply {
   room = outline.enclose(@survey) catch fault {
     fail BadOutline { fault, hints: hints.suggest(@survey) }
   }
@@ -182,19 +182,19 @@ fn Job.check_outline(edit self) -> Reply {
   ok(describe.size(room), hints.doubts(room))
 }
 
-fn Job.enter(edit self, chosen: Size?) -> Reply {
+fn Worksheet.enter(edit self, chosen: Size?) -> Reply {
   wall = chosen else Size.of(@survey.walls.size - 1) else fail SurveyError.no_such_wall
   @survey.check_has_wall(wall)
   @stage = :in_wall(wall)
   @list_openings(wall)
 }
 
-fn Job.entered_wall(self) -> Size {
+fn Worksheet.entered_wall(self) -> Size {
   :in_wall(wall) = @stage else fail OrderError.not_in_a_wall
   wall
 }
 
-fn Job.list_openings(self, index: Size) -> Reply {
+fn Worksheet.list_openings(self, index: Size) -> Reply {
   wall = @survey.walls[index]
   count = wall.openings.size.with_noun("opening", "openings")
   ok("wall {index + 1} is {wall.leg.length} mm, with {count}", describe.openings(wall))
@@ -202,12 +202,12 @@ fn Job.list_openings(self, index: Size) -> Reply {
 
 // ## Finishes
 
-fn Job.checked_room(self) -> read Room {
+fn Worksheet.checked_room(self) -> read Room {
   :checked(room) = @stage else fail OrderError.not_checked
   room
 }
 
-fn Job.shopping_list(self) -> List<Purchase> {
+fn Worksheet.shopping_list(self) -> List<Purchase> {
   // It has the chosen products and no others, each worked out for the room as it now stands.
   claim if succeeds {
     every _, product in @chosen { result.count(needed => needed.product == product) == 1 }
