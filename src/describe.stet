@@ -2,7 +2,7 @@
 import ./flooring
 import ./hints { Hint }
 import ./outline { Room }
-import ./shopping { Purchase }
+import ./shopping { Choice, Purchase }
 import ./survey { Correction, Leg, Opening, Survey, Wall }
 import ./wallpaper { Paper }
 
@@ -81,16 +81,18 @@ fn command(correction: Correction) -> Text {
 }
 
 pub fn purchase(needed: Purchase) -> Text {
-  match needed.product {
+  Choice { product, name } = needed.choice
+  label = if name is some(given) { " ({given})" } else { "" }
+  match product {
     :floor(boards) => {
       packs = "{needed.packs.with_noun("pack", "packs")} of {boards.per_pack}"
       use = "{needed.used} used, {needed.spare()} spare"
-      "floor: {packs}, boards {boards.length} x {boards.width} mm ({use})"
+      "floor{label}: {packs}, boards {boards.length} x {boards.width} mm ({use})"
     }
-    :trim(length) => "trim: {needed.packs.with_noun("length", "lengths")} of {length} mm"
+    :trim(length) => "trim{label}: {needed.packs.with_noun("length", "lengths")} of {length} mm"
     :paper(paper) => {
       rolls = needed.packs.with_noun("roll", "rolls")
-      "paper: {rolls} of {paper.roll_length} x {paper.width} mm{pattern(paper)}"
+      "paper{label}: {rolls} of {paper.roll_length} x {paper.width} mm{pattern(paper)}"
     }
   }
 }

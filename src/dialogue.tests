@@ -152,6 +152,21 @@ test "a patterned paper's line ends with its repeat, when it's chosen and in the
   expect worker.details("estimate")[0] == "  {line}"
 }
 
+test "a product's name is in its line, until it's chosen again" {
+  var worker = after("{rectangle}\ncheck")
+  (product, finish, rest) = each(
+    ("floor 1285 192 9 across", "floor", "7 packs of 9, boards 1285 x 192 mm (56 used, 7 spare)"),
+    ("trim 2400", "trim", "7 lengths of 2400 mm"),
+    ("paper 10.05m 53cm 64cm", "paper", "9 rolls of 10050 x 530 mm, repeat 640 mm"),
+  )
+  for (ending, label) in [("as Oak", " (oak)"), ("as no-2", " (no-2)"), ("", "")] {
+    expect worker.status("{product} {ending}") == "OK {finish}{label}: {rest}"
+    expect worker.status("{product} as light_oak")
+      == "ERR usage: a name is 1 to 30 letters, digits or hyphens"
+    expect worker.details("estimate") == ["  {finish}{label}: {rest}"]
+  }
+}
+
 test "an unlikely size is planned as typed, and doubted" {
   var worker = after("{rectangle}\nheight 2200\ncheck")
   expect worker.respond("floor 128 19 9").starts_with("""
@@ -289,7 +304,7 @@ const numbers: List<Text> = [
 
 type Pick = Int where 0 <= it < 12
 
-data Said { verb: Verb, picks: [Pick; 5] }
+data Said { verb: Verb, picks: [Pick; 7] }
 
 // Fills in the command's usage, so that most lines get past the parser.
 fn Said.line(self) -> Text {

@@ -1,7 +1,8 @@
 // Parses a line into a command.
 import ./flooring { Boards, Bond, Direction, PackSize }
 import ./measure { Length, Offset }
-import ./shopping { Finish, Product }
+import ./names { Name }
+import ./shopping { Choice, Finish, Product }
 import ./survey { Correction, Leg, Opening, OpeningKind, Turn }
 import ./wallpaper { Paper }
 
@@ -17,9 +18,9 @@ pub table Verb | arguments: Str {
   insert       | "WALL LENGTH left|right"
   delete       | "WALL"
   check        | ""
-  floor        | "LENGTH WIDTH PER_PACK [along|across] [stack|half|third|quarter]"
-  trim         | "LENGTH"
-  paper        | "ROLL_LENGTH WIDTH [REPEAT [half-drop]]"
+  floor        | "LENGTH WIDTH PER_PACK [along|across] [stack|half|third|quarter] [as NAME]"
+  trim         | "LENGTH [as NAME]"
+  paper        | "ROLL_LENGTH WIDTH [REPEAT [half-drop]] [as NAME]"
   skip         | "floor|trim|paper"
   plan         | "floor|trim|paper"
   estimate     | ""
@@ -66,7 +67,7 @@ pub type RoomCommand =
   | leave
   | correct(Correction)
   | check
-  | choose(Product)
+  | choose(Choice)
   | skip(Finish)
   | plan(Finish)
   | estimate
@@ -75,7 +76,13 @@ pub type RoomCommand =
 
 pub type Command = height(Length) | room(RoomCommand) | new | help | quit
 
-pub type ParseError = unknown | usage(Verb) | bad_length | bad_pack_size | repeat_too_long
+pub type ParseError =
+  | unknown
+  | usage(Verb)
+  | bad_length
+  | bad_pack_size
+  | bad_name
+  | repeat_too_long
 
 pub fn parse(line: [u8]) -> Command {
   text = (line.utf8() else fail ParseError.unknown).lower_ascii()
@@ -98,11 +105,7 @@ pub fn parse(line: [u8]) -> Command {
     }
     (:delete, [wall]) => :room(:correct(:delete(parse_index(verb, wall))))
     (:check, []) => :room(:check)
-    (:floor, [length, width, per_pack, ..]) => {
-      :room(:choose(:floor(parse_boards(length, width, per_pack, words[4..]))))
-    }
-    (:trim, [length]) => :room(:choose(:trim(parse_length(length))))
-    (:paper, [length, width, ..]) => :room(:choose(:paper(parse_paper(length, width, words[3..]))))
+    (:floor | :trim | :paper, _) => :room(:choose(parse_choice(verb, words[1..])))
     (:skip, [finish]) => :room(:skip(parse_finish(verb, finish)))
     (:plan, [finish]) => :room(:plan(parse_finish(verb, finish)))
     (:estimate, []) => :room(:estimate)
@@ -127,6 +130,22 @@ fn parse_opening(kind: OpeningKind, offset: Str, width: Str, height: Str, sill: 
     height: parse_length(height),
     sill: parse_offset(sill),
   }))
+}
+
+fn parse_choice(verb: Verb, words: [Str]) -> Choice {
+  at = words.find("as") else return Choice { product: parse_product(verb, words) }
+  [name] = words[at + 1..] else fail ParseError.usage(verb)
+  Choice { product: parse_product(verb, words[..at]), name: parse_name(name) }
+}
+
+fn parse_product(verb: Verb, words: [Str]) -> Product {
+  match (verb, words) {
+    (:floor, [length, width, per_pack, ..]) =>
+      :floor(parse_boards(length, width, per_pack, words[3..]))
+    (:trim, [length]) => :trim(parse_length(length))
+    (:paper, [length, width, ..]) => :paper(parse_paper(length, width, words[2..]))
+    else => fail ParseError.usage(verb)
+  }
 }
 
 fn parse_boards(length: Str, width: Str, per_pack: Str, options: [Str]) -> Boards {
@@ -166,6 +185,8 @@ fn parse_paper(length: Str, width: Str, options: [Str]) -> Paper {
 fn parse_finish(verb: Verb, word: Str) -> Finish {
   Finish.from_name(word) else fail ParseError.usage(verb)
 }
+
+fn parse_name(word: Str) -> Name { Name.of(word) else fail ParseError.bad_name }
 
 // The worker counts from 1.
 fn parse_index(verb: Verb, word: Str) -> Size {

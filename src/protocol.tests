@@ -7,8 +7,8 @@ test "a floor's options are the ones that were typed" {
     ("along half", Direction.along, Bond.half),
     ("across quarter", Direction.across, Bond.quarter),
   )
-  expect parse("floor 1285 192 9 {options}")
-    == :room(:choose(:floor(Boards { length: 1285, width: 192, per_pack: 9, direction, bond })))
+  boards = Boards { length: 1285, width: 192, per_pack: 9, direction, bond }
+  expect parse("floor 1285 192 9 {options}") == :room(:choose(Choice { product: :floor(boards) }))
 }
 
 test "a paper's pattern is the one that was typed" {
@@ -19,8 +19,20 @@ test "a paper's pattern is the one that was typed" {
     ("64cm", 640, false),
     ("64cm half-drop", 640, true),
   )
-  expect parse("paper 10.05m 53cm {options}")
-    == :room(:choose(:paper(Paper { roll_length: 10_050, width: 530, repeat, is_half_drop })))
+  paper = Paper { roll_length: 10_050, width: 530, repeat, is_half_drop }
+  expect parse("paper 10.05m 53cm {options}") == :room(:choose(Choice { product: :paper(paper) }))
+}
+
+test "a name is 1 to 30 letters, digits or hyphens" {
+  for name in ["a", "-", "7", "as", "half", "Oak-2", "abcdefghijklmnopqrstuvwxyz0189"] {
+    expect parse("trim 2400 AS {name}") is :room(:choose(choice))
+      and choice.product == :trim(2400)
+      and "{choice.name else "?"}" == name.lower_ascii()
+  }
+
+  expect parse(
+    "trim 2400 as {each("a_b", "a.b", "a/b", "(a)", "café", "x".repeat(31))}"
+  ) fails :bad_name
 }
 
 test "a word that doesn't belong is refused, and never ignored" {
@@ -34,6 +46,12 @@ test "a word that doesn't belong is refused, and never ignored" {
       "floor 1000 200 8 half across",
       "floor 1000 200 8 along across",
       "paper 10m 530 640 half-drop 5",
+      "paper 10m 530 as",
+      "paper 10m as fern",
+      "paper 10m 530 as fern 640",
+      "trim 2400 torus",
+      "trim 2400 as light oak",
+      "wall 4000 right as north",
       "plan walls",
       "skip",
       "new room",
@@ -69,14 +87,8 @@ fn typed(command: RoomCommand, unit: Unit) -> Text {
     :correct(:fix(wall, leg)) => "fix {wall + 1} {unit.write(leg.length)} {leg.turn.name}"
     :correct(:insert(wall, leg)) => "insert {wall + 1} {unit.write(leg.length)} {leg.turn.name}"
     :correct(:delete(wall)) => "delete {wall + 1}"
-    :choose(:floor(Boards { length, width, per_pack, direction, bond })) => {
-      "floor {unit.write(length)} {unit.write(width)} {per_pack} {direction.name} {bond.name}"
-    }
-    :choose(:trim(length)) => "trim {unit.write(length)}"
-    :choose(:paper(Paper { roll_length, width, repeat, is_half_drop })) => {
-      drop = if is_half_drop { " half-drop" } else { "" }
-      "paper {unit.write(roll_length)} {unit.write(width)} {unit.write(repeat)}{drop}"
-    }
+    :choose(Choice { product, name: none }) => typed_product(product, unit)
+    :choose(Choice { product, name: some(name) }) => "{typed_product(product, unit)} as {name}"
     :skip(finish) => "skip {finish.name}"
     :plan(finish) => "plan {finish.name}"
     :leave => "leave"
@@ -84,6 +96,19 @@ fn typed(command: RoomCommand, unit: Unit) -> Text {
     :estimate => "estimate"
     :show => "show"
     :export => "export"
+  }
+}
+
+fn typed_product(product: Product, unit: Unit) -> Text {
+  match product {
+    :floor(Boards { length, width, per_pack, direction, bond }) => {
+      "floor {unit.write(length)} {unit.write(width)} {per_pack} {direction.name} {bond.name}"
+    }
+    :trim(length) => "trim {unit.write(length)}"
+    :paper(Paper { roll_length, width, repeat, is_half_drop }) => {
+      drop = if is_half_drop { " half-drop" } else { "" }
+      "paper {unit.write(roll_length)} {unit.write(width)} {unit.write(repeat)}{drop}"
+    }
   }
 }
 

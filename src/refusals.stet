@@ -3,6 +3,7 @@ import ./cutting
 import ./describe
 import ./flooring
 import ./measure
+import ./names
 import ./outline { Fault }
 import ./protocol { ParseError }
 import ./reply { refused, Reply }
@@ -14,6 +15,7 @@ pub fn of_line(error: ParseError) -> Reply {
     :unknown => refused("unknown", "that isn't a command, and help lists them")
     :usage(verb) => refused("usage", verb.usage())
     :bad_pack_size => refused("usage", "a pack holds from 1 to {flooring.max_pack_size} boards")
+    :bad_name => refused("usage", "a name is 1 to {names.max_size} letters, digits or hyphens")
     :repeat_too_long => refused("short", "the paper's repeat is longer than its roll")
     :bad_length => refused(
       "length",

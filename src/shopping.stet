@@ -2,6 +2,7 @@
 import ./cutting { CutList }
 import ./flooring { Boards, PackSize }
 import ./measure { Length }
+import ./names { Name }
 import ./outline { Room }
 import ./trim
 import ./wallpaper { Paper }
@@ -19,6 +20,9 @@ pub fn Product.finish(self) -> Finish {
     :paper(_) => :paper
   }
 }
+
+// Different products come in the same size, so the worker may name the one that's chosen.
+pub data Choice { product: Product, name: Name? = none }
 
 // Trim and paper are sold singly.
 fn Product.per_pack(self) -> PackSize {
@@ -40,18 +44,14 @@ fn cut_list(room: Room, product: Product) -> CutList {
 }
 
 // `used` counts the boards, lengths or rolls that the plan cuts.
-pub type Purchase {
-  pub readonly product: Product,
-  pub readonly used: Size,
-  pub readonly packs: Size,
-}
+pub type Purchase { pub readonly choice: Choice, pub readonly used: Size, pub readonly packs: Size }
   // The packs hold enough, and one fewer wouldn't.
-  claim (@packs - 1) * @product.per_pack() < @used <= @packs * @product.per_pack()
+  claim (@packs - 1) * @choice.product.per_pack() < @used <= @packs * @choice.product.per_pack()
 
 pub fn Purchase.spare(self) -> Size {
-  claim @used + result == @packs * @product.per_pack()
+  claim @used + result == @packs * @choice.product.per_pack()
 
-  @packs * @product.per_pack() - @used
+  @packs * @choice.product.per_pack() - @used
 }
 
 // The plan cuts into each of the items that are counted as used, and into no others.
@@ -61,11 +61,11 @@ spec fn Purchase.supplies(self, list: CutList) -> Bool {
   }
 }
 
-pub fn purchase(room: Room, product: Product) -> Purchase {
+pub fn purchase(room: Room, choice: Choice) -> Purchase {
   // It's the chosen product, in the amount that its layout in this room calls for.
-  claim if succeeds { result.product == product }
+  claim if succeeds { result.choice == choice }
   claim if succeeds {
-    match product {
+    match choice.product {
       :floor(boards) => result.supplies(flooring.lay(room, boards).boards)
       :trim(length) => result.supplies(trim.fit(room, length))
       :paper(paper) => result.supplies(wallpaper.hang(room, paper).rolls)
@@ -73,22 +73,22 @@ pub fn purchase(room: Room, product: Product) -> Purchase {
   }
 
   // Whatever can be laid out can be bought.
-  claim match product {
+  claim match choice.product {
     :floor(boards) => if flooring.lay(room, boards) returns _ { succeeds }
     :trim(length) => if trim.fit(room, length) returns _ { succeeds }
     :paper(paper) => if wallpaper.hang(room, paper) returns _ { succeeds }
   }
 
-  enough_for(cut_list(room, product), product)
+  enough_for(cut_list(room, choice.product), choice)
 }
 
-fn enough_for(list: CutList, product: Product) -> Purchase {
+fn enough_for(list: CutList, choice: Choice) -> Purchase {
   // Every piece comes out of something that's bought, and every pack is opened.
-  claim every cut in list.cuts { cut.item < result.packs * product.per_pack() }
+  claim every cut in list.cuts { cut.item < result.packs * choice.product.per_pack() }
   claim every item in 0..result.used {
     any cut in list.cuts { cut.item == item }
   }
 
   used = list.item_count()
-  Purchase { product, used, packs: used.ceil_div(product.per_pack()) }
+  Purchase { choice, used, packs: used.ceil_div(choice.product.per_pack()) }
 }

@@ -7,14 +7,14 @@ import ./outline { Fault, Room }
 import ./plans
 import ./protocol { RoomCommand, Verb }
 import ./reply { ok, Reply }
-import ./shopping { Finish, Product, Purchase }
+import ./shopping { Choice, Finish, Purchase }
 import ./survey { Correction, Survey, SurveyError }
 
 type Stage = walking | in_wall(Size) | checked(Room)
 
 // Products stay chosen when a measurement changes. Plans are never kept, so they can't go stale.
-pub type Worksheet { survey: Survey, stage: Stage = :walking, chosen: Map<Finish, Product> = Map() }
-  claim every finish, product in @chosen { product.finish() == finish }
+pub type Worksheet { survey: Survey, stage: Stage = :walking, chosen: Map<Finish, Choice> = Map() }
+  claim every finish, choice in @chosen { choice.product.finish() == finish }
   claim if @stage is :in_wall(wall) { wall < @survey.walls.size }
   // A check never outlives the measurements that it was made on.
   claim if @stage is :checked(room) { room.survey == @survey }
@@ -99,7 +99,7 @@ pub fn Worksheet.run(edit self, command: RoomCommand) -> Reply {
   claim if succeeds {
     every finish: Finish {
       match command {
-        :choose(product) if product.finish() == finish => @chosen.get(finish) == product
+        :choose(choice) if choice.product.finish() == finish => @chosen.get(finish) == choice
         :skip(skipped) if skipped == finish => not @chosen.has(finish)
         else => @chosen.get(finish) == (old @chosen).get(finish)
       }
@@ -134,10 +134,10 @@ pub fn Worksheet.run(edit self, command: RoomCommand) -> Reply {
       @list_openings(wall)
     }
     :check => @check_outline()
-    :choose(product) => {
-      needed = purchase(@checked_room(), product)
-      @chosen[product.finish()] = product
-      ok(describe.purchase(needed), hints.product_doubts(product))
+    :choose(choice) => {
+      needed = purchase(@checked_room(), choice)
+      @chosen[choice.product.finish()] = choice
+      ok(describe.purchase(needed), hints.product_doubts(choice.product))
     }
     :skip(finish) => {
       _ = @chosen.swap_remove(finish)
@@ -145,12 +145,12 @@ pub fn Worksheet.run(edit self, command: RoomCommand) -> Reply {
     }
     :plan(finish) => {
       room = @checked_room()
-      product = @chosen.get(finish) else fail OrderError.not_chosen
-      plans.write_out(room, product) catch reason { fail BadProduct { finish, reason } }
+      choice = @chosen.get(finish) else fail OrderError.not_chosen
+      plans.write_out(room, choice.product) catch reason { fail BadProduct { finish, reason } }
     }
     :estimate => {
       list = @shopping_list()
-      doubts = list.flat_map(needed => hints.product_doubts(needed.product))
+      doubts = list.flat_map(needed => hints.product_doubts(needed.choice.product))
       ok("shopping list", list.map(needed => describe.purchase(needed)) + doubts)
     }
     :show => ok("the ceiling is {@survey.height} mm high", describe.measurements(@survey))
@@ -210,30 +210,30 @@ fn Worksheet.checked_room(self) -> read Room {
 fn Worksheet.shopping_list(self) -> List<Purchase> {
   // It has the chosen products and no others, each worked out for the room as it now stands.
   claim if succeeds {
-    every _, product in @chosen { result.count(needed => needed.product == product) == 1 }
+    every _, choice in @chosen { result.count(needed => needed.choice == choice) == 1 }
   }
 
   claim if succeeds {
     @stage is :checked(room) and every needed in result {
-      @chosen.get(needed.product.finish()) == needed.product
-        and needed == shopping.purchase(room, needed.product)
+      @chosen.get(needed.choice.product.finish()) == needed.choice
+        and needed == shopping.purchase(room, needed.choice)
     }
   }
 
   room = @checked_room()
-  products = Finish.all.filter_map(finish => @chosen.get(finish))
-  if products.is_empty() { fail OrderError.not_chosen }
-  prove every _, product in @chosen { products.count(each => each == product) == 1 }
-  prove every product in products { @chosen.get(product.finish()) == product }
-  products.map(product => purchase(room, product))
+  choices = Finish.all.filter_map(finish => @chosen.get(finish))
+  if choices.is_empty() { fail OrderError.not_chosen }
+  prove every _, choice in @chosen { choices.count(each => each == choice) == 1 }
+  prove every choice in choices { @chosen.get(choice.product.finish()) == choice }
+  choices.map(choice => purchase(room, choice))
 }
 
-fn purchase(room: Room, product: Product) -> Purchase {
+fn purchase(room: Room, choice: Choice) -> Purchase {
   claim if succeeds {
-    result.product == product and result == shopping.purchase(room, product)
+    result.choice == choice and result == shopping.purchase(room, choice)
   }
 
-  shopping.purchase(room, product) catch reason {
-    fail BadProduct { finish: product.finish(), reason }
+  shopping.purchase(room, choice) catch reason {
+    fail BadProduct { finish: choice.product.finish(), reason }
   }
 }
