@@ -23,6 +23,7 @@ None.
 - Changing a wall or the height, or entering a wall, calls for another `check`. The chosen finishes stay, and are planned afresh. `new` forgets them.
 - An unsaved room lasts as long as its connection, so a dropped connection loses it. So does leaving a long reply unread for a minute, or through a shutdown. The server sends the export unasked before it hangs up for a shutdown, a long silence, or a wait for memory that fails. That's the room as this connection last had it, even if it's saved or gone.
 - A shutdown doesn't wait for lines that haven't been answered. The export has every measurement that got an `OK`, and no others. A change that never got its reply may have been saved or not.
+- After `ERR storage:`, the room at hand is as it was. If the reply says that the change may not have been saved, the saved room may have it, until the next change that gets an `OK`.
 - Entering a wall of a saved room saves it as not checked.
 - A name's letters are a to z. A line that can't be read gets its usual refusal, even if the room is gone.
 - `save` gives the first refusal that applies of `gone`, no height, `taken` and `limit`. A room's own name is taken too. Forgetting my own room leaves it gone, as it would anyone's.

@@ -5,6 +5,7 @@ import ./outline { Room }
 import ./shopping { Choice, Purchase }
 import ./survey { Correction, Leg, Opening, Survey, Wall }
 import ./wallpaper { Paper }
+import ./worksheet { SavedRoom }
 
 pub fn wall(index: Int, leg: Leg) -> Text {
   "wall {index + 1} is {leg.length} mm, then {leg.turn.name}"
@@ -58,6 +59,11 @@ pub fn size(room: Room) -> Text {
   perimeter = walls.sum(each => each.leg.length)
   square_metres = (F64(flooring.area(room)) / 1_000_000.0).to_fixed(2)
   "the outline closes: {walls.size} walls, {perimeter} mm around, {square_metres} m2 of floor"
+}
+
+pub fn saved_room(room: SavedRoom) -> Text {
+  walls = room.survey.walls.size.with_noun("wall", "walls")
+  "{walls}, {if room.is_checked { "checked" } else { "not checked" }}"
 }
 
 pub fn hint(found: Hint) -> Text {

@@ -1,12 +1,18 @@
 // One worker's conversation: a line goes in, and a reply and the next question come out.
-import ./protocol { Command, ParseError, Verb }
+import cores
+import ./describe
+import ./jobs { Address, database, Hold, Interrupted, JobError, StorageError }
+import ./protocol { Command, ParseError, RoomCommand, Verb }
 import ./refusals
 import ./reply { ok, Reply }
 import ./survey { SurveyError }
 import ./worksheet { BadOutline, BadProduct, OrderError, Worksheet }
 
-// There's no worksheet until the ceiling's height is known.
-pub type Dialogue { sheet: Worksheet? = none, pub readonly is_over: Bool = false }
+pub type Dialogue {
+  sheet: Worksheet? = none,  // There's none until the ceiling's height is known.
+  hold: Hold? = none,        // There's none unless the room is saved.
+  pub readonly is_over: Bool = false,
+}
 
 pub fn Dialogue.new() -> Dialogue { Dialogue {} }
 
@@ -19,7 +25,7 @@ pub fn Dialogue.greeting(self) -> Text {
 
 pub fn Dialogue.respond(edit self, line: [u8]) -> Text {
   // Whatever the line holds, the worker loses nothing unless the reply says OK.
-  claim result.starts_with("OK ") or self == old self
+  claim (succeeds and result.starts_with("OK ")) or self == old self
 
   if line.trim().is_empty() { return @with_prompt(ok("still here")) }
   answer = @run(protocol.parse(line)) catch e {
@@ -29,6 +35,9 @@ pub fn Dialogue.respond(edit self, line: [u8]) -> Text {
       SurveyError(error) => refusals.of_measurement(error)
       BadOutline(error) => refusals.of_outline(error)
       BadProduct(error) => refusals.of_product(error)
+      JobError(error) => refusals.of_job(error)
+      StorageError(error) => refusals.of_storage(error)
+      Interrupted(error) => fail error
     }
   }
 
@@ -49,20 +58,18 @@ fn Dialogue.run(edit self, command: Command) -> Reply {
 
   match command {
     :height(height) => {
-      if edit @sheet is some(current) {
-        current.set_height(height)
-      } else {
-        @sheet = Worksheet(height)
-      }
-
+      @check_hold()
+      var draft = copy @sheet else Worksheet(height)
+      draft.set_height(height)
+      @keep(draft)
       ok("the ceiling is {height} mm high")
     }
-    :room(room_command) => {
-      edit current = @sheet else fail OrderError.no_height
-      current.run(room_command)
-    }
+    :room(room_command) => @work_on_room(room_command)
+    :save(address) => @save(address)
+    :open(address) => @open(address)
     :new => {
       @sheet = none
+      @hold = none
       ok("new room")
     }
     :help => ok("commands", Verb.all.map(verb => "{verb.usage()} - {protocol.purpose(verb)}"))
@@ -71,4 +78,59 @@ fn Dialogue.run(edit self, command: Command) -> Reply {
       ok("goodbye")
     }
   }
+}
+
+// ## The room at hand
+
+fn Dialogue.check_hold(self) {
+  if @hold is some(hold) { database.state().check_hold(hold) }
+}
+
+fn Dialogue.room_at_hand(self) -> read Worksheet {
+  @check_hold()
+  @sheet else fail OrderError.no_height
+}
+
+// A large plan takes a tenth of a second, so it's worked out where it can't hold up other workers.
+fn Dialogue.work_on_room(edit self, command: RoomCommand) -> Reply {
+  sheet = @room_at_hand()
+  (next, answer) = cores.compute(() => {
+    var draft = copy sheet
+    response = draft.run(command)
+    (draft, response)
+  }) else fail Interrupted {}
+
+  if protocol.is_a_change(command) { @keep(next) } else { @sheet = next }
+  answer
+}
+
+// This saves even a room that looks unchanged, since a change that failed may be on the disk.
+fn Dialogue.keep(edit self, take changed: Worksheet) {
+  if @hold is some(hold) {
+    room = Frozen.of(changed.saved())
+    jobs.change((edit saved, _) => saved.update(hold, room))
+  }
+
+  @sheet = changed
+}
+
+fn Dialogue.save(edit self, address: Address) -> Reply {
+  room = Frozen.of(@room_at_hand().saved())
+  @hold = jobs.change((edit saved, _) => {
+    if @hold is some(original) { saved.check_hold(original) }
+    saved.add(address, room, jobs.new_token())
+  })
+
+  ok("saved as {address.0} {address.1}")
+}
+
+fn Dialogue.open(edit self, address: Address) -> Reply {
+  (hold, room) = jobs.change((edit saved, edit tx) => {
+    tx.allow_when_full()  // A server that's short of memory can still open what it has.
+    saved.take_over(address, jobs.new_token())
+  })
+
+  @sheet = worksheet.restore(room)
+  @hold = hold
+  ok("opened {address.0} {address.1}: {describe.saved_room(room)}")
 }

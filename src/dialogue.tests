@@ -1,6 +1,10 @@
 import random
+import system { FakeDisk, FakeEnv }
+import server/saved_state
 import ./rooms { Site, SiteWall, Sketch }
 import ./survey { Leg, Opening }
+
+with Env = FakeEnv {}, Fs, Disk, FileInfo, FileControl = FakeDisk.new()
 
 const rectangle = "height 2400\nwall 4000 right\nwall 3000 right\nwall 4000 right\nwall 3000 right"
 
@@ -324,15 +328,18 @@ fn Said.line(self) -> Text {
   line
 }
 
-test "every line gets a status and a prompt, and a refused one changes nothing" (said: List<Said>) {
+test "every line gets a status and a prompt, and a refused one changes nothing" (said: List<Said>)
+    with saved_state.Store = database.open() {
   var worker = after("{rectangle}\n{finishes}")
-  for step in said.filter(each => each.verb is not :quit) {
-    before = copy worker
-    lines = worker.respond(step.line()).lines().map(line => "{line}")
-    expect lines[0].starts_with("OK ") or (lines[0].starts_with("ERR ") and worker == before)
-    expect lines[1..lines.size - 1].all(line => line.starts_with("  "))
-    expect lines[lines.size - 1].starts_with("? ")
-  }
+  database.upkeep().run(() => {
+    for step in said.filter(each => each.verb is not :quit) {
+      before = copy worker
+      lines = worker.respond(step.line()).lines().map(line => "{line}")
+      expect lines[0].starts_with("OK ") or (lines[0].starts_with("ERR ") and worker == before)
+      expect lines[1..lines.size - 1].all(line => line.starts_with("  "))
+      expect lines[lines.size - 1].starts_with("? ")
+    }
+  })
 }
 
 test "an export enters the same room again" {

@@ -1,6 +1,8 @@
 // These tests run the real main on a simulated network and clock.
 import tasks
-import server/scenarios { checkpoint, send_sigterm, wait, write_bytes }
+import server/scenarios {
+  checkpoint, kill, power_loss, send_sigterm, set_disk_fault, start, wait, write_bytes,
+}
 
 with scenarios
 
@@ -106,5 +108,98 @@ test "the server hands back the measurements before it hangs up, wherever the wo
       BYE {why}
 
       """
+  })
+}
+
+// ## Saved rooms
+
+// Returns the reply to one line, without its prompt.
+fn ask(connection: Str, line: Str) -> Text { send(connection, "{line}\n").cut_text("\n? ").0 }
+
+fn type_in(connection: Str, script: Str) {
+  _ = receive(connection)
+  for line in script.split(';') { expect ask(connection, line).starts_with("OK ") }
+}
+
+test "a change that can't be saved is refused, and the room can still be opened as it was" {
+  with_server(() => {
+    type_in("ann", "height 2400;wall 4m right;save smith hall")
+    set_disk_fault(:full)
+    for line in ["delete 1", "height 3m", "save smith porch"] {
+      expect ask("ann", line).starts_with("ERR storage:")
+    }
+
+    shown = "OK the ceiling is 2400 mm high\n  wall 1 is 4000 mm, then right"
+    expect ask("ann", "show") == shown
+    type_in("bo", "open smith hall")
+    expect ask("bo", "show") == shown
+
+    set_disk_fault(:ok)
+    wait(10s)
+    type_in("bo", "wall 3m left;save smith porch")
+    expect ask("ann", "open smith hall") == "OK opened smith hall: 2 walls, not checked"
+  })
+}
+
+test "a change that may have reached the disk doesn't outlast the next one" {
+  with_server(() => {
+    type_in("ann", "height 2400;save smith hall")
+    set_disk_fault(:error)
+    expect ask("ann", "height 3m") == "ERR storage: that may not have been saved, so try it again"
+    set_disk_fault(:ok)
+    wait(10s)
+    type_in("ann", "height 2400")
+    kill()
+    start([])
+    type_in("bo", "open smith hall")
+    expect ask("bo", "show") == "OK the ceiling is 2400 mm high"
+  })
+}
+
+test "whatever fails, a room keeps every change that got its OK" {
+  with_server(() => {
+    _ = receive("ann")
+    lines = ["height 2400", "save smith hall", "wall 1m left", "wall 2m left", "wall 3m left"]
+    replies = simulate(() => lines.map(line => ask("ann", line)))
+    power_loss()
+    start([])
+
+    // After a crash the line goes to a new connection, whose greeting also begins with OK.
+    if replies[1] != "OK saved as smith hall" { return }
+    type_in("bo", "open smith hall")
+    shown = ask("bo", "show")
+    for i in 1..=3 {
+      if replies[i + 1].starts_with("OK wall") { expect shown.contains(" is {i}000 mm") }
+    }
+  })
+}
+
+test "workers who take a room from each other never overwrite a change that got its OK" {
+  with_server(() => {
+    type_in("ann", "height 2400;save smith hall")
+    transcripts = simulate(only: [], () => tasks.map_index(3, i => {
+      lines = List.filled_by(4, j => "open smith hall\nwall {i + 1}00{j} left\n")
+      send("worker-{i}", lines.join(""))
+    }))
+
+    type_in("ann", "open smith hall")
+    shown = ask("ann", "show")
+    for i, transcript in transcripts {
+      expect transcript.count("\nOK wall ") + transcript.count("\nERR gone:") == 4
+      for j in 0..4 {
+        wall = " is {i + 1}00{j} mm"
+        expect shown.count(wall) == transcript.count(wall)
+      }
+    }
+  })
+}
+
+test "a shutdown hands a room back while the disk is still saving it" {
+  with_server(() => {
+    type_in("ann", "height 2400")
+    set_disk_fault(:slow(3s))
+    expect send("ann", "save smith hall\n") == ""
+    send_sigterm()
+    expect receive("ann").ends_with("  new\n  height 2400\nBYE the server is stopping\n")
   })
 }

@@ -1,5 +1,6 @@
 // Parses a line into a command.
 import ./flooring { Boards, Bond, Direction, PackSize }
+import ./jobs { Address }
 import ./measure { Length, Offset }
 import ./names { Name }
 import ./shopping { Choice, Finish, Product }
@@ -26,6 +27,8 @@ pub table Verb | arguments: Str {
   estimate     | ""
   show         | ""
   export       | ""
+  save         | "JOB ROOM"
+  open         | "JOB ROOM"
   new          | ""
   help         | ""
   quit         | ""
@@ -51,7 +54,9 @@ pub table purpose(verb: Verb) -> Str {
   :estimate => "get the shopping list"
   :show     => "list the measurements"
   :export   => "list them as commands, to paste in another time"
-  :new      => "forget this room, and start another"
+  :save     => "save this room, and every change to it from now on"
+  :open     => "carry on with a saved room, taking it over from anyone else"
+  :new      => "start another room, and lose this one unless it's saved"
   :help     => "list the commands"
   :quit     => "hang up"
 }
@@ -74,7 +79,21 @@ pub type RoomCommand =
   | show
   | export
 
-pub type Command = height(Length) | room(RoomCommand) | new | help | quit
+// Whether the command is one that alters what's saved of a room. Entering a wall undoes its check.
+pub table is_a_change(command: RoomCommand) -> Bool {
+  :add_wall(_) or :correct(_) or :add_opening(_) or :remove_opening(_) => true
+  :enter(_) or :check or :choose(_) or :skip(_)                        => true
+  :leave or :plan(_) or :estimate or :show or :export                  => false
+}
+
+pub type Command =
+  | height(Length)
+  | room(RoomCommand)
+  | save(Address)
+  | open(Address)
+  | new
+  | help
+  | quit
 
 pub type ParseError =
   | unknown
@@ -111,6 +130,8 @@ pub fn parse(line: [u8]) -> Command {
     (:estimate, []) => :room(:estimate)
     (:show, []) => :room(:show)
     (:export, []) => :room(:export)
+    (:save, [job, room]) => :save((parse_name(job), parse_name(room)))
+    (:open, [job, room]) => :open((parse_name(job), parse_name(room)))
     (:new, []) => :new
     (:help, []) => :help
     (:quit, []) => :quit

@@ -2,6 +2,7 @@
 import ./cutting
 import ./describe
 import ./flooring
+import ./jobs { JobError, StorageError }
 import ./measure
 import ./names
 import ./outline { Fault }
@@ -79,4 +80,20 @@ pub fn of_product(error: BadProduct) -> Reply {
     )
     :too_many_pieces => refused("limit", "the {finish} would take over {cutting.max_pieces} pieces")
   }
+}
+
+pub fn of_job(error: JobError) -> Reply {
+  match error {
+    :no_such_job => refused("missing", "there's no such job")
+    :no_such_room => refused("missing", "that job has no such room")
+    :taken => refused("taken", "that job already has a room with that name")
+    :gone => refused("gone", "this room was taken over or forgotten, so type open or new")
+    :job_is_full => refused("limit", "a job can have {jobs.max_rooms_in_a_job} rooms")
+    :server_is_full => refused("limit", "the server can have {jobs.max_rooms} rooms")
+  }
+}
+
+pub fn of_storage(error: StorageError) -> Reply {
+  outcome = if error.may_have_been_saved { "may not have been" } else { "couldn't be" }
+  refused("storage", "that {outcome} saved, so try it again")
 }

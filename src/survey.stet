@@ -1,5 +1,6 @@
 // The measurements of one room, as the worker has entered them so far. The outline may still be
 // wrong, but the openings never are.
+import server/store
 import ./measure { Length, Offset }
 
 pub const max_walls = 200
@@ -40,6 +41,7 @@ pub fn overlap(a: Opening, b: Opening) -> Bool {
 pub type Wall { pub readonly leg: Leg, pub readonly openings: List<Opening> = [] }
   // No opening runs past the end of its wall, or overlaps another.
   claim every opening in @openings { opening.offset + opening.width <= @leg.length }
+  // allow(slow-guard): a saved wall has at most `max_openings`.
   claim every i in 0..@openings.size {
     every j in 0..i { not overlap(@openings[j], @openings[i]) }
   }
@@ -50,6 +52,9 @@ pub type Survey { pub readonly height: Length, pub readonly walls: List<Wall> = 
   claim every wall in @walls {
     every opening in wall.openings { opening.sill + opening.height <= @height }
   }
+
+pub Wall is store.Row
+pub Survey is store.Row
 
 pub type SurveyError =
   | too_many_walls

@@ -1,5 +1,4 @@
-// Handles one connection, which has its own dialogue and shares nothing with the others.
-import cores
+// Handles one connection, which has a dialogue of its own.
 import net
 import tasks
 import server/listener
@@ -23,7 +22,7 @@ pub const options: listener.Options = listener.Options {
 pub fn handle_connection(edit connection: listener.Connection) {
   var conversation = Dialogue()
   converse(edit connection, edit conversation) catch reason {
-    // Nothing is saved here, so hand the measurements back before hanging up on the worker.
+    // The room may not be saved, so hand the measurements back before hanging up on the worker.
     if reason is :idle | :draining | :full and conversation.export() is some(measurements) {
       connection.send(measurements.lines())
       connection.flush()
@@ -62,25 +61,15 @@ fn discard_line(edit connection: listener.Connection) {
   }
 }
 
-// A large plan takes a tenth of a second, so it's worked out where it can't hold up other workers.
 // A shutdown drops the line unanswered, which leaves its time for handing the room back.
 fn answer(edit connection: listener.Connection, edit conversation: Dialogue, line: [u8]) {
   connection.flush()
   connection.reserve_memory(memory_for_a_reply)
-  (next, text) = tasks.cancel_when(() => work_out(conversation, line), wait_for_shutdown)
-    else fail listener.EndReason.draining
+  text = tasks.cancel_when(() => conversation.respond(line), wait_for_shutdown) catch _ {
+    fail listener.EndReason.draining
+  }
 
-  conversation = next
   connection.send(text)
-}
-
-// Returns none if it's canceled.
-fn work_out(conversation: Dialogue, line: [u8]) -> (Dialogue, Text)? {
-  cores.compute(() => {
-    var draft = copy conversation
-    response = draft.respond(line)
-    (draft, response)
-  })
 }
 
 fn wait_for_shutdown() {

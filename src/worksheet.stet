@@ -28,6 +28,24 @@ pub data BadProduct { finish: Finish, reason: CutError }
 
 pub fn Worksheet.new(height: Length) -> Worksheet { Worksheet { survey: Survey(height) } }
 
+// What's saved of a worksheet, which is all but the wall that the worker is in.
+pub data SavedRoom { survey: Survey, is_checked: Bool, choices: List<Choice> }
+
+pub fn Worksheet.saved(self) -> SavedRoom {
+  SavedRoom { survey: @survey, is_checked: @stage is :checked(_), choices: @chosen.values() }
+}
+
+pub fn restore(saved: SavedRoom) -> Worksheet {
+  var sheet = Worksheet { survey: saved.survey }
+  for choice in saved.choices { sheet.chosen[choice.product.finish()] = choice }
+  if saved.is_checked {
+    room = outline.enclose(saved.survey) catch _ { panic("a checked outline is sound") }
+    sheet.stage = :checked(room)
+  }
+
+  sheet
+}
+
 // What the worker is asked for next.
 pub fn Worksheet.prompt(self) -> Text {
   match @stage {

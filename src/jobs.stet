@@ -1,0 +1,85 @@
+// The saved rooms, which all connections share. A job is just the rooms that have its name.
+import error
+import tasks
+import uuid { Uuid }
+import server/rules
+import server/saved_state
+import server/store
+import ./names { Name }
+import ./worksheet { SavedRoom }
+
+pub const max_rooms_in_a_job = 40
+pub const max_rooms = 2_000
+
+// A job's name, and then a room's.
+pub type Address = (Name, Name)
+
+// A connection's right to a room. Each `save` or `open` makes a new token, so an older view of the
+// room never has the current one, even if the room was forgotten and its name used again.
+pub type Hold { pub readonly address: Address, token: Uuid }
+
+// `tx.new_id` would write to the disk.
+pub fn new_token() -> Uuid { uuid.v4(Random.bytes(16)) }
+
+pub type Jobs {
+  rooms: store.Table<Address, Frozen<SavedRoom>> = store.Table(),
+  // No connection outlives the server, so nor do these, and a full disk doesn't stop an `open`.
+  tokens: store.Table<Address, Uuid, store.Unsaved> = store.Table(),
+}
+
+pub Jobs is store.Tables
+
+pub Jobs is saved_state.Stored {
+  fn rules(_before: Jobs, _after: Jobs, edit _tx: saved_state.Tx) {}
+}
+
+pub const database = saved_state.Database<Jobs>.new()
+
+pub type JobError = no_such_job | no_such_room | taken | gone | job_is_full | server_is_full
+
+pub data StorageError { may_have_been_saved: Bool }
+
+// The task was canceled, as it is by a shutdown, so the line gets no answer.
+pub data Interrupted {}
+
+// ## Reading
+
+pub fn Jobs.check_hold(self, hold: Hold) {
+  if @tokens.get(hold.address) != hold.token { fail JobError.gone }
+}
+
+fn Jobs.room(self, address: Address) -> Frozen<SavedRoom> {
+  if @rooms.count_under(address.0) == 0 { fail JobError.no_such_job }
+  @rooms.get(address) else fail JobError.no_such_room
+}
+
+// ## Changing
+
+// Runs `apply` with no other change under way, and returns once its edits are safely on disk.
+pub fn change<T: Copy + Owned>(apply: saved_state.Edit<Jobs, T, JobError>) -> T {
+  database.change(rules.no_caller(), apply) catch error.Error(failure) {
+    if tasks.is_canceled() { fail Interrupted {} }
+    Log.line("couldn't save a change: {failure}")
+    fail StorageError { may_have_been_saved: not failure.had_no_effect() }
+  }
+}
+
+pub fn Jobs.add(edit self, address: Address, room: Frozen<SavedRoom>, token: Uuid) -> Hold {
+  if @rooms.has(address) { fail JobError.taken }
+  if @rooms.count_under(address.0) >= max_rooms_in_a_job { fail JobError.job_is_full }
+  if @rooms.size() >= max_rooms { fail JobError.server_is_full }
+  @rooms.insert(address, room)
+  @tokens.put(address, token)
+  Hold { address, token }
+}
+
+pub fn Jobs.take_over(edit self, address: Address, token: Uuid) -> (Hold, Frozen<SavedRoom>) {
+  room = @room(address)
+  @tokens.put(address, token)
+  (Hold { address, token }, room)
+}
+
+pub fn Jobs.update(edit self, hold: Hold, room: Frozen<SavedRoom>) {
+  @check_hold(hold)
+  @rooms.put(hold.address, room)
+}

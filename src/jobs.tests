@@ -1,0 +1,99 @@
+// Workers who share a real store, on a fake disk. Crashes and races are in main.tests.
+import system { FakeDisk }
+import ./dialogue { Dialogue }
+
+with Fs, Disk, FileInfo, FileControl = FakeDisk.new()
+with saved_state.Store = database.open_in("data")
+
+const square = "height 2400\nwall 3m right\nwall 3m right\nwall 3m right\nwall 3m right"
+const gone = "ERR gone: this room was taken over or forgotten, so type open or new"
+
+// Returns the reply without its prompt.
+fn ask(edit worker: Dialogue, line: Str) -> Text { worker.respond(line).cut_text("\n? ").0 }
+
+fn type_in(edit worker: Dialogue, script: Str) {
+  for line in script.lines() { expect worker.respond(line).starts_with("OK ") }
+}
+
+fn after(script: Str) -> Dialogue {
+  var worker = Dialogue()
+  type_in(edit worker, script)
+  worker
+}
+
+test "a room that's opened is as its last change left it, whatever that was" {
+  (change, summary) = each(
+    ("check", "4 walls, checked"),
+    ("check\nshow\nexport\nplan trim\nestimate", "4 walls, checked"),
+    ("check\npaper 10m 53cm 64cm half-drop as fern", "4 walls, checked"),
+    ("check\nfloor 1285 192 9 across half\ntrim 3m", "4 walls, checked"),
+    ("check\nskip trim", "4 walls, checked"),
+    ("check\nheight 3m", "4 walls, not checked"),
+    ("check\nenter 2", "4 walls, not checked"),
+    ("check\nfix 1 3m right", "4 walls, not checked"),
+    ("wall 1m left", "5 walls, not checked"),
+    ("insert 1 1m left", "5 walls, not checked"),
+    ("delete 2", "3 walls, not checked"),
+    ("window 1m 1m 1m 1m", "4 walls, not checked"),
+    ("remove 1", "4 walls, not checked"),
+  )
+  database.upkeep().run(() => {
+    var ann = after("{square}\ncheck\ntrim 2400 as torus\nenter 1\ndoor 0 800 2000")
+    type_in(edit ann, "save smith hall\n{change}")
+    probes = ["show", "estimate", "check", "estimate", "plan floor"]
+    var unsaved = after("{square}\ncheck\ntrim 2400 as torus\nenter 1\ndoor 0 800 2000\n{change}")
+
+    var bo = after("height 1m")
+    expect ask(edit bo, "open Smith HALL") == "OK opened smith hall: {summary}"
+    expect ask(edit bo, "leave") == "ERR order: enter a wall first"
+    for line in probes { expect ask(edit bo, line) == ask(edit unsaved, line) }
+  })
+}
+
+test "a room that's been taken over is gone, until open or new" {
+  database.upkeep().run(() => {
+    var ann = after("{square}\ncheck\ntrim 2400\nsave smith hall")
+    var bo = after("open smith hall")
+    lines = """
+      height 3m;wall 1m left;enter;door 0 1m 2m;window 0 1m 1m 1m;remove 1;leave;fix 1 1m left;
+      insert 1 1m left;delete 1;check;floor 1285 192 9;trim 3m;paper 10m 53cm;skip trim;plan trim;
+      estimate;show;export;save smith hall;save smith porch
+      """
+    for line in lines.split(';') { expect ask(edit ann, line) == gone }
+    expect ask(edit ann, "help").starts_with("OK commands")
+    expect ask(edit ann, "open smith porch") == "ERR missing: that job has no such room"
+    expect ask(edit ann, "show") == gone
+
+    type_in(edit bo, "delete 4")
+    expect ask(edit ann, "open smith hall") == "OK opened smith hall: 3 walls, not checked"
+    expect ask(edit bo, "show") == gone
+    type_in(edit bo, "new\nheight 2m\nshow")
+    type_in(edit ann, "open smith hall\nwall 3m right\ncheck\nestimate")
+  })
+}
+
+test "a copy, a new room and a refused name all leave the saved room alone" {
+  database.upkeep().run(() => {
+    var ann = after("{square}\nsave smith hall")
+    expect ask(edit ann, "save smith hall").starts_with("ERR taken:")
+    expect ask(edit ann, "open jones hall") == "ERR missing: there's no such job"
+    type_in(edit ann, "delete 4\nsave jones hall\ndelete 3")
+
+    var bo = after("open smith hall")
+    type_in(edit ann, "delete 2\nnew\nheight 2m")
+    expect ask(edit ann, "save smith hall").starts_with("ERR taken:")
+    type_in(edit ann, "wall 1m left")
+    expect ask(edit bo, "open smith hall") == "OK opened smith hall: 3 walls, not checked"
+    expect ask(edit bo, "open jones hall") == "OK opened jones hall: 1 wall, not checked"
+  })
+}
+
+test "a job can have 40 rooms" {
+  database.upkeep().run(() => {
+    var ann = after("height 2400\nsave smith-2 hall")
+    for i in 0..40 { type_in(edit ann, "save smith {i}") }
+    expect ask(edit ann, "save smith 40") == "ERR limit: a job can have 40 rooms"
+    expect ask(edit ann, "save smith 0").starts_with("ERR taken:")
+    type_in(edit ann, "wall 1m left\nsave smit hall")
+  })
+}
