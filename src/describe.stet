@@ -61,6 +61,8 @@ pub fn size(room: Room) -> Text {
   "the outline closes: {walls.size} walls, {perimeter} mm around, {square_metres} m2 of floor"
 }
 
+pub fn room_count(count: Size) -> Text { count.with_noun("room", "rooms") }
+
 pub fn saved_room(room: SavedRoom) -> Text {
   walls = room.survey.walls.size.with_noun("wall", "walls")
   "{walls}, {if room.is_checked { "checked" } else { "not checked" }}"

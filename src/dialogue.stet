@@ -2,6 +2,7 @@
 import cores
 import ./describe
 import ./jobs { Address, database, Hold, Interrupted, JobError, StorageError }
+import ./names { Name }
 import ./protocol { Command, ParseError, RoomCommand, Verb }
 import ./refusals
 import ./reply { ok, Reply }
@@ -67,6 +68,12 @@ fn Dialogue.run(edit self, command: Command) -> Reply {
     :room(room_command) => @work_on_room(room_command)
     :save(address) => @save(address)
     :open(address) => @open(address)
+    :jobs => list_jobs()
+    :rooms(job) => list_rooms(job)
+    :forget(address) => {
+      jobs.change((edit saved, _) => saved.forget(address))
+      ok("forgot {address.0} {address.1}")
+    }
     :new => {
       @sheet = none
       @hold = none
@@ -133,4 +140,17 @@ fn Dialogue.open(edit self, address: Address) -> Reply {
   @sheet = worksheet.restore(room)
   @hold = hold
   ok("opened {address.0} {address.1}: {describe.saved_room(room)}")
+}
+
+// ## Whole jobs
+
+fn list_jobs() -> Reply {
+  lines = database.state().list().map(((job, count)) => "{job}: {describe.room_count(count)}")
+  ok(lines.size.with_noun("job", "jobs"), lines)
+}
+
+fn list_rooms(job: Name) -> Reply {
+  rooms = database.state().rooms_of(job)
+  lines = rooms.map(((name, room)) => "{name}: {describe.saved_room(room)}")
+  ok("{job}: {describe.room_count(rooms.size)}", lines)
 }

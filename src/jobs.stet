@@ -48,8 +48,23 @@ pub fn Jobs.check_hold(self, hold: Hold) {
   if @tokens.get(hold.address) != hold.token { fail JobError.gone }
 }
 
+// Each job's name and how many rooms it has, in ASCII order.
+pub fn Jobs.list(self) -> List<(Name, Size)> {
+  @rooms.all().keys().chunks_by(address => address.0).map(job => (job[0].0, job.size))
+}
+
+// These are in ASCII order.
+pub fn Jobs.rooms_of(self, job: Name) -> List<(Name, Frozen<SavedRoom>)> {
+  @check_has_job(job)
+  @rooms.all().under(job).map(row => (row.key().1, row.value()))
+}
+
+fn Jobs.check_has_job(self, job: Name) {
+  if @rooms.count_under(job) == 0 { fail JobError.no_such_job }
+}
+
 fn Jobs.room(self, address: Address) -> Frozen<SavedRoom> {
-  if @rooms.count_under(address.0) == 0 { fail JobError.no_such_job }
+  @check_has_job(address.0)
   @rooms.get(address) else fail JobError.no_such_room
 }
 
@@ -82,4 +97,10 @@ pub fn Jobs.take_over(edit self, address: Address, token: Uuid) -> (Hold, Frozen
 pub fn Jobs.update(edit self, hold: Hold, room: Frozen<SavedRoom>) {
   @check_hold(hold)
   @rooms.put(hold.address, room)
+}
+
+pub fn Jobs.forget(edit self, address: Address) {
+  _ = @room(address)
+  @rooms.remove(address)
+  @tokens.remove(address)
 }

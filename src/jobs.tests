@@ -97,3 +97,54 @@ test "a job can have 40 rooms" {
     type_in(edit ann, "wall 1m left\nsave smit hall")
   })
 }
+
+test "the server can have 2,000 rooms" {
+  var full = Jobs {}
+  room = Frozen.of(worksheet.Worksheet(2400).saved())
+  for i in 0..2_000 { _ = full.add(("job-{i / 30}", "{i}"), room, new_token()) }
+  expect full.add((each("job-66", "smith"), "hall"), room, new_token()) fails :server_is_full
+  full.forget(("job-0", "0"))
+  _ = full.add(("smith", "hall"), room, new_token())
+}
+
+test "jobs and rooms are listed in ASCII order" {
+  database.upkeep().run(() => {
+    var ann = after(square)
+    expect ask(edit ann, "jobs") == "OK 0 jobs"
+    type_in(
+      edit ann,
+      "save a-b z\nsave a b\nsave ab a\nsave a 9\nsave a 10\ncheck\nsave a b-\nsave - a",
+    )
+    expect ask(edit ann, "jobs") == """
+      OK 4 jobs
+        -: 1 room
+        a: 4 rooms
+        a-b: 1 room
+        ab: 1 room
+      """
+    expect ask(edit ann, "rooms A") == """
+      OK a: 4 rooms
+        10: 4 walls, checked
+        9: 4 walls, not checked
+        b: 4 walls, not checked
+        b-: 4 walls, checked
+      """
+  })
+}
+
+test "a room that's forgotten is gone for whoever had it, even if its name is used again" {
+  database.upkeep().run(() => {
+    var ann = after("{square}\nsave smith hall"), bo = after("height 2m\nsave smith porch")
+    expect ask(edit bo, "forget smith attic") == "ERR missing: that job has no such room"
+    expect ask(edit bo, "forget Smith Hall") == "OK forgot smith hall"
+    expect ask(edit ann, "show") == gone
+    type_in(edit bo, "save smith hall")
+    expect ask(edit ann, "wall 1m left") == gone
+
+    type_in(edit bo, "forget smith porch\nshow\nforget smith hall")
+    expect ask(edit bo, "save smith hall") == gone
+    expect ask(edit bo, each("rooms smith", "forget smith hall"))
+      == "ERR missing: there's no such job"
+    expect ask(edit bo, "jobs") == "OK 0 jobs"
+  })
+}

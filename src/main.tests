@@ -125,7 +125,7 @@ test "a change that can't be saved is refused, and the room can still be opened 
   with_server(() => {
     type_in("ann", "height 2400;wall 4m right;save smith hall")
     set_disk_fault(:full)
-    for line in ["delete 1", "height 3m", "save smith porch"] {
+    for line in ["delete 1", "height 3m", "save smith porch", "forget smith hall"] {
       expect ask("ann", line).starts_with("ERR storage:")
     }
 

@@ -29,6 +29,9 @@ pub table Verb | arguments: Str {
   export       | ""
   save         | "JOB ROOM"
   open         | "JOB ROOM"
+  jobs         | ""
+  rooms        | "JOB"
+  forget       | "JOB ROOM"
   new          | ""
   help         | ""
   quit         | ""
@@ -56,6 +59,9 @@ pub table purpose(verb: Verb) -> Str {
   :export   => "list them as commands, to paste in another time"
   :save     => "save this room, and every change to it from now on"
   :open     => "carry on with a saved room, taking it over from anyone else"
+  :jobs     => "list the saved jobs"
+  :rooms    => "list a job's rooms"
+  :forget   => "delete a saved room"
   :new      => "start another room, and lose this one unless it's saved"
   :help     => "list the commands"
   :quit     => "hang up"
@@ -91,6 +97,9 @@ pub type Command =
   | room(RoomCommand)
   | save(Address)
   | open(Address)
+  | jobs
+  | rooms(job: Name)
+  | forget(Address)
   | new
   | help
   | quit
@@ -132,6 +141,9 @@ pub fn parse(line: [u8]) -> Command {
     (:export, []) => :room(:export)
     (:save, [job, room]) => :save((parse_name(job), parse_name(room)))
     (:open, [job, room]) => :open((parse_name(job), parse_name(room)))
+    (:jobs, []) => :jobs
+    (:rooms, [job]) => :rooms(parse_name(job))
+    (:forget, [job, room]) => :forget((parse_name(job), parse_name(room)))
     (:new, []) => :new
     (:help, []) => :help
     (:quit, []) => :quit
