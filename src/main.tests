@@ -203,3 +203,12 @@ test "a shutdown hands a room back while the disk is still saving it" {
     expect receive("ann").ends_with("  new\n  height 2400\nBYE the server is stopping\n")
   })
 }
+
+test "a web page can't post commands, however long its address is" {
+  path = "a".repeat(each(1, 2_000, 100_000))
+  with_server(() => {
+    type_in("ann", "height 2400;save smith hall")
+    _ = send("page", "POST /{path} HTTP/1.1\r\nHost: localhost\r\n\r\nforget smith hall\n")
+    expect ask("ann", "jobs") == "OK 1 job\n  smith: 1 room"
+  })
+}

@@ -36,8 +36,9 @@ pub fn handle_connection(edit connection: listener.Connection) {
 fn converse(edit connection: listener.Connection, edit conversation: Dialogue) {
   connection.send(conversation.greeting())
 
-  // A bad line doesn't close the connection, since a typing slip would then lose the room. That's
-  // safe only while no command reaches anything outside its own dialogue.
+  // A bad line doesn't close the connection, since a typing slip would then lose the room. A web
+  // page can't use that to post commands, because the listener closes a connection that begins as
+  // HTTP.
   while not conversation.is_over {
     connection.mark_idle()  // A shutdown doesn't wait for a connection that is between requests.
     line = connection.read_line(max_line_size) catch :too_long {
