@@ -54,6 +54,13 @@ pub fn Purchase.spare(self) -> Size {
   @packs * @choice.product.per_pack() - @used
 }
 
+// The same product, with more of it used, and rounded up to whole packs afresh.
+pub fn Purchase.plus(self, more: Size) -> Purchase { in_whole_packs(@choice, @used + more) }
+
+fn in_whole_packs(choice: Choice, used: Size) -> Purchase {
+  Purchase { choice, used, packs: used.ceil_div(choice.product.per_pack()) }
+}
+
 // The plan cuts into each of the items that are counted as used, and into no others.
 spec fn Purchase.supplies(self, list: CutList) -> Bool {
   (every cut in list.cuts { cut.item < @used }) and every item in 0..@used {
@@ -89,6 +96,5 @@ fn enough_for(list: CutList, choice: Choice) -> Purchase {
     any cut in list.cuts { cut.item == item }
   }
 
-  used = list.item_count()
-  Purchase { choice, used, packs: used.ceil_div(choice.product.per_pack()) }
+  in_whole_packs(choice, list.item_count())
 }
