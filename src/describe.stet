@@ -1,6 +1,7 @@
 // Puts things into words. The worker counts walls and openings from 1.
 import ./flooring
 import ./hints { Hint }
+import ./orders { Order }
 import ./outline { Room }
 import ./shopping { Choice, Purchase }
 import ./survey { Correction, Leg, Opening, Survey, Wall }
@@ -103,6 +104,15 @@ pub fn purchase(needed: Purchase) -> Text {
       "paper{label}: {rolls} of {paper.roll_length} x {paper.width} mm{pattern(paper)}"
     }
   }
+}
+
+pub fn order(whole: Order) -> List<Text> {
+  products = whole.lines.map(line => {
+    "{purchase(line.total)}, for {line.needs.map(need => need.room).join(", ")}"
+  })
+
+  doubts = whole.lines.flat_map(line => hints.product_doubts(line.total.choice.product))
+  products + doubts + whole.bare_rooms.map(name => "hint: room {name} has no finishes")
 }
 
 fn pattern(paper: Paper) -> Text {

@@ -3,6 +3,7 @@ import cores
 import ./describe
 import ./jobs { Address, database, Hold, Interrupted, JobError, StorageError }
 import ./names { Name }
+import ./orders { BadRoom }
 import ./protocol { Command, ParseError, RoomCommand, Verb }
 import ./refusals
 import ./reply { ok, Reply }
@@ -36,6 +37,7 @@ pub fn Dialogue.respond(edit self, line: [u8]) -> Text {
       SurveyError(error) => refusals.of_measurement(error)
       BadOutline(error) => refusals.of_outline(error)
       BadProduct(error) => refusals.of_product(error)
+      BadRoom(error) => refusals.of_room(error)
       JobError(error) => refusals.of_job(error)
       StorageError(error) => refusals.of_storage(error)
       Interrupted(error) => fail error
@@ -73,6 +75,10 @@ fn Dialogue.run(edit self, command: Command) -> Reply {
     :forget(address) => {
       jobs.change((edit saved, _) => saved.forget(address))
       ok("forgot {address.0} {address.1}")
+    }
+    :order(job) => {
+      order = orders.for_job(job)
+      ok("order for {job}: {describe.room_count(order.room_count)}", describe.order(order))
     }
     :new => {
       @sheet = none

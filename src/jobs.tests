@@ -148,3 +148,41 @@ test "a room that's forgotten is gone for whoever had it, even if its name is us
     expect ask(edit bo, "jobs") == "OK 0 jobs"
   })
 }
+
+// ## Orders
+
+test "an order is refused for the first room that would get no estimate" {
+  unchecked = "ERR order: the outline has to pass check first\n  room"
+  database.upkeep().run(() => {
+    var ann = after("{square}\ncheck\nsave smith c\nsave smith b")
+    expect ask(edit ann, "order smith") == "ERR order: choose the finish first"
+    type_in(edit ann, "paper 3m 53cm\nheight 3m\ncheck\nopen smith c\nenter")
+    expect ask(edit ann, "order smith").starts_with("ERR short:")
+    expect ask(edit ann, "order smith").ends_with("relied on\n  room b")
+    type_in(edit ann, "save smith a")
+    expect ask(edit ann, "order smith") == "{unchecked} a"
+    type_in(edit ann, "forget smith a\nforget smith b")
+    expect ask(edit ann, "order smith") == "{unchecked} c"
+  })
+}
+
+test "an order gives each line's doubts, and then the rooms with no finishes" {
+  database.upkeep().run(() => {
+    var ann = after("{square}\ncheck\nsave smith d\nsave smith a\nsave smith b")
+    type_in(edit ann, "paper 10m 150 as thin\ntrim 900\nsave smith c")
+    var bo = Dialogue()
+    expect ask(edit bo, "order smith") == """
+      OK order for smith: 4 rooms
+        trim: 16 lengths of 900 mm, for b
+        trim: 16 lengths of 900 mm, for c
+        paper (thin): 40 rolls of 10000 x 150 mm, for b, c
+        hint: is the skirting length really 900 mm?
+        hint: is the skirting length really 900 mm?
+        hint: is the paper width really 150 mm?
+        hint: room a has no finishes
+        hint: room d has no finishes
+      """
+    expect bo == Dialogue()
+    type_in(edit ann, "estimate")
+  })
+}

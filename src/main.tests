@@ -212,3 +212,130 @@ test "a web page can't post commands, however long its address is" {
     expect ask("ann", "jobs") == "OK 1 job\n  smith: 1 room"
   })
 }
+
+// ## Two jobs, from start to finish
+
+fn walls(length: Int, width: Int) -> Text {
+  [length, width, length, width].map(side => "wall {side} right").join(";")
+}
+
+fn restart() {
+  kill()
+  start([])
+  scenarios.close("a")
+  _ = receive("a")
+}
+
+fn measure_the_lounge() {
+  _ = receive("a")
+  expect ask("a", "save smith lounge") == "ERR order: give the ceiling's height first"
+  type_in("a", "height 2400")
+  expect ask("a", "save Smith Lounge") == "OK saved as smith lounge"
+  type_in("a", "{walls(4000, 3000)};check")
+  expect ask("a", "floor 1285 192 9 across as Oak")
+    == "OK floor (oak): 7 packs of 9, boards 1285 x 192 mm (56 used, 7 spare)"
+  type_in("a", "trim 2400 as torus;paper 10.05m 53cm 64cm as fern")
+  restart()
+  expect ask("a", "open smith lounge") == "OK opened smith lounge: 4 walls, checked"
+  expect ask("a", "estimate") == """
+    OK shopping list
+      floor (oak): 7 packs of 9, boards 1285 x 192 mm (56 used, 7 spare)
+      trim (torus): 7 lengths of 2400 mm
+      paper (fern): 9 rolls of 10050 x 530 mm, repeat 640 mm
+    """
+}
+
+fn add_the_hall() {
+  type_in("a", "new;height 2400;{walls(3000, 1100)}")
+  expect ask("a", "save smith lounge").starts_with("ERR taken:")
+  expect ask("a", "save smith back_hall").starts_with("ERR usage:")
+  type_in("a", "save smith hall;check")
+  expect ask("a", "floor 1285 192 9 along half as oak")
+    == "OK floor (oak): 2 packs of 9, boards 1285 x 192 mm (15 used, 3 spare)"
+  type_in("a", "trim 2400 as torus;paper 10.05m 53cm 64cm as stripe")
+  expect ask("a", "order smith") == """
+    OK order for smith: 2 rooms
+      floor (oak): 8 packs of 9, boards 1285 x 192 mm (71 used, 1 spare), for hall, lounge
+      trim (torus): 11 lengths of 2400 mm, for hall, lounge
+      paper (stripe): 6 rolls of 10050 x 530 mm, repeat 640 mm, for hall
+      paper (fern): 9 rolls of 10050 x 530 mm, repeat 640 mm, for lounge
+    """
+}
+
+fn try_other_products() {
+  type_in("a", "floor 1285 192 8 along half as oak;trim 240")
+  expect ask("a", "order smith") == """
+    OK order for smith: 2 rooms
+      floor (oak): 2 packs of 8, boards 1285 x 192 mm (15 used, 1 spare), for hall
+      floor (oak): 7 packs of 9, boards 1285 x 192 mm (56 used, 7 spare), for lounge
+      trim: 44 lengths of 240 mm, for hall
+      trim (torus): 7 lengths of 2400 mm, for lounge
+      paper (stripe): 6 rolls of 10050 x 530 mm, repeat 640 mm, for hall
+      paper (fern): 9 rolls of 10050 x 530 mm, repeat 640 mm, for lounge
+      hint: is the skirting length really 240 mm?
+    """
+  type_in("a", "floor 1285 192 9 along half as oak;trim 2400 as torus")
+}
+
+fn take_the_hall_over() {
+  type_in("b", "open smith hall;fix 1 3600 right;fix 3 3600 right")
+  for line in ["fix 2 1200 right", "estimate", "save smith porch"] {
+    expect ask("a", line).starts_with("ERR gone:")
+  }
+
+  expect ask("a", "order smith") == "ERR order: the outline has to pass check first\n  room hall"
+  expect ask("a", "rooms smith")
+    == "OK smith: 2 rooms\n  hall: 4 walls, not checked\n  lounge: 4 walls, checked"
+  expect ask("b", "check").starts_with("OK the outline closes: 4 walls, 9400 mm around")
+  expect ask("a", "order smith").lines()[1..3] == [
+    "  floor (oak): 9 packs of 9, boards 1285 x 192 mm (74 used, 7 spare), for hall, lounge",
+    "  trim (torus): 12 lengths of 2400 mm, for hall, lounge",
+  ]
+}
+
+fn copy_it_to_another_job() {
+  before = ask("a", "order smith")
+  type_in("b", "save jones hall;skip floor;skip paper;trim 2400")
+  type_in("b", "save jones landing;save jones porch;skip trim")
+  expect ask("a", "order smith") == before
+  expect ask("b", "jobs") == "OK 2 jobs\n  jones: 3 rooms\n  smith: 2 rooms"
+  expect ask("b", "order jones") == """
+    OK order for jones: 3 rooms
+      trim: 5 lengths of 2400 mm, for hall
+      trim: 5 lengths of 2400 mm, for landing
+      hint: room porch has no finishes
+    """
+}
+
+fn outgrow_the_paper() {
+  type_in("b", "paper 3m 53cm;height 3000;check")
+  expect ask("b", "order jones") == """
+    ERR short: the paper has to give 3100 mm in one piece, and only 3000 mm can be relied on
+      room porch
+    """
+  expect ask("b", "open jones attic").starts_with("ERR missing:")
+  expect ask("b", "show").starts_with("OK the ceiling is 3000 mm high")
+}
+
+fn forget_that_job() {
+  expect ask("a", "forget jones porch") == "OK forgot jones porch"
+  type_in("a", "new;height 2400;save jones porch")
+  expect ask("b", "wall 1000 right").starts_with("ERR gone:")
+  expect ask("b", "rooms jones").ends_with("\n  porch: 0 walls, not checked")
+  type_in("a", "forget jones hall;forget jones landing;forget jones porch")
+  expect ask("a", "order jones").starts_with("ERR missing:")
+  restart()
+  expect ask("a", "jobs") == "OK 1 job\n  smith: 2 rooms"
+}
+
+test "two workers save, share, order and forget rooms, across restarts" {
+  with_server(() => {
+    measure_the_lounge()
+    add_the_hall()
+    try_other_products()
+    take_the_hall_over()
+    copy_it_to_another_job()
+    outgrow_the_paper()
+    forget_that_job()
+  })
+}

@@ -32,6 +32,7 @@ pub table Verb | arguments: Str {
   jobs         | ""
   rooms        | "JOB"
   forget       | "JOB ROOM"
+  order        | "JOB"
   new          | ""
   help         | ""
   quit         | ""
@@ -62,6 +63,7 @@ pub table purpose(verb: Verb) -> Str {
   :jobs     => "list the saved jobs"
   :rooms    => "list a job's rooms"
   :forget   => "delete a saved room"
+  :order    => "get one shopping list for all of a job's rooms"
   :new      => "start another room, and lose this one unless it's saved"
   :help     => "list the commands"
   :quit     => "hang up"
@@ -100,6 +102,7 @@ pub type Command =
   | jobs
   | rooms(job: Name)
   | forget(Address)
+  | order(job: Name)
   | new
   | help
   | quit
@@ -144,6 +147,7 @@ pub fn parse(line: [u8]) -> Command {
     (:jobs, []) => :jobs
     (:rooms, [job]) => :rooms(parse_name(job))
     (:forget, [job, room]) => :forget((parse_name(job), parse_name(room)))
+    (:order, [job]) => :order(parse_name(job))
     (:new, []) => :new
     (:help, []) => :help
     (:quit, []) => :quit

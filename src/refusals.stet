@@ -5,6 +5,7 @@ import ./flooring
 import ./jobs { JobError, StorageError }
 import ./measure
 import ./names
+import ./orders { BadRoom }
 import ./outline { Fault }
 import ./protocol { ParseError }
 import ./reply { refused, Reply }
@@ -79,6 +80,13 @@ pub fn of_product(error: BadProduct) -> Reply {
       "the {finish} has to give {needed} mm in one piece, and only {usable} mm can be relied on",
     )
     :too_many_pieces => refused("limit", "the {finish} would take over {cutting.max_pieces} pieces")
+  }
+}
+
+pub fn of_room(error: BadRoom) -> Reply {
+  match error {
+    :unchecked(room) => of_order(:not_checked).with_detail("room {room}")
+    :unplanned(room, product) => of_product(product).with_detail("room {room}")
   }
 }
 

@@ -22,3 +22,8 @@ pub fn Reply.lines(self) -> Text {
   for detail in @details { text.add("  {detail}\n") }
   text
 }
+
+pub fn Reply.with_detail(take self, take detail: Text) -> Reply {
+  @details.push(detail)
+  self
+}

@@ -168,6 +168,7 @@ pub fn Worksheet.run(edit self, command: RoomCommand) -> Reply {
     }
     :estimate => {
       list = @shopping_list()
+      if list.is_empty() { fail OrderError.not_chosen }
       doubts = list.flat_map(needed => hints.product_doubts(needed.choice.product))
       ok("shopping list", list.map(needed => describe.purchase(needed)) + doubts)
     }
@@ -225,7 +226,7 @@ fn Worksheet.checked_room(self) -> read Room {
   room
 }
 
-fn Worksheet.shopping_list(self) -> List<Purchase> {
+pub fn Worksheet.shopping_list(self) -> List<Purchase> {
   // It has the chosen products and no others, each worked out for the room as it now stands.
   claim if succeeds {
     every _, choice in @chosen { result.count(needed => needed.choice == choice) == 1 }
@@ -240,7 +241,6 @@ fn Worksheet.shopping_list(self) -> List<Purchase> {
 
   room = @checked_room()
   choices = Finish.all.filter_map(finish => @chosen.get(finish))
-  if choices.is_empty() { fail OrderError.not_chosen }
   prove every _, choice in @chosen { choices.count(each => each == choice) == 1 }
   prove every choice in choices { @chosen.get(choice.product.finish()) == choice }
   choices.map(choice => purchase(room, choice))
