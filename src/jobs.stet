@@ -44,7 +44,11 @@ pub data Interrupted {}
 
 // ## Reading
 
+spec fn Jobs.honours(self, hold: Hold) -> Bool { @tokens.row(hold.address) == hold.token }
+
 pub fn Jobs.check_hold(self, hold: Hold) {
+  claim succeeds == @honours(hold)
+
   if @tokens.get(hold.address) != hold.token { fail JobError.gone }
 }
 
@@ -79,7 +83,23 @@ pub fn change<T: Copy + Owned>(apply: saved_state.Edit<Jobs, T, JobError>) -> T 
   }
 }
 
+// Every other room is as it was, and has the same holder.
+spec fn Jobs.differs_only_at(self, before: Jobs, address: Address) -> Bool {
+  @rooms.differs_only_at(before.rooms, address) and @tokens.differs_only_at(before.tokens, address)
+}
+
 pub fn Jobs.add(edit self, address: Address, room: Frozen<SavedRoom>, token: Uuid) -> Hold {
+  // It's refused only for a name that's taken or a limit, and never replaces a room.
+  claim succeeds
+    == ((old self).rooms.row(address) is none
+      and (old self).rooms.count_under(address.0) < 40
+      and (old self).rooms.size() < 2_000)
+  claim if succeeds {
+    @rooms.row(address) == room and result.address == address and @honours(result)
+  }
+
+  claim @differs_only_at(old self, address)
+
   if @rooms.has(address) { fail JobError.taken }
   if @rooms.count_under(address.0) >= max_rooms_in_a_job { fail JobError.job_is_full }
   if @rooms.size() >= max_rooms { fail JobError.server_is_full }
@@ -89,17 +109,40 @@ pub fn Jobs.add(edit self, address: Address, room: Frozen<SavedRoom>, token: Uui
 }
 
 pub fn Jobs.take_over(edit self, address: Address, token: Uuid) -> (Hold, Frozen<SavedRoom>) {
+  // The new holder starts from the room as it's saved, and no hold with another token is left.
+  claim if succeeds {
+    @rooms.row(address) == result.1 and result.0.address == address
+  }
+
+  claim if succeeds {
+    every hold: Hold {
+      if hold.address == address { @honours(hold) == (hold.token == token) }
+    }
+  }
+
+  claim if succeeds { @honours(result.0) }
+  claim identical(@rooms, old @rooms) and @differs_only_at(old self, address)
+
   room = @room(address)
   @tokens.put(address, token)
   (Hold { address, token }, room)
 }
 
 pub fn Jobs.update(edit self, hold: Hold, room: Frozen<SavedRoom>) {
+  // Only the room's holder can change it.
+  claim succeeds == (old self).honours(hold)
+  claim if succeeds { @rooms.row(hold.address) == room } else { identical(self, old self) }
+  claim identical(@tokens, old @tokens) and @differs_only_at(old self, hold.address)
+
   @check_hold(hold)
   @rooms.put(hold.address, room)
 }
 
 pub fn Jobs.forget(edit self, address: Address) {
+  // Nobody is left with a hold that could bring the room back.
+  claim if succeeds { @rooms.row(address) is none and @tokens.row(address) is none }
+  claim @differs_only_at(old self, address)
+
   _ = @room(address)
   @rooms.remove(address)
   @tokens.remove(address)

@@ -11,6 +11,36 @@ import ./worksheet { BadProduct, OrderError, SavedRoom }
 pub data Need { room: Name, purchase: Purchase }
 
 pub type Line { pub readonly total: Purchase, pub readonly needs: List<Need> }
+  // It buys for its needs and nothing more. A Purchase has no pack that would stay unopened.
+  claim @total.used == @needs.sum(need => need.purchase.used)
+  claim not @needs.is_empty() and @total.choice == @needs[0].purchase.choice
+  claim every need in @needs[1..] { is_same_product(@total.choice, need.purchase.choice) }
+
+spec fn is_same_product(a: Choice, b: Choice) -> Bool {
+  a.name is not none and a.name == b.name and match (a.product, b.product) {
+    (:floor(x), :floor(y)) =>
+      x.length == y.length and x.width == y.width and x.per_pack == y.per_pack
+    (:trim(x), :trim(y)) => x == y
+    (:paper(x), :paper(y)) => x.roll_length == y.roll_length
+      and x.width == y.width
+      and x.repeat == y.repeat
+      and (x.repeat == 0 or x.is_half_drop == y.is_half_drop)
+    else => false
+  }
+}
+
+spec fn are_distinct(lines: [Line]) -> Bool {
+  every i in 0..lines.size {
+    every j in 0..lines.size {
+      i == j or not is_same_product(lines[i].total.choice, lines[j].total.choice)
+    }
+  }
+}
+
+// How many times the lines buy for this need.
+spec fn times_covered(lines: [Line], need: Need) -> Int {
+  lines.sum(line => line.needs.count(each => each == need))
+}
 
 // `bare_rooms` are those with no finishes.
 pub data Order { room_count: Size, lines: List<Line>, bare_rooms: List<Name> }
@@ -28,6 +58,10 @@ pub fn for_job(job: Name) -> Order {
 }
 
 fn for_rooms(rooms: [(Name, Frozen<SavedRoom>)]) -> Order {
+  claim if succeeds {
+    every (_, room) in rooms { room.is_checked }
+  }
+
   var needs = List<Need>(), bare_rooms = List<Name>()
   for (name, room) in rooms {
     // Taking one room at a time lets other workers' plans in between.
@@ -41,6 +75,8 @@ fn for_rooms(rooms: [(Name, Frozen<SavedRoom>)]) -> Order {
 }
 
 fn shopping_list(name: Name, room: SavedRoom) -> List<Purchase> {
+  claim if succeeds { room.is_checked }
+
   worksheet.restore(room).shopping_list() catch e {
     match e {
       OrderError(_) => fail BadRoom.unchecked(name)
@@ -54,8 +90,22 @@ fn shopping_list(name: Name, room: SavedRoom) -> List<Purchase> {
 // Floors come first, then trim, then paper, and otherwise the lines are in the order of their
 // needs.
 pub fn combine(needs: [Need]) -> List<Line> {
+  // Every need is covered once, and nothing else is.
+  claim every need: Need {
+    times_covered(result, need) == needs.count(each => each == need)
+  }
+
+  // No product is rounded up twice.
+  claim are_distinct(result)
+
   var lines = List<Line>()
-  for need in needs {
+  for done, need in needs {
+    invariant every other: Need {
+      times_covered(lines, other) == needs[..done].count(each => each == other)
+    }
+
+    invariant are_distinct(lines)
+
     if lines.find_where(line => can_share(line.total.choice, need.purchase.choice)) is some(i) {
       lines[i].add(need)
     } else {
@@ -68,11 +118,15 @@ pub fn combine(needs: [Need]) -> List<Line> {
 }
 
 fn Line.add(edit self, need: Need) {
+  proved require is_same_product(@total.choice, need.purchase.choice)
+
   @total = @total.plus(need.purchase.used)
   @needs.push(need)
 }
 
 fn can_share(a: Choice, b: Choice) -> Bool {
+  claim result == is_same_product(a, b)
+
   a.name is not none and a.name == b.name and as_sold(a.product) == as_sold(b.product)
 }
 

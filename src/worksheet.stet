@@ -29,15 +29,18 @@ pub data BadProduct { finish: Finish, reason: CutError }
 pub fn Worksheet.new(height: Length) -> Worksheet { Worksheet { survey: Survey(height) } }
 
 // What's saved of a worksheet, which is all but the wall that the worker is in.
-pub data SavedRoom { survey: Survey, is_checked: Bool, choices: List<Choice> }
+pub data SavedRoom { survey: Survey, is_checked: Bool, chosen: Map<Finish, Choice> }
+  where every finish, choice in chosen { choice.product.finish() == finish }
 
 pub fn Worksheet.saved(self) -> SavedRoom {
-  SavedRoom { survey: @survey, is_checked: @stage is :checked(_), choices: @chosen.values() }
+  SavedRoom { survey: @survey, is_checked: @stage is :checked(_), chosen: @chosen }
 }
 
 pub fn restore(saved: SavedRoom) -> Worksheet {
-  var sheet = Worksheet { survey: saved.survey }
-  for choice in saved.choices { sheet.chosen[choice.product.finish()] = choice }
+  // It comes back just as it was saved, outside any wall.
+  claim result.saved() == saved and result.stage is not :in_wall(_)
+
+  var sheet = Worksheet { survey: saved.survey, chosen: saved.chosen }
   if saved.is_checked {
     room = outline.enclose(saved.survey) catch _ { panic("a checked outline is sound") }
     sheet.stage = :checked(room)
@@ -123,6 +126,9 @@ pub fn Worksheet.run(edit self, command: RoomCommand) -> Reply {
       }
     }
   }
+
+  // The commands that aren't saved leave nothing to save.
+  claim if not protocol.is_a_change(command) { @saved() == (old self).saved() }
 
   // The check passes exactly when the outline is sound.
   claim if command is :check {
