@@ -1,5 +1,6 @@
 // One worker's conversation: a line goes in, and a reply and the next question come out.
 import cores
+import server/saved_state
 import ./describe
 import ./jobs { Address, database, Hold, Interrupted, JobError, StorageError }
 import ./names { Name }
@@ -8,7 +9,7 @@ import ./protocol { Command, ParseError, RoomCommand, Verb }
 import ./refusals
 import ./reply { ok, Reply }
 import ./survey { SurveyError }
-import ./worksheet { BadOutline, BadProduct, OrderError, Worksheet }
+import ./worksheet { BadOutline, BadProduct, OrderError, SavedRoom, Worksheet }
 
 pub type Dialogue {
   sheet: Worksheet? = none,  // There's none until the ceiling's height is known.
@@ -58,6 +59,12 @@ pub fn Dialogue.with_prompt(self, answer: Reply) -> Text {
 
 fn Dialogue.run(edit self, command: Command) -> Reply {
   claim if succeeds { result.is_ok() } else { self == old self }
+
+  // A saved room doesn't change until the store has accepted that very change from its holder.
+  claim if command is :height(_) | :room(_) and @hold is some(hold) and @sheet is some(sheet) {
+    (old @sheet)?.saved() == sheet.saved()
+      or any write(by, room) returned _ { by == hold and room == sheet.saved() }
+  }
 
   match command {
     :height(height) => {
@@ -119,12 +126,18 @@ fn Dialogue.work_on_room(edit self, command: RoomCommand) -> Reply {
 
 // This saves even a room that looks unchanged, since a change that failed may be on the disk.
 fn Dialogue.keep(edit self, take changed: Worksheet) {
-  if @hold is some(hold) {
-    room = Frozen.of(changed.saved())
-    jobs.change((edit saved, _) => saved.update(hold, room))
+  if @hold is some(hold) { write(hold, Frozen.of(changed.saved())) }
+  @sheet = changed
+}
+
+fn write(hold: Hold, room: Frozen<SavedRoom>) {
+  claim if succeeds {
+    any jobs.Jobs.update(_, by, value) returned _ { by == hold and value == room }
   }
 
-  @sheet = changed
+  claim if succeeds { saved_state.Database.change returned _ }
+
+  jobs.change((edit saved, _) => saved.update(hold, room))
 }
 
 fn Dialogue.save(edit self, address: Address) -> Reply {

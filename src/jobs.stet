@@ -59,8 +59,18 @@ pub fn Jobs.list(self) -> List<(Name, Size)> {
 
 // These are in ASCII order.
 pub fn Jobs.rooms_of(self, job: Name) -> List<(Name, Frozen<SavedRoom>)> {
+  claim if succeeds {
+    every (name, room) in result { @rooms.row((job, name)) == room }
+  }
+
+  claim if succeeds {
+    every name: Name {
+      if @rooms.row((job, name)) is some(room) { result.has((name, room)) }
+    }
+  }
+
   @check_has_job(job)
-  @rooms.all().under(job).map(row => (row.key().1, row.value()))
+  @rooms.all().under(job).to_list().map(((address, room)) => (address.1, room))
 }
 
 fn Jobs.check_has_job(self, job: Name) {

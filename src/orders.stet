@@ -42,6 +42,22 @@ spec fn times_covered(lines: [Line], need: Need) -> Int {
   lines.sum(line => line.needs.count(each => each == need))
 }
 
+spec fn is_for(need: Need, room: Name, choice: Choice) -> Bool {
+  need.room == room and need.purchase.choice == choice
+}
+
+spec fn times_bought(lines: [Line], room: Name, choice: Choice) -> Int {
+  lines.sum(line => line.needs.count(need => is_for(need, room, choice)))
+}
+
+spec fn has_chosen(room: SavedRoom, choice: Choice) -> Bool {
+  room.chosen.get(choice.product.finish()) == choice
+}
+
+spec fn times_chosen(rooms: [(Name, Frozen<SavedRoom>)], name: Name, choice: Choice) -> Int {
+  rooms.count(room => room.0 == name and has_chosen(room.1, choice))
+}
+
 // `bare_rooms` are those with no finishes.
 pub data Order { room_count: Size, lines: List<Line>, bare_rooms: List<Name> }
 
@@ -49,6 +65,12 @@ pub data Order { room_count: Size, lines: List<Line>, bare_rooms: List<Name> }
 pub type BadRoom = unchecked(room: Name) | unplanned(room: Name, product: BadProduct)
 
 pub fn for_job(job: Name) -> Order {
+  claim if succeeds {
+    last jobs.Jobs.rooms_of(_, asked) returned rooms
+      and asked == job
+      and every (_, room) in rooms { room.is_checked }
+  }
+
   order = for_rooms(database.state().rooms_of(job))
 
   // A large job takes seconds. If a room has lost its check meanwhile, this gives the refusal.
@@ -62,8 +84,24 @@ fn for_rooms(rooms: [(Name, Frozen<SavedRoom>)]) -> Order {
     every (_, room) in rooms { room.is_checked }
   }
 
+  // It covers every chosen finish of every room once, and nothing else.
+  claim if succeeds {
+    every name: Name {
+      every choice: Choice {
+        times_bought(result.lines, name, choice) == times_chosen(rooms, name, choice)
+      }
+    }
+  }
+
   var needs = List<Need>(), bare_rooms = List<Name>()
-  for (name, room) in rooms {
+  for done, (name, room) in rooms {
+    invariant every other: Name {
+      every choice: Choice {
+        needs.count(need => is_for(need, other, choice))
+          == times_chosen(rooms[..done], other, choice)
+      }
+    }
+
     // Taking one room at a time lets other workers' plans in between.
     list = cores.compute(() => shopping_list(name, room)) else fail Interrupted {}
     if list.is_empty() { bare_rooms.push(name) }
@@ -76,6 +114,12 @@ fn for_rooms(rooms: [(Name, Frozen<SavedRoom>)]) -> Order {
 
 fn shopping_list(name: Name, room: SavedRoom) -> List<Purchase> {
   claim if succeeds { room.is_checked }
+  claim if succeeds {
+    every choice: Choice {
+      result.count(needed => needed.choice == choice)
+        == if has_chosen(room, choice) { 1 } else { 0 }
+    }
+  }
 
   worksheet.restore(room).shopping_list() catch e {
     match e {
@@ -95,6 +139,12 @@ pub fn combine(needs: [Need]) -> List<Line> {
     times_covered(result, need) == needs.count(each => each == need)
   }
 
+  claim every room: Name {
+    every choice: Choice {
+      times_bought(result, room, choice) == needs.count(need => is_for(need, room, choice))
+    }
+  }
+
   // No product is rounded up twice.
   claim are_distinct(result)
 
@@ -102,6 +152,12 @@ pub fn combine(needs: [Need]) -> List<Line> {
   for done, need in needs {
     invariant every other: Need {
       times_covered(lines, other) == needs[..done].count(each => each == other)
+    }
+
+    invariant every room: Name {
+      every choice: Choice {
+        times_bought(lines, room, choice) == needs[..done].count(each => is_for(each, room, choice))
+      }
     }
 
     invariant are_distinct(lines)
