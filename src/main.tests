@@ -194,6 +194,23 @@ test "workers who take a room from each other never overwrite a change that got 
   })
 }
 
+test "an order is for one moment, while another worker changes its rooms" {
+  with_server(() => {
+    type_in("ann", "height 2400;{walls(4000, 3000)};check;trim 2400 as torus;save smith a")
+    type_in("ann", "skip trim;save smith b")
+
+    // At no moment do both rooms have trim.
+    moves = "open smith a\nskip trim\nopen smith b\ntrim 2400 as torus\n"
+    (_, orders) = simulate(
+      only: [],
+      () => tasks.all(() => send("ann", moves), () => send("bo", "order smith\n".repeat(8))),
+    )
+    only_a = orders.count("7 lengths of 2400 mm, for a\n  hint: room b has no finishes\n")
+    only_b = orders.count("7 lengths of 2400 mm, for b\n  hint: room a has no finishes\n")
+    expect only_a + only_b + orders.count("ERR order: choose the finish first\n") == 8
+  })
+}
+
 test "a shutdown hands a room back while the disk is still saving it" {
   with_server(() => {
     type_in("ann", "height 2400")

@@ -33,7 +33,7 @@ fn check_many_workers(port: net.Port) {
 }
 
 // A staircase of 200 walls with 20 doors in each, and plans that come near the quota of pieces.
-fn check_largest_room(port: net.Port) {
+fn largest_room() -> Text {
   doors = List.filled_by(20, i => "door {i * 50} 40 2000\n").join("")
   var lines = "height 2400\n"
   for i in 0..200 {
@@ -42,7 +42,11 @@ fn check_largest_room(port: net.Port) {
     lines.add("wall {length} {turn}\nenter\n{doors}")
   }
 
-  lines.add("check\nfloor 1300 200 8\ntrim 66\npaper 2500 21\n")
+  lines + "check\nfloor 1300 200 8\ntrim 66\npaper 2500 21\n"
+}
+
+fn check_largest_room(port: net.Port) {
+  var lines = largest_room()
   lines.add("plan floor\nplan trim\nplan paper\nestimate\nshow\nexport\n")
   lines.add("fix 100 1500 left\ncheck\ndelete 100\ncheck\n")
 
@@ -55,6 +59,33 @@ fn check_largest_room(port: net.Port) {
   if transcript.count("\nERR ") != 2 { panic("something besides the last two checks was refused") }
 }
 
+// Returns the job's order, and what `others` were told while it was being worked out.
+fn order_while(port: net.Port, job: Str, others: Str) -> (Text, Text) {
+  ((order, ordered_at), (transcript, answered_at)) = tasks.all(
+    () => (converse(port, "order {job}\n"), Clock.monotonic()),
+    () => {
+      _ = tasks.sleep(100ms)
+      (converse(port, others), Clock.monotonic())
+    },
+  )
+  if ordered_at <= answered_at { panic("the order for {job} held another worker up") }
+  (order, transcript)
+}
+
+fn check_largest_job(port: net.Port) {
+  saves = List.filled_by(40, i => "save mansion {i}\n") + List.filled_by(10, i => "save wing {i}\n")
+  _ = converse(port, "{largest_room()}floor 1300 200 8 as oak\n{saves.join("")}")
+
+  (order, other) = order_while(port, "mansion", "open mansion 9\nskip floor\nestimate\n")
+  check_has(other, "OK shopping list\n  trim:")
+  check_has(order, "OK order for mansion: 40 rooms\n  floor (oak): 95,635 packs of 8")
+  check_has(order, "  paper: 15,894 rolls of 2500 x 21 mm, for 9\n")
+
+  // A room that loses its check after it's been counted still stops the order.
+  (refusal, _) = order_while(port, "wing", "open wing 0\nheight 2300\n")
+  check_has(refusal, "ERR order: the outline has to pass check first\n  room 0\n")
+}
+
 fn main() {
   program = Env.get("PROGRAM") else panic("PROGRAM isn't set")
   port = settings.port("PORT") else panic("PORT isn't set")
@@ -65,6 +96,7 @@ fn main() {
 
   check_many_workers(port)
   check_largest_room(port)
+  check_largest_job(port)
 
   // On Windows, :term is a kill.
   stopped = exec.stop(server, :term, 10s)
