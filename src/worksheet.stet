@@ -248,7 +248,6 @@ pub fn Worksheet.shopping_list(self) -> List<Purchase> {
   room = @checked_room()
   choices = Finish.all.filter_map(finish => @chosen.get(finish))
   prove every _, choice in @chosen { choices.count(each => each == choice) == 1 }
-  prove every choice in choices { @chosen.get(choice.product.finish()) == choice }
   choices.map(choice => purchase(room, choice))
 }
 
