@@ -194,6 +194,38 @@ test "workers who take a room from each other never overwrite a change that got 
   })
 }
 
+test "a room that's opened while a change is being saved has that change" {
+  with_server(() => {
+    type_in("ann", "height 2400;save smith hall")
+    _ = receive("bo")
+    set_disk_fault(:slow(3s))
+    expect send("ann", "wall 1m left\n") == ""
+    early = send("bo", "open smith hall\n")
+    wait(10s)
+    expect receive("ann").starts_with("OK wall 1")
+    expect (early + receive("bo")).starts_with("OK opened smith hall: 1 wall,")
+    expect ask("ann", "show").starts_with("ERR gone:")
+  })
+}
+
+test "whatever fails as a room is taken over, its new holder has the change only if it was saved" {
+  with_server(() => {
+    type_in("ann", "height 2400;save smith hall")
+    _ = receive("bo")
+    (changed, opened) = simulate(
+      () => tasks.all(() => ask("ann", "wall 1m left"), () => ask("bo", "open smith hall"))
+    )
+
+    if changed.starts_with("OK wall") and opened.starts_with("OK opened") {
+      expect opened == "OK opened smith hall: 1 wall, not checked"
+    }
+
+    if changed == "ERR storage: that couldn't be saved, so try it again" {
+      expect not opened.contains("1 wall")
+    }
+  })
+}
+
 test "an order is for one moment, while another worker changes its rooms" {
   with_server(() => {
     type_in("ann", "height 2400;{walls(4000, 3000)};check;trim 2400 as torus;save smith a")
