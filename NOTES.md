@@ -16,6 +16,8 @@ None.
 10. Once a change to a saved room gets its `OK`, no dropped connection, crash or restart loses it, and no connection with an older view overwrites it.
 11. I never get an order while any of the job's rooms is unchecked since its last change.
 12. An order covers every chosen finish of every room exactly once, and has no pack that would stay unopened.
+13. A swap reaches every room of the job that has that product, or none of them.
+14. A swap changes no measurement, no room's check and no other product.
 
 ## Other rules
 - An outline closes to the millimetre, and the server never changes a measurement itself.
@@ -29,6 +31,10 @@ None.
 - `save` gives the first refusal that applies of `gone`, no height, `taken` and `limit`. A room's own name is taken too. Forgetting my own room leaves it gone, as it would anyone's.
 - If a room is changed while its job's order is being worked out, the order is for the rooms as they were. But if any is unchecked by the time it's ready, there's no list.
 - An order counts the rooms with no finishes among its rooms, and gives a hint about a size once for each line that has it.
+- Whoever has a room at hand when it's swapped has the new product from their next line on, and stays in any wall that they've entered. A copy that they save has it too. Only choosing or skipping that finish undoes the swap there, even if another change was already under way.
+- A swap that may not have been saved can turn up after a restart, in all of its rooms or in none.
+- A swap for the very same product is saved and answered like any other.
+- A swap's line is read before its job is looked for. A floor's direction or stagger gets `ERR usage:` whatever else is wrong with the product.
 - Adding or correcting a wall steps out of the one that was entered.
 - There are at most five hints. A gap of up to 20 mm each way is put down to tape error, and that hint only ever lengthens walls. A hint about a wrong length gives the one that closes the outline, which may differ from the tape by that much.
 - The hint for a wall that was entered twice deletes the second entry, or the first if only the second has openings. README.md says what it does if both have. Deleting wall 1 makes the next one wall 1, which is then what `along` and `across` go by.
