@@ -6,6 +6,7 @@ import server/rules
 import server/saved_state
 import server/store
 import ./names { Name }
+import ./swaps { Swap }
 import ./worksheet { SavedRoom }
 
 pub const max_rooms_in_a_job = 40
@@ -35,7 +36,14 @@ pub Jobs is saved_state.Stored {
 
 pub const database = saved_state.Database<Jobs>.new()
 
-pub type JobError = no_such_job | no_such_room | taken | gone | job_is_full | server_is_full
+pub type JobError =
+  | no_such_job
+  | no_such_room
+  | no_such_product
+  | taken
+  | gone
+  | job_is_full
+  | server_is_full
 
 pub data StorageError { may_have_been_saved: Bool }
 
@@ -156,4 +164,17 @@ pub fn Jobs.forget(edit self, address: Address) {
   _ = @room(address)
   @rooms.remove(address)
   @tokens.remove(address)
+}
+
+// Returns the rooms that had the product, in ASCII order.
+pub fn Jobs.swap(edit self, job: Name, wanted: Swap) -> List<Name> {
+  var swapped = List<Name>()
+  for (name, room) in @rooms_of(job) {
+    changed = wanted.applied_to(room) else continue
+    @rooms.put((job, name), Frozen.of(changed))
+    swapped.push(name)
+  }
+
+  if swapped.is_empty() { fail JobError.no_such_product }
+  swapped
 }

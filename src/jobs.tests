@@ -1,6 +1,7 @@
 // Workers who share a real store, on a fake disk. Crashes and races are in main.tests.
 import system { FakeDisk }
 import ./dialogue { Dialogue }
+import ./flooring { Boards }
 
 with Fs, Disk, FileInfo, FileControl = FakeDisk.new()
 with saved_state.Store = database.open_in("data")
@@ -184,5 +185,41 @@ test "an order gives each line's doubts, and then the rooms with no finishes" {
       """
     expect bo == Dialogue()
     type_in(edit ann, "estimate")
+  })
+}
+
+// ## Swaps
+
+const oak_for_ash: Swap = Swap {
+  old_name: "oak",
+  product: :floor(Boards { length: 1380, width: 193, per_pack: 8 }),
+  new_name: "ash",
+}
+
+test "a swap leaves each room as retyping its floor would, if that floor has the name" {
+  // A room's address, its finishes, and what they should be afterwards.
+  rooms = [
+    ("smith a", "floor 1285 192 9 across half as oak", "floor 1380 193 8 across half as ash"),
+    ("smith 9", "floor 900 90 20 stack as oak\nenter", "floor 1380 193 8 stack as ash\nenter"),
+    ("smith 10", "floor 1m 90 2 as oak\ntrim 3m as oak", "floor 1380 193 8 as ash\ntrim 3m as oak"),
+    ("smith b", "floor 1285 192 9\ntrim 3m as oak", "floor 1285 192 9\ntrim 3m as oak"),
+    ("smith c", "floor 1285 192 9 as ash", "floor 1285 192 9 as ash"),
+    ("smith-2 a", "floor 1285 192 9 as oak", "floor 1285 192 9 as oak"),
+  ]
+  database.upkeep().run(() => {
+    for (address, finishes, _) in rooms { _ = after("{square}\ncheck\n{finishes}\nsave {address}") }
+    expect change((edit saved, _) => saved.swap("smith", oak_for_ash)) == ["10", "9", "a"]
+    expect change(
+      (edit saved, _) => saved.swap("smith", oak_for_ash)
+    ) fails JobError.no_such_product
+    expect change((edit saved, _) => saved.swap("smit", oak_for_ash)) fails JobError.no_such_job
+
+    for (address, _, finishes) in rooms {
+      _ = after("{square}\ncheck\n{finishes}\nsave retyped-{address}")
+    }
+
+    state = database.state()
+    expect state.rooms_of("smith") == state.rooms_of("retyped-smith")
+    expect state.rooms_of("smith-2") == state.rooms_of("retyped-smith-2")
   })
 }

@@ -94,6 +94,7 @@ pub fn of_job(error: JobError) -> Reply {
   match error {
     :no_such_job => refused("missing", "there's no such job")
     :no_such_room => refused("missing", "that job has no such room")
+    :no_such_product => refused("missing", "no room of that job has that finish with that name")
     :taken => refused("taken", "that job already has a room with that name")
     :gone => refused("gone", "this room was taken over or forgotten, so type open or new")
     :job_is_full => refused("limit", "a job can have {jobs.max_rooms_in_a_job} rooms")
