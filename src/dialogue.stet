@@ -8,6 +8,7 @@ import ./orders { BadRoom }
 import ./protocol { Command, ParseError, RoomCommand, Verb }
 import ./refusals
 import ./reply { ok, Reply }
+import ./shopping { Finish }
 import ./survey { SurveyError }
 import ./worksheet { BadOutline, BadProduct, OrderError, SavedRoom, Worksheet }
 
@@ -60,10 +61,16 @@ pub fn Dialogue.with_prompt(self, answer: Reply) -> Text {
 fn Dialogue.run(edit self, command: Command) -> Reply {
   claim if succeeds { result.is_ok() } else { self == old self }
 
-  // A saved room doesn't change until the store has accepted that very change from its holder.
+  // A saved room doesn't change until the store has accepted that very change from its holder,
+  // except to catch up with the finishes that are stored for it.
   claim if command is :height(_) | :room(_) and @hold is some(hold) and @sheet is some(sheet) {
     (old @sheet)?.saved() == sheet.saved()
-      or any write(by, room) returned _ { by == hold and room == sheet.saved() }
+      or (any write(by, room, _) returned _ { by == hold and room == sheet.saved() })
+      or any jobs.Jobs.held_room(_, by) returned stored {
+        by == hold
+          and old @sheet is some(was)
+          and sheet.saved() == SavedRoom { ..was.saved(), chosen: stored.chosen }
+      }
   }
 
   match command {
@@ -71,7 +78,7 @@ fn Dialogue.run(edit self, command: Command) -> Reply {
       @check_hold()
       var draft = copy @sheet else Worksheet(height)
       draft.set_height(height)
-      @keep(draft)
+      @keep(draft, none)
       ok("the ceiling is {height} mm high")
     }
     :room(room_command) => @work_on_room(room_command)
@@ -106,44 +113,57 @@ fn Dialogue.check_hold(self) {
   if @hold is some(hold) { database.state().check_hold(hold) }
 }
 
-fn Dialogue.room_at_hand(self) -> read Worksheet {
-  @check_hold()
-  @sheet else fail OrderError.no_height
+// A swap changes a saved room's finishes behind its holder's back, so `sheet`'s may be out of date.
+// Whatever uses them gets them from the store, and a change only writes the one that it's about.
+fn Dialogue.stored_room(self) -> Frozen<SavedRoom>? {
+  hold = try @hold
+  database.state().held_room(hold)
 }
 
 // A large plan takes a tenth of a second, so it's worked out where it can't hold up other workers.
 fn Dialogue.work_on_room(edit self, command: RoomCommand) -> Reply {
-  sheet = @room_at_hand()
+  stored = @stored_room()
+  sheet = @sheet else fail OrderError.no_height
   (next, answer) = cores.compute(() => {
     var draft = copy sheet
+    if stored is some(room) { draft.copy_finishes(room) }
     response = draft.run(command)
     (draft, response)
   }) else fail Interrupted {}
 
-  if protocol.is_a_change(command) { @keep(next) } else { @sheet = next }
+  if protocol.is_a_change(command) {
+    @keep(next, protocol.finish_changed_by(command))
+  } else {
+    @sheet = next
+  }
+
   answer
 }
 
 // This saves even a room that looks unchanged, since a change that failed may be on the disk.
-fn Dialogue.keep(edit self, take changed: Worksheet) {
-  if @hold is some(hold) { write(hold, Frozen.of(changed.saved())) }
+fn Dialogue.keep(edit self, take changed: Worksheet, finish: Finish?) {
+  if @hold is some(hold) { write(hold, Frozen.of(changed.saved()), finish) }
   @sheet = changed
 }
 
-fn write(hold: Hold, room: Frozen<SavedRoom>) {
+fn write(hold: Hold, room: Frozen<SavedRoom>, finish: Finish?) {
   claim if succeeds {
-    any jobs.Jobs.update(_, by, value) returned _ { by == hold and value == room }
+    any jobs.Jobs.update(_, by, value, changed) returned _ {
+      by == hold and value == room and changed == finish
+    }
   }
 
   claim if succeeds { saved_state.Database.change returned _ }
 
-  jobs.change((edit saved, _) => saved.update(hold, room))
+  jobs.change((edit saved, _) => saved.update(hold, room, finish))
 }
 
 fn Dialogue.save(edit self, address: Address) -> Reply {
-  room = Frozen.of(@room_at_hand().saved())
+  @check_hold()
+  sheet = @sheet else fail OrderError.no_height
   @hold = jobs.change((edit saved, _) => {
-    if @hold is some(original) { saved.check_hold(original) }
+    // The original is read in this change, so that a copy can't miss a swap.
+    room = if @hold is some(hold) { saved.held_room(hold) } else { Frozen.of(sheet.saved()) }
     saved.add(address, room, jobs.new_token())
   })
 

@@ -6,6 +6,7 @@ import server/rules
 import server/saved_state
 import server/store
 import ./names { Name }
+import ./shopping { Finish }
 import ./swaps { Swap }
 import ./worksheet { SavedRoom }
 
@@ -58,6 +59,11 @@ pub fn Jobs.check_hold(self, hold: Hold) {
   claim succeeds == @honours(hold)
 
   if @tokens.get(hold.address) != hold.token { fail JobError.gone }
+}
+
+pub fn Jobs.held_room(self, hold: Hold) -> Frozen<SavedRoom> {
+  @check_hold(hold)
+  @rooms.get(hold.address) else panic("only a saved room has a token")
 }
 
 // Each job's name and how many rooms it has, in ASCII order.
@@ -146,14 +152,38 @@ pub fn Jobs.take_over(edit self, address: Address, token: Uuid) -> (Hold, Frozen
   (Hold { address, token }, room)
 }
 
-pub fn Jobs.update(edit self, hold: Hold, room: Frozen<SavedRoom>) {
+// `changed` is the finish that the holder chose or skipped, if any. The others stay as they're
+// stored, since they may have been swapped since the holder last looked.
+pub fn Jobs.update(edit self, hold: Hold, room: Frozen<SavedRoom>, changed: Finish?) {
   // Only the room's holder can change it.
   claim succeeds == (old self).honours(hold)
-  claim if succeeds { @rooms.row(hold.address) == room } else { identical(self, old self) }
+  claim if fails { identical(self, old self) }
   claim identical(@tokens, old @tokens) and @differs_only_at(old self, hold.address)
 
-  @check_hold(hold)
-  @rooms.put(hold.address, room)
+  // The holder's change is stored, and however old their view is, it undoes no swap.
+  claim if succeeds {
+    (old self).rooms.row(hold.address) is some(was)
+      and @rooms.row(hold.address) is some(now)
+      and now.survey == room.survey
+      and now.is_checked == room.is_checked
+      and every finish: Finish {
+        now.chosen.get(finish)
+          == if finish == changed { room.chosen.get(finish) } else { was.chosen.get(finish) }
+      }
+  }
+
+  stored = @held_room(hold)
+  var chosen = copy stored.chosen
+  if changed is some(finish) {
+    match room.chosen.get(finish) {
+      some(choice) => chosen[finish] = choice
+      none => _ = chosen.swap_remove(finish)
+    }
+  }
+
+  // Copying a large room's measurements is only worth it after a swap.
+  merged = if chosen == room.chosen { room } else { Frozen.of(SavedRoom { ..room.value, chosen }) }
+  @rooms.put(hold.address, merged)
 }
 
 pub fn Jobs.forget(edit self, address: Address) {

@@ -223,3 +223,36 @@ test "a swap leaves each room as retyping its floor would, if that floor has the
     expect state.rooms_of("smith-2") == state.rooms_of("retyped-smith-2")
   })
 }
+
+test "whoever has a room that's swapped carries on as if they'd chosen the new product" {
+  line = each(
+    "estimate",
+    "plan floor",
+    "show",
+    "check",
+    "height 3m",
+    "fix 1 3m right",
+    "enter 2",
+    "door 0 800 2000",
+    "leave",
+    "trim 3m",
+    "skip trim",
+    "trim 50",
+    "skip floor",
+    "floor 1285 192 9 across as oak",
+    "save smith copy",
+  )
+  place = each("", "enter 1")
+  database.upkeep().run(() => {
+    start = "{square}\ncheck\ntrim 2400 as oak"
+    var ann = after("{start}\nfloor 1285 192 9 across as oak\nsave smith hall\n{place}")
+    var bo = after("{start}\nfloor 1380 193 8 across as ash\nsave jones hall\n{place}")
+    _ = change((edit saved, _) => saved.swap("smith", oak_for_ash))
+
+    for typed in [line, "leave", "check", "estimate"] {
+      expected = bo.respond(typed.replace("smith", "jones"))
+      expect ann.respond(typed) == expected.replace("jones", "smith")
+      expect database.state().rooms_of("smith") == database.state().rooms_of("jones")
+    }
+  })
+}

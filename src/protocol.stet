@@ -94,6 +94,14 @@ pub table is_a_change(command: RoomCommand) -> Bool {
   :leave or :plan(_) or :estimate or :show or :export                  => false
 }
 
+pub fn finish_changed_by(command: RoomCommand) -> Finish? {
+  match command {
+    :choose(choice) => choice.product.finish()
+    :skip(finish) => finish
+    else => none
+  }
+}
+
 pub type Command =
   | height(Length)
   | room(RoomCommand)

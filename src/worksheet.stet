@@ -49,6 +49,8 @@ pub fn restore(saved: SavedRoom) -> Worksheet {
   sheet
 }
 
+pub fn Worksheet.copy_finishes(edit self, from: SavedRoom) { @chosen = from.chosen }
+
 // What the worker is asked for next.
 pub fn Worksheet.prompt(self) -> Text {
   match @stage {
