@@ -2,6 +2,7 @@
 import cores
 import server/saved_state
 import ./describe
+import ./hints
 import ./jobs { Address, database, Hold, Interrupted, JobError, StorageError }
 import ./names { Name }
 import ./orders { BadRoom }
@@ -10,6 +11,7 @@ import ./refusals
 import ./reply { ok, Reply }
 import ./shopping { Finish }
 import ./survey { SurveyError }
+import ./swaps { Swap }
 import ./worksheet { BadOutline, BadProduct, OrderError, SavedRoom, Worksheet }
 
 pub type Dialogue {
@@ -94,6 +96,7 @@ fn Dialogue.run(edit self, command: Command) -> Reply {
       order = orders.for_job(job)
       ok("order for {job}: {describe.room_count(order.room_count)}", describe.order(order))
     }
+    :swap(job, wanted) => swap_product(job, wanted)
     :new => {
       @sheet = none
       @hold = none
@@ -192,4 +195,12 @@ fn list_rooms(job: Name) -> Reply {
   rooms = database.state().rooms_of(job)
   lines = rooms.map(((name, room)) => "{name}: {describe.saved_room(room)}")
   ok("{job}: {describe.room_count(rooms.size)}", lines)
+}
+
+fn swap_product(job: Name, wanted: Swap) -> Reply {
+  rooms = jobs.change((edit saved, _) => saved.swap(job, wanted))
+  ok(
+    "swapped {wanted.old_name} in {describe.room_count(rooms.size)}: {rooms.join(", ")}",
+    hints.product_doubts(wanted.product),
+  )
 }

@@ -256,3 +256,21 @@ test "whoever has a room that's swapped carries on as if they'd chosen the new p
     }
   })
 }
+
+test "a worker can swap their own room's product, or swap once their room is gone" {
+  database.upkeep().run(() => {
+    papered = "{square}\ncheck\npaper 10m 53cm 64cm half-drop as fern"
+    var ann = after("{papered}\nsave smith hall"), unsaved = after(papered)
+    type_in(edit ann, "swap smith fern paper 10m 686")
+    expect ask(edit ann, "estimate")
+      == "OK shopping list\n  paper (fern): 5 rolls of 10000 x 686 mm"
+
+    _ = after("open smith hall")
+    expect ask(edit ann, "swap smith fern paper 10m 686") == "OK swapped fern in 1 room: hall"
+    expect ask(edit ann, "show") == gone
+    expect ask(edit ann, "help").contains("\n  swap JOB NAME PRODUCT - ")
+
+    type_in(edit unsaved, "swap smith fern paper 10m 1m")
+    expect unsaved == after(papered)
+  })
+}

@@ -377,7 +377,78 @@ fn forget_that_job() {
   expect ask("a", "jobs") == "OK 1 job\n  smith: 2 rooms"
 }
 
-test "two workers save, share, order and forget rooms, across restarts" {
+fn swap_the_oak() {
+  type_in("a", "open smith hall;save jones hall;new")
+  expect ask("a", "swap Smith Oak floor 1380 193 8 as Ash")
+    == "OK swapped oak in 2 rooms: hall, lounge"
+  expect ask("a", "order smith").lines()[1]
+    == "  floor (ash): 9 packs of 8, boards 1380 x 193 mm (67 used, 5 spare), for hall, lounge"
+  expect ask("a", "order jones").lines()[1]
+    == "  floor (oak): 2 packs of 9, boards 1285 x 192 mm (18 used, 0 spare), for hall"
+}
+
+fn swap_for_an_unlikely_size() {
+  swapped = "OK swapped torus in 2 rooms: hall, lounge"
+  expect ask("a", "swap smith torus trim 420")
+    == "{swapped}\n  hint: is the skirting length really 420 mm?"
+  expect ask("a", "swap smith torus trim 4.2m") == swapped
+}
+
+const order_after_swaps = """
+  OK order for smith: 2 rooms
+    floor (ash): 9 packs of 8, boards 1380 x 193 mm (67 used, 5 spare), for hall, lounge
+    trim (torus): 7 lengths of 4200 mm, for hall, lounge
+    paper (stripe): 15 rolls of 10050 x 530 mm, repeat 640 mm, for hall, lounge
+  """
+
+fn swap_for_a_paper_that_is_too_short() {
+  expect ask("a", "swap smith fern paper 2m 53cm") == "OK swapped fern in 1 room: lounge"
+  expect ask("a", "order smith") == """
+    ERR short: the paper has to give 2500 mm in one piece, and only 2000 mm can be relied on
+      room lounge
+    """
+  type_in("a", "swap smith fern paper 10.05m 53cm 64cm as stripe")
+  restart()
+  expect ask("a", "order smith") == order_after_swaps
+}
+
+fn try_swaps_that_are_refused() {
+  for (line, code) in [
+    ("swap smith oak floor 1285 192 9", "missing"),
+    ("swap smith ash trim 2400", "missing"),
+    ("swap brown ash floor 1285 192 9", "missing"),
+    ("swap smith ash", "usage"),
+    ("swap smith ash floor 1285 192 9 along", "usage"),
+    ("swap smith ash floor 1285 192 9 half", "usage"),
+    ("swap smith torus trim 0", "length"),
+  ] {
+    expect ask("a", line).starts_with("ERR {code}:")
+  }
+
+  expect ask("a", "order smith") == order_after_swaps
+}
+
+fn swap_an_unchecked_room() {
+  type_in("a", "open jones hall;floor 1380 244 8 along half as oak;save jones landing")
+  type_in("a", "floor 1285 192 9 along half as oak;height 2500;new")
+  expect ask("a", "swap jones oak floor 1285 192 8") == "OK swapped oak in 2 rooms: hall, landing"
+  expect ask("a", "rooms jones")
+    == "OK jones: 2 rooms\n  hall: 4 walls, checked\n  landing: 4 walls, not checked"
+  type_in("a", "open jones landing;check;new")
+  expect ask("a", "order jones").lines()[1]
+    == "  floor (oak): 5 packs of 8, boards 1285 x 192 mm (36 used, 4 spare), for hall, landing"
+}
+
+fn swap_beside_another_worker() {
+  scenarios.close("b")
+  type_in("b", "open smith hall;skip paper")
+  expect ask("a", "swap smith stripe paper 10.05m 686") == "OK swapped stripe in 1 room: lounge"
+  expect ask("b", "show").starts_with("OK the ceiling is 2400 mm high")
+  expect ask("a", "order smith")
+    .ends_with("\n  paper (stripe): 6 rolls of 10050 x 686 mm, for lounge")
+}
+
+test "two workers save, share, order and forget rooms, and swap products, across restarts" {
   with_server(() => {
     measure_the_lounge()
     add_the_hall()
@@ -386,5 +457,11 @@ test "two workers save, share, order and forget rooms, across restarts" {
     copy_it_to_another_job()
     outgrow_the_paper()
     forget_that_job()
+    swap_the_oak()
+    swap_for_an_unlikely_size()
+    swap_for_a_paper_that_is_too_short()
+    try_swaps_that_are_refused()
+    swap_an_unchecked_room()
+    swap_beside_another_worker()
   })
 }

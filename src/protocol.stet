@@ -5,6 +5,7 @@ import ./measure { Length, Offset }
 import ./names { Name }
 import ./shopping { Choice, Finish, Product }
 import ./survey { Correction, Leg, Opening, OpeningKind, Turn }
+import ./swaps { Swap }
 import ./wallpaper { Paper }
 
 pub table Verb | arguments: Str {
@@ -33,6 +34,7 @@ pub table Verb | arguments: Str {
   rooms        | "JOB"
   forget       | "JOB ROOM"
   order        | "JOB"
+  swap         | "JOB NAME PRODUCT"
   new          | ""
   help         | ""
   quit         | ""
@@ -64,6 +66,7 @@ pub table purpose(verb: Verb) -> Str {
   :rooms    => "list a job's rooms"
   :forget   => "delete a saved room"
   :order    => "get one shopping list for all of a job's rooms"
+  :swap     => "replace a named product throughout a job, with a floor, trim or paper line"
   :new      => "start another room, and lose this one unless it's saved"
   :help     => "list the commands"
   :quit     => "hang up"
@@ -111,6 +114,7 @@ pub type Command =
   | rooms(job: Name)
   | forget(Address)
   | order(job: Name)
+  | swap(job: Name, wanted: Swap)
   | new
   | help
   | quit
@@ -122,6 +126,7 @@ pub type ParseError =
   | bad_pack_size
   | bad_name
   | repeat_too_long
+  | layout_in_a_swap
 
 pub fn parse(line: [u8]) -> Command {
   text = (line.utf8() else fail ParseError.unknown).lower_ascii()
@@ -156,6 +161,7 @@ pub fn parse(line: [u8]) -> Command {
     (:rooms, [job]) => :rooms(parse_name(job))
     (:forget, [job, room]) => :forget((parse_name(job), parse_name(room)))
     (:order, [job]) => :order(parse_name(job))
+    (:swap, [job, name, finish, ..]) => :swap(parse_name(job), parse_swap(name, finish, words[4..]))
     (:new, []) => :new
     (:help, []) => :help
     (:quit, []) => :quit
@@ -175,6 +181,23 @@ fn parse_opening(kind: OpeningKind, offset: Str, width: Str, height: Str, sill: 
     height: parse_length(height),
     sill: parse_offset(sill),
   }))
+}
+
+fn parse_swap(name: Str, finish: Str, words: [Str]) -> Swap {
+  old_name = parse_name(name)
+  verb = Verb.from_name(finish) else fail ParseError.usage(:swap)
+  if verb is not (:floor | :trim | :paper) { fail ParseError.usage(:swap) }
+
+  // A product may be called "half", so its new name doesn't count.
+  sizes = words[..words.find("as") else words.size]
+  if verb is :floor and sizes.any(word => is_layout(word)) { fail ParseError.layout_in_a_swap }
+
+  choice = parse_choice(verb, words)
+  Swap { old_name, product: choice.product, new_name: choice.name else old_name }
+}
+
+fn is_layout(word: Str) -> Bool {
+  Direction.from_name(word) is not none or Bond.from_name(word) is not none
 }
 
 fn parse_choice(verb: Verb, words: [Str]) -> Choice {

@@ -62,6 +62,45 @@ test "a word that doesn't belong is refused, and never ignored" {
   ) fails :bad_length
 }
 
+test "a swap's floor has no direction or stagger, though it may be named like one" {
+  word = each("along", "across", "stack", "half", "third", "quarter")
+  for rest in ["9 {word}", "9 {word} as ash", "9 across {word}", "0 {word}", "{word} 9"] {
+    expect parse("swap smith oak floor 1285 192 {rest}") fails :layout_in_a_swap
+  }
+
+  expect parse("swap as {word} floor 1285 192 9 as {word}") is :swap(job, wanted)
+    and job == "as"
+    and wanted.old_name == word
+    and wanted.new_name == word
+}
+
+test "a swap needs two names and a product" {
+  expect parse(
+    "swap smith {each("", "oak", "trim 3m", "oak carpet 3m", "oak wall 3m left")}"
+  ) fails :usage(:swap)
+  expect parse(each("swap a_b oak trim 3m", "swap smith a_b trim 3m")) fails :bad_name
+}
+
+test "a swap's product gets the usual refusals" {
+  product = each(
+    "floor",
+    "floor 1285 192 0",
+    "floor 1285 192 9 acros",
+    "trim 0",
+    "trim 3m along",
+    "trim 3m as",
+    "trim 3m as a_b",
+    "paper 10m 530 11m",
+    "paper 10m 530 half",
+  )
+  expect fault_in("swap smith oak {product}") == fault_in(product)
+}
+
+fn fault_in(line: Str) -> ParseError {
+  _ = parse(line) catch error { return error }
+  panic("the line was accepted")
+}
+
 type Unit = bare | mm | cm | m
 
 fn Unit.write(self, length: Offset) -> Text {

@@ -19,6 +19,7 @@ pub fn of_line(error: ParseError) -> Reply {
     :bad_pack_size => refused("usage", "a pack holds from 1 to {flooring.max_pack_size} boards")
     :bad_name => refused("usage", "a name is 1 to {names.max_size} letters, digits or hyphens")
     :repeat_too_long => refused("short", "the paper's repeat is longer than its roll")
+    :layout_in_a_swap => refused("usage", "each floor keeps its own direction and stagger")
     :bad_length => refused(
       "length",
       "write a length as 3450, 345cm or 3.45m, from 1 to {measure.max_length} whole mm",
