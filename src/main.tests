@@ -262,6 +262,110 @@ test "a web page can't post commands, however long its address is" {
   })
 }
 
+// ## Swaps
+
+const torus_for_ogee = "swap smith torus trim 4200 as ogee"
+const all_torus = "OK order for smith: 3 rooms\n  trim (torus): 21 lengths of 2400 mm, for a, b, c"
+const all_ogee = "OK order for smith: 3 rooms\n  trim (ogee): 12 lengths of 4200 mm, for a, b, c"
+
+// Ann is left with room c at hand, and Bo with none.
+fn save_three_rooms_with_torus() {
+  type_in("ann", "height 2400;{walls(4000, 3000)};check;trim 2400 as torus")
+  type_in("ann", "save smith a;save smith b;save smith c")
+  _ = receive("bo")
+}
+
+test "a swap that can't be saved reaches no room, and can be tried again" {
+  fault = each(scenarios.DiskFault.full, scenarios.DiskFault.error)
+  with_server(() => {
+    save_three_rooms_with_torus()
+    set_disk_fault(fault)
+    expect ask("bo", torus_for_ogee).starts_with("ERR storage:")
+    set_disk_fault(:ok)
+    wait(10s)
+    expect ask("bo", "order smith") == all_torus
+    expect ask("ann", "estimate").contains("trim (torus)")
+
+    expect ask("bo", torus_for_ogee) == "OK swapped torus in 3 rooms: a, b, c"
+    kill()
+    start([])
+    _ = receive("cy")
+    expect ask("cy", "order smith") == all_ogee
+  })
+}
+
+test "a change that may have reached the disk isn't in the room at hand, or in a copy of it" {
+  line = each("skip trim", "trim 3m", "height 3m")
+  with_server(() => {
+    save_three_rooms_with_torus()
+    before = ask("ann", "estimate")
+    set_disk_fault(:error)
+    expect ask("ann", line).starts_with("ERR storage: that may not have been saved")
+    set_disk_fault(:ok)
+    wait(10s)
+    expect ask("ann", "estimate") == before
+    type_in("ann", "save smith d;open smith d")
+    expect ask("ann", "estimate") == before
+  })
+}
+
+test "whatever fails, a swap reaches all of its rooms or none" {
+  with_server(() => {
+    save_three_rooms_with_torus()
+    reply = simulate(() => ask("bo", torus_for_ogee))
+    power_loss()
+    start([])
+
+    _ = receive("cy")
+    order = ask("cy", "order smith")
+    expect order == all_torus or order == all_ogee
+    if reply.starts_with("OK swapped") { expect order == all_ogee }
+    if reply.starts_with("ERR storage: that couldn't") { expect order == all_torus }
+  })
+}
+
+test "a line that's typed while a swap is being saved neither undoes it nor misses it" {
+  (line, trim) = each(
+    ("height 2500\ncheck", "(ogee): 12 lengths of 4200 mm, for a, b, c"),
+    ("paper 10m 53cm", "(ogee): 12 lengths of 4200 mm, for a, b, c"),
+    ("save smith d", "(ogee): 16 lengths of 4200 mm, for a, b, c, d"),
+    ("open smith a\ncheck", "(ogee): 12 lengths of 4200 mm, for a, b, c"),
+    ("trim 2400 as torus", "(ogee): 8 lengths of 4200 mm, for a, b"),  // This is meant to undo it.
+  )
+  with_server(() => {
+    save_three_rooms_with_torus()
+    set_disk_fault(:slow(3s))
+    expect send("bo", "{torus_for_ogee}\n") == ""
+    early = send("ann", "{line}\n")
+    wait(20s)
+    expect receive("bo").starts_with("OK swapped torus in 3 rooms: a, b, c\n")
+    expect not (early + receive("ann")).contains("ERR")
+    expect ask("bo", "order smith").lines()[1] == "  trim {trim}"
+  })
+}
+
+test "workers who swap, measure, copy and order at once lose nothing, and see no half swap" {
+  with_server(() => {
+    save_three_rooms_with_torus()
+    edits = "check\nsave smith d\ncheck\nsave smith e\nskip floor\nheight 2500\ncheck\n"
+    swaps = List.filled_by(4, i => "swap smith n{i} trim 4200 as n{i + 1}\n").join("")
+    (edited, swapped, orders) = simulate(
+      only: [],
+      () => tasks.all(
+        () => send("ann", edits),
+        () => send("bo", "swap smith torus trim 3m as n0\n{swaps}"),
+        () => send("cy", "order smith\n".repeat(4)),
+      ),
+    )
+    expect edited.count("OK ") == 7 and swapped.count("OK ") == 5
+    expect orders.count("\n  trim (") == orders.count("OK order")
+
+    expect ask("bo", "order smith").ends_with("trim (n4): 20 lengths of 4200 mm, for a, b, c, d, e")
+    type_in("bo", "open smith e")
+    expect ask("bo", "show").starts_with("OK the ceiling is 2500 mm high")
+  })
+}
+
 // ## Two jobs, from start to finish
 
 fn walls(length: Int, width: Int) -> Text {

@@ -86,6 +86,16 @@ fn check_largest_job(port: net.Port) {
   check_has(refusal, "ERR order: the outline has to pass check first\n  room 0\n")
 }
 
+fn check_largest_swap(port: net.Port) {
+  transcript =
+    converse(port, "open mansion 39\nswap mansion oak floor 1400 200 8 as ash\nestimate\n")
+  check_has(transcript, "OK swapped oak in 39 rooms: 0, 1, 10, 11,")
+  check_has(transcript, "OK shopping list\n  floor (ash):")
+
+  lines = "open mansion 9\nfloor 1300 200 8 as ash\nswap mansion ash floor 1500 200 8\n"
+  check_has(converse(port, lines), "OK swapped ash in 40 rooms:")
+}
+
 fn main() {
   program = Env.get("PROGRAM") else panic("PROGRAM isn't set")
   port = settings.port("PORT") else panic("PORT isn't set")
@@ -97,6 +107,7 @@ fn main() {
   check_many_workers(port)
   check_largest_room(port)
   check_largest_job(port)
+  check_largest_swap(port)
 
   // On Windows, :term is a kill.
   stopped = exec.stop(server, :term, 10s)
