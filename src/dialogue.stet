@@ -60,6 +60,13 @@ pub fn Dialogue.with_prompt(self, answer: Reply) -> Text {
   "{answer.lines()}? {prompt}\n"
 }
 
+spec fn has_caught_up(before: Worksheet?, after: Worksheet, stored: SavedRoom) -> Bool {
+  before is some(was)
+    and after.saved().survey == was.saved().survey
+    and after.saved().is_checked == was.saved().is_checked
+    and after.saved().chosen == stored.chosen
+}
+
 fn Dialogue.run(edit self, command: Command) -> Reply {
   claim if succeeds { result.is_ok() } else { self == old self }
 
@@ -69,10 +76,17 @@ fn Dialogue.run(edit self, command: Command) -> Reply {
     (old @sheet)?.saved() == sheet.saved()
       or (any write(by, room, _) returned _ { by == hold and room == sheet.saved() })
       or any jobs.Jobs.held_room(_, by) returned stored {
-        by == hold
-          and old @sheet is some(was)
-          and sheet.saved() == SavedRoom { ..was.saved(), chosen: stored.chosen }
+        by == hold and has_caught_up(old @sheet, sheet, stored)
       }
+  }
+
+  // A finish is written only by the line that chooses or skips it, so no other can undo a swap.
+  claim before write(_, _, finish) {
+    match command {
+      :room(:choose(choice)) => finish == choice.product.finish()
+      :room(:skip(skipped)) => finish == skipped
+      else => finish is none
+    }
   }
 
   match command {
@@ -198,6 +212,13 @@ fn list_rooms(job: Name) -> Reply {
 }
 
 fn swap_product(job: Name, wanted: Swap) -> Reply {
+  // The whole swap is one change, which the store has accepted before the OK.
+  claim saved_state.Database.change.calls.size <= 1
+  claim if succeeds { saved_state.Database.change returned _ }
+  claim if succeeds {
+    any jobs.Jobs.swap(_, in_job, made) returned _ { in_job == job and made == wanted }
+  }
+
   rooms = jobs.change((edit saved, _) => saved.swap(job, wanted))
   ok(
     "swapped {wanted.old_name} in {describe.room_count(rooms.size)}: {rooms.join(", ")}",

@@ -62,6 +62,9 @@ pub fn Jobs.check_hold(self, hold: Hold) {
 }
 
 pub fn Jobs.held_room(self, hold: Hold) -> Frozen<SavedRoom> {
+  claim succeeds == @honours(hold)
+  claim if succeeds { @rooms.row(hold.address) == result }
+
   @check_hold(hold)
   @rooms.get(hold.address) else panic("only a saved room has a token")
 }
@@ -77,10 +80,8 @@ pub fn Jobs.rooms_of(self, job: Name) -> List<(Name, Frozen<SavedRoom>)> {
     every (name, room) in result { @rooms.row((job, name)) == room }
   }
 
-  claim if succeeds {
-    every name: Name {
-      if @rooms.row((job, name)) is some(room) { result.has((name, room)) }
-    }
+  claim every name: Name {
+    if @rooms.row((job, name)) is some(room) { succeeds and result.has((name, room)) }
   }
 
   @check_has_job(job)
@@ -182,6 +183,7 @@ pub fn Jobs.update(edit self, hold: Hold, room: Frozen<SavedRoom>, changed: Fini
   }
 
   // Copying a large room's measurements is only worth it after a swap.
+  // allow(slow-guard): a room has at most three finishes.
   merged = if chosen == room.chosen { room } else { Frozen.of(SavedRoom { ..room.value, chosen }) }
   @rooms.put(hold.address, merged)
 }
@@ -196,10 +198,43 @@ pub fn Jobs.forget(edit self, address: Address) {
   @tokens.remove(address)
 }
 
+spec fn Jobs.differs_only_by(self, before: Jobs, job: Name, wanted: Swap) -> Bool {
+  every address: Address {
+    if address.0 == job and before.rooms.row(address) is some(was) {
+      @rooms.row(address) is some(now) and wanted.spares_the_rest(was, now)
+    } else {
+      @rooms.row(address) == before.rooms.row(address)
+    }
+  }
+}
+
 // Returns the rooms that had the product, in ASCII order.
 pub fn Jobs.swap(edit self, job: Name, wanted: Swap) -> List<Name> {
+  // It reaches every room of the job that has the product, and is refused only if there's none.
+  claim every name: Name {
+    if (old self).rooms.row((job, name)) is some(was) and wanted.is_for(was) {
+      succeeds
+        and result.has(name)
+        and @rooms.row((job, name)) is some(now)
+        and wanted.has_reached(was, now)
+    }
+  }
+
+  // It changes nothing else, in any job, and takes no room over.
+  claim @differs_only_by(old self, job, wanted) and identical(@tokens, old @tokens)
+
+  rooms = @rooms_of(job)
   var swapped = List<Name>()
-  for (name, room) in @rooms_of(job) {
+  for done, (name, room) in rooms {
+    invariant @differs_only_by(old self, job, wanted) and identical(@tokens, old @tokens)
+    invariant every (earlier, was) in rooms[..done] {
+      if wanted.is_for(was) {
+        swapped.has(earlier)
+          and @rooms.row((job, earlier)) is some(now)
+          and wanted.has_reached(was, now)
+      }
+    }
+
     changed = wanted.applied_to(room) else continue
     @rooms.put((job, name), Frozen.of(changed))
     swapped.push(name)

@@ -1,14 +1,44 @@
 // What swapping a product does to one room.
 import ./flooring { Boards }
 import ./names { Name }
-import ./shopping { Choice, Product }
+import ./shopping { Choice, Finish, Product }
 import ./worksheet { SavedRoom }
 
 // It's for the finish that `product` is. A floor's direction and stagger are ignored here.
 pub data Swap { old_name: Name, product: Product, new_name: Name }
 
-// Returns none if the room doesn't have that finish under the old name.
+pub spec fn Swap.is_for(self, room: SavedRoom) -> Bool {
+  room.chosen.get(@product.finish()) is some(choice) and choice.name == @old_name
+}
+
+// The room has the new product under its new name, and a floor is laid as it was.
+pub spec fn Swap.has_reached(self, was: SavedRoom, now: SavedRoom) -> Bool {
+  now.chosen.get(@product.finish()) is some(choice)
+    and choice.name == @new_name
+    and match @product {
+      :floor(boards) => was.chosen.get(:floor)?.product is some(:floor(laid))
+        and choice.product == :floor(Boards {
+          ..laid,
+          length: boards.length,
+          width: boards.width,
+          per_pack: boards.per_pack,
+        })
+      else => choice.product == @product
+    }
+}
+
+// No measurement, check or other product has changed.
+pub spec fn Swap.spares_the_rest(self, was: SavedRoom, now: SavedRoom) -> Bool {
+  now.survey == was.survey and now.is_checked == was.is_checked and every finish: Finish {
+    now.chosen.get(finish) == was.chosen.get(finish)
+      or (finish == @product.finish() and @is_for(was))
+  }
+}
+
 pub fn Swap.applied_to(self, room: SavedRoom) -> SavedRoom? {
+  claim (result is not none) == @is_for(room)
+  claim if result is some(now) { @has_reached(room, now) and @spares_the_rest(room, now) }
+
   finish = @product.finish()
   current = try room.chosen.get(finish)
   if current.name != @old_name { return none }
