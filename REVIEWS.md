@@ -28,3 +28,26 @@ README.md or NOTES.md allows each of these, but each could hurt a user. The wors
 10. **With very little memory, swapping hangs up on the worker.** With `STET_MEMORY=32M`, the 24th swap of the largest job got `BYE the server is full`. Nothing that had got an `OK` was lost. At 64M, 100 swaps passed.
 
 I left out the limits that the owner has already settled: no sign-in, no spares, the 100 mm sill and the half drop's allowance.
+
+## 2027-01-08, again, at e364ed6
+**No bug found.**
+
+### What I tried
+All of it was against the built server, where the last review didn't look.
+
+- Whether plans buy more than they need: 391 half-drop papers against the fewest possible rolls, 3,000 rooms before and after adding an opening, and 3,000 floors against their area.
+- 3,766 rooms with alcoves and windows, each with one slip. Every hint was accepted and closed the outline. For a wrong turn, a missed wall or a doubled wall, one of them always gave the true room back.
+- Products, openings and ceilings in the wrong unit, followed through to the order.
+- Filling the server and restarting it, with memory limits from 16 to 550 MB.
+- Jobs saved by the version before `swap`, then swapped, and read by that version again. 20,000 changes to the largest room, which kept the data folder under 7 MB.
+- 2,000 workers at once, who each got their own room back at Ctrl-C. The server's replies piped back into it, an export pasted twice, lines sent after `quit`, and first lines that look like HTTP or telnet.
+- Hints and plans for rooms of 200 walls, shaped as stairs or a comb. None took over a quarter of a second.
+
+### For the owner to decide
+These go on from the list above, with the worst first.
+
+11. **A size that's ten times too large gets no hint, and the order comes up short.** A 4000 by 3000 room with a 2400 ceiling takes 6 packs of `floor 1285 192 9` and 7 rolls of `paper 10.05m 53cm`. After `swap s oak floor 1285 192cm 9` and `swap s fern paper 10.05m 530cm`, the order has 1 pack and 1 roll. The sizes are in its lines, but README.md's table doubts only small ones. Nor is an opening doubted: a sill of `90`, meant as 90cm, leaves out a length of skirting.
+12. **A half drop can buy 17 rolls where 13 would do.** Take a 5000 by 4000 room with a 2800 ceiling, and `paper 10.05m 53cm 686 half-drop`. With the same allowances, nine rolls cut at 0, 3087 and 6174, and four cut at 343 and 3773, give all 35 strips. Of the 391 that I tried, 59 bought too many, and 50 of those by three or four rolls. README.md says only that another plan might need fewer. Skirting can be out too: in a 5590 by 2460 room, adding `door 2150 840 2040` to wall 1 takes `trim 4200` from 4 lengths to 5.
+13. **A doubt about the ceiling never reaches the list.** With `height 240` in a room with no openings, only `check` asks about it. `estimate` and `order` give 1 roll in place of 7, with no hint, so whoever places the order never sees the doubt.
+14. **With 512 MB, a full server works until it's restarted, and then answers nobody.** README.md says that 2,000 of the largest rooms take about 400 MB. With `STET_MEMORY=512M`, all 2,000 were saved and `order` worked. After a clean restart, every line that I tried, even `help` and `forget`, got `BYE the server is full`, after up to 30 seconds. Waiting four minutes or restarting again didn't help. At 256M and 400M it's the same, once the rooms fill the memory. Nothing was lost, a higher limit brought it back, and 550M was enough. I don't count it as a bug, since it takes rooms of 4,000 windows each: 2,000 ordinary ones were fine in 20 MB.
+15. **The hints can leave out the wrong wall, and don't say that there are more.** That happened for 124 of 1,016 wrong lengths, each time because five others came first. With walls of 3240, 4580, 630, 380, 1090, 380, 3320, 4580, 400, 340, 1130 and 340, turning left after walls 4, 5, 10 and 11, wall 7 should be 3050. The hints name all five of the other walls that run that way, and not wall 7.
