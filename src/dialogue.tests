@@ -156,6 +156,27 @@ test "a patterned paper's line ends with its repeat, when it's chosen and in the
   expect worker.details("estimate")[0] == "  {line}"
 }
 
+test "a half drop takes 13 rolls for 35 strips, and no more with a door and a window" {
+  var worker = after("{rectangle}\nheight 2800")
+  for i, length in [5000, 4000, 5000, 4000] { _ = worker.status("fix {i + 1} {length} right") }
+  _ = worker.status("check")
+  line = "paper: 13 rolls of 10050 x 530 mm, repeat 686 mm, half drop"
+  expect worker.status("paper 10.05m 53cm 686 half-drop") == "OK {line}"
+  expect worker.status("plan paper").starts_with("OK 35 strips")
+
+  for typed in ["enter 1", "door 400 840 2040", "enter 3", "window 900 1200 1200 900", "check"] {
+    expect worker.status(typed).starts_with("OK ")
+  }
+
+  expect worker.details("estimate")[0].words().get(1)?.to_int() is some(rolls) and rolls <= 13
+}
+
+test "a half drop can take fewer rolls than a straight match" {
+  var worker = after("{rectangle}\nheight 2800\ncheck")
+  (pattern, rolls) = each(("686 half-drop", 10), ("64cm half-drop", 12), ("686", 14))
+  expect worker.status("paper 10.05m 53cm {pattern}").starts_with("OK paper: {rolls} rolls")
+}
+
 test "a product's name is in its line, until it's chosen again" {
   var worker = after("{rectangle}\ncheck")
   (product, finish, rest) = each(
