@@ -1,4 +1,4 @@
-import ./rooms { Sketch }
+import ./rooms { Site, Sketch }
 import ./survey { Opening }
 
 const plain = Paper { roll_length: 10_050, width: 530 }
@@ -73,4 +73,98 @@ test "no wall is left bare" (sketch: Sketch, is_narrow: Bool) {
     hung = carried + width * hanging.strips.count(strip => strip.wall == index)
     carried = max(hung - wall.leg.length - 20, 0)
   }
+}
+
+// ## How many rolls it takes
+
+// Tries every sequence of cuts from `at` on. `most[i]` is the most dropped strips that a roll gives
+// along with i undropped ones.
+fn try_cuts(edit most: List<Int>, paper: Paper, length: Int, at: Int, so_far: (Int, Int)) {
+  (undropped, dropped) = so_far
+  most.grow_to(max(most.size, undropped + 1), 0)
+  most[undropped] = max(most[undropped], dropped)
+  for (phase, next) in [
+    (0, (undropped + 1, dropped)),
+    (paper.repeat / 2, (undropped, dropped + 1)),
+  ] {
+    end = at + (phase - at).floor_mod(paper.repeat) + length
+    if end + paper.repeat - 1 <= paper.roll_length { try_cuts(edit most, paper, length, end, next) }
+  }
+}
+
+// Buys one roll at a time, and cuts it in every way, until there are enough whole strips.
+fn fewest_rolls(paper: Paper, height: Int, strips: Int) -> Int {
+  var per_roll = List<Int>()
+  try_cuts(edit per_roll, paper, height + 100, 0, (0, 0))
+
+  (undropped, dropped) = ((strips + 1) / 2, strips / 2)
+  var most: List<Int> = [0], rolls = 0
+  while most.size <= undropped or most[undropped] < dropped {
+    var next = List.filled(min(most.size + per_roll.size - 1, undropped + 1), 0)
+    for i, had in most {
+      for j, more in per_roll.first_items(next.size - i) {
+        next[i + j] = max(next[i + j], had + more)
+      }
+    }
+
+    most = next
+    rolls += 1
+  }
+
+  rolls
+}
+
+fn without_openings_under(take site: Site, height: Int) -> Room {
+  for edit wall in site.walls { wall.openings.retain(opening => opening.height >= height) }
+  site.room()
+}
+
+// Cuts the same pieces, longest first, each from the first roll that has room.
+fn longest_first(rolls: CutList) -> CutList {
+  pieces = rolls.cuts.map(cut => cut.piece)
+  cutting.cut_all(rolls.stock, pieces.sorted_by(piece => (-piece.length, piece.run, piece.from)))
+}
+
+fn check_roll_count(site: Site, paper: Paper) {
+  rolls = hang(site.room(), paper).rolls
+  expect rolls.item_count() <= longest_first(rolls).item_count()
+
+  whole = hang(without_openings_under(site, site.height + 1), paper)
+  if whole.strips.size > 200 { return }
+  fewest = fewest_rolls(paper, site.height, whole.strips.size)
+  expect whole.rolls.item_count() == fewest
+  expect hang(without_openings_under(site, 100), paper).rolls.item_count() <= fewest
+}
+
+type PaperWidth = Int where 50 <= it <= 1_200
+type Repeat = Int where 1 <= it <= 2_000
+type Percent = Int where 100 <= it <= 800
+
+test "a half drop takes the fewest rolls, and openings of 100 mm or more add none" (
+  sketch: Sketch,
+  width: PaperWidth,
+  repeat: Repeat,
+  share_of_a_strip: Percent,
+) {
+  roll_length = (sketch.height + 100) * share_of_a_strip / 100 + 2 * repeat
+  check_roll_count(sketch.site(), Paper { roll_length, width, repeat, is_half_drop: true })
+}
+
+test "a half drop takes the fewest rolls in ordinary rooms" {
+  site = rooms.drawn(u32(each(0..20)))
+  check_roll_count(site, Paper { ..plain, repeat: each(265, 640, 686, 915), is_half_drop: true })
+}
+
+test "a half drop takes the fewest rolls for as many as 200 strips" {
+  room = rooms.room("26480r 26480r 26480r 26480r", 2800)
+  paper = Paper { ..plain, repeat: 686, is_half_drop: true }
+  hanging = hang(room, paper)
+  expect hanging.strips.size == 200
+  expect hanging.rolls.item_count() == fewest_rolls(paper, 2800, 200)
+}
+
+test "paper with no drop is cut longest first" {
+  (repeat, is_half_drop) = each((0, false), (0, true), (1, true), (640, false))
+  rolls = hang(rooms.drawn(u32(each(0..20))).room(), Paper { ..plain, repeat, is_half_drop }).rolls
+  expect rolls.cuts == longest_first(rolls).cuts
 }
