@@ -2,6 +2,7 @@
 part proofs/wallpaper
 
 import ./cutting { CutList, Piece, Stock }
+import ./half_drop
 import ./measure { Length, Offset }
 import ./outline { Room }
 import ./spans { Span }
@@ -27,6 +28,11 @@ fn Paper.period(self) -> Length {
   claim if @repeat == 0 { result == 1 } else { result == @repeat }
 
   max(@repeat, 1)
+}
+
+// How much further through the pattern every second strip is.
+fn Paper.drop(self) -> Offset {
+  if @is_half_drop { @period() / 2 } else { 0 }
 }
 
 // Where a strip's first edge is.
@@ -121,7 +127,18 @@ pub fn hang(room: Room, paper: Paper) -> Hanging {
 
   // A roll may begin just past the pattern's start, so nearly a whole repeat can be lost.
   stock = Stock { length: paper.roll_length - (paper.period() - 1), repeat: paper.period() }
-  Hanging { strips, rolls: cutting.cut_all(stock, pieces) }
+  rolls = cutting.cut_all(stock, pieces)
+  if paper.drop() == 0 or strips.size > half_drop.max_strips { return Hanging { strips, rolls } }
+
+  // A strip's pieces fit where the whole strip would have, if the openings between them are high
+  // enough for their trimming. Cutting from the first roll with room can then only save rolls.
+  places = half_drop.places(stock, strips.size, room.survey.height + 2 * trimming, paper.drop())
+  pieces.sort_by(piece => (places[piece.run], piece.from))
+  proof hung_strips_leave_nothing_bare(room, strips, paper.width, pieces)
+  recut = cutting.cut_all(stock, pieces)
+
+  // Where openings leave many short pieces, longest first may still be better.
+  Hanging { strips, rolls: if recut.item_count() < rolls.item_count() { recut } else { rolls } }
 }
 
 fn place_strips(walls: [Wall], width: Length) -> List<Strip> {
@@ -167,7 +184,7 @@ fn bare_parts(room: Room, strip: Strip, width: Length) -> List<Span> {
 fn piece_for(paper: Paper, strip: Size, span: Span) -> Piece {
   claim is_in_phase(paper, result)
 
-  drop = if paper.is_half_drop { strip % 2 * (paper.period() / 2) } else { 0 }
+  drop = strip % 2 * paper.drop()
   Piece {
     run: strip,
     from: span.from,
