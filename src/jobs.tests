@@ -188,6 +188,35 @@ test "an order gives each line's doubts, and then the rooms with no finishes" {
   })
 }
 
+fn rectangle(height: Int, length: Int, width: Int) -> Text {
+  walls = [length, width, length, width].map(side => "wall {side} right")
+  "height {height}\n{walls.join("\n")}"
+}
+
+test "an estimate and an order end with the doubts about their rooms" {
+  database.upkeep().run(() => {
+    var ann = after("{rectangle(240, 4000, 3000)}\ncheck\ntrim 420\npaper 10.05m 53cm")
+    expect ask(edit ann, "estimate") == """
+      OK shopping list
+        trim: 39 lengths of 420 mm
+        paper: 1 roll of 10050 x 530 mm
+        hint: is the skirting length really 420 mm?
+        hint: is the ceiling really 240 mm high?
+      """
+
+    type_in(edit ann, "save grey hall\nnew\n{rectangle(2400, 400, 300)}\ncheck\nsave grey attic")
+    expect ask(edit ann, "order grey") == """
+      OK order for grey: 2 rooms
+        trim: 39 lengths of 420 mm, for hall
+        paper: 1 roll of 10050 x 530 mm, for hall
+        hint: is the skirting length really 420 mm?
+        hint: room attic has no finishes
+        hint: room attic: every wall is under a metre, so are they in the right unit?
+        hint: room hall: is the ceiling really 240 mm high?
+      """
+  })
+}
+
 // ## Swaps
 
 const oak_for_ash: Swap = Swap {
