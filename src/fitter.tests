@@ -17,11 +17,12 @@ fn doubt(name: Str, size: Int, is_unlikely: Bool) -> List<Text> {
 // Returns the text of the one finish's plan, and its line in the shopping list.
 fn plan_and_purchase(site: Site, finish: Str, product: Str, doubts: [Text]) -> (List<Text>, Text) {
   var worker = Dialogue()
-  for line in site.typed() + ["check"] { _ = ask(edit worker, line) }
+  for line in site.typed() { _ = ask(edit worker, line) }
+  checked = ask(edit worker, "check")
   chosen = ask(edit worker, "{finish} {product}")
   quoted = chosen[0].trim_prefix("OK ")
   expect chosen[1..] == doubts
-  expect ask(edit worker, "estimate") == ["OK shopping list", "  {quoted}"] + doubts
+  expect ask(edit worker, "estimate") == ["OK shopping list", "  {quoted}"] + doubts + checked[1..]
 
   // Every size that was typed is said back, so a slip can be seen. A repeat of 0 means none.
   expect numbers_in(product).all(size => size == 0 or numbers_in(quoted).has(size))

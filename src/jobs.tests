@@ -1,9 +1,9 @@
 // Workers who share a real store, on a fake disk. Crashes and races are in main.tests.
-import system { FakeDisk }
+import system { FakeDisk, FakeEnv }
 import ./dialogue { Dialogue }
 import ./flooring { Boards }
 
-with Fs, Disk, FileInfo, FileControl = FakeDisk.new()
+with Env = FakeEnv {}, Fs, Disk, FileInfo, FileControl = FakeDisk.new()
 with saved_state.Store = database.open_in("data")
 
 const square = "height 2400\nwall 3m right\nwall 3m right\nwall 3m right\nwall 3m right"
@@ -214,6 +214,45 @@ test "an estimate and an order end with the doubts about their rooms" {
         hint: room attic: every wall is under a metre, so are they in the right unit?
         hint: room hall: is the ceiling really 240 mm high?
       """
+  })
+}
+
+// These are on both sides of each limit for a doubt.
+const ceilings = [240, 1_499, 1_500, 2_400, 6_000, 6_001]
+const sides = [300, 999, 1_000, 4_000]
+const products: List<Text> = ["skip trim", "trim 420", "floor 1285 192 9 as oak", "paper 10m 53cm"]
+
+type Pick = Int where 0 <= it < 12
+
+data Visit { ceiling: Pick, length: Pick, width: Pick, finish: Pick }
+
+fn details(edit worker: Dialogue, line: Str) -> List<Text> {
+  ask(edit worker, line).lines()[1..].map(detail => "{detail.trim()}")
+}
+
+test "every shopping list ends with what check doubts about its rooms" (visits: [Visit; 3]) {
+  database.upkeep().run(() => {
+    var ann = after("{square}\ncheck\ntrim 3m\nsave grey porch"), expected = List<Text>()
+    for i, visit in visits {
+      name = ["a", "a-b", "a1"][i]
+      room = rectangle(ceilings[visit.ceiling % 6], sides[visit.length % 4], sides[visit.width % 4])
+      type_in(edit ann, "new\n{room}\nsave grey {name}")
+      doubts = details(edit ann, "check")
+      expected.append(doubts.map(doubt => doubt.replace("hint: ", "hint: room {name}: ")))
+
+      // A room with no finish is refused an estimate, and a refusal has no doubts.
+      product_doubts = details(edit ann, products[visit.finish % 4])
+      hints = details(edit ann, "estimate").filter(line => line.starts_with("hint: "))
+      expect hints == if visit.finish % 4 == 0 { [] } else { product_doubts + doubts }
+    }
+
+    order = details(edit ann, "order grey")
+    expect order.last_items(expected.size) == expected
+    expect order.count(line => line.starts_with("hint: room") and line.ends_with("?"))
+      == expected.size
+
+    type_in(edit ann, "open grey porch\nenter")
+    expect details(edit ann, "order grey") == ["room porch"]
   })
 }
 
