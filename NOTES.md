@@ -18,6 +18,7 @@ None.
 12. An order covers every chosen finish of every room exactly once, and has no pack that would stay unopened.
 13. A swap reaches every room of the job that has that product, or none of them.
 14. A swap changes no measurement, no room's check and no other product.
+15. If `check` doubts a room's size, every shopping list for that room says so.
 
 ## Other rules
 - An outline closes to the millimetre, and the server never changes a measurement itself.
@@ -30,7 +31,7 @@ None.
 - A name's letters are a to z. A line that can't be read gets its usual refusal, even if the room is gone.
 - `save` gives the first refusal that applies of `gone`, no height, `taken` and `limit`. A room's own name is taken too. Forgetting my own room leaves it gone, as it would anyone's.
 - If a room is changed while its job's order is being worked out, the order is for the rooms as they were. But if any is unchecked by the time it's ready, there's no list.
-- An order counts the rooms with no finishes among its rooms, and gives a hint about a size once for each line that has it.
+- An order counts the rooms with no finishes among its rooms, and gives a hint about a product's size once for each line that has it.
 - Whoever has a room at hand when it's swapped has the new product from their next line on, and stays in any wall that they've entered. A copy that they save has it too. Only choosing or skipping that finish undoes the swap there, even if another change was already under way.
 - A swap that may not have been saved can turn up after a restart, in all of its rooms or in none.
 - A swap for the very same product is saved and answered like any other.

@@ -112,7 +112,8 @@ pub fn order(whole: Order) -> List<Text> {
   })
 
   doubts = whole.lines.flat_map(line => hints.product_doubts(line.total.choice.product))
-  products + doubts + whole.bare_rooms.map(name => "hint: room {name} has no finishes")
+  bare_rooms = whole.bare_rooms.map(name => "hint: room {name} has no finishes")
+  products + doubts + bare_rooms + whole.room_doubts
 }
 
 fn pattern(paper: Paper) -> Text {

@@ -2,7 +2,8 @@
 // only the guesses that the outline's own check accepts once they're put right. It also doubts
 // the sizes of a room or a product that look to be in the wrong unit.
 import ./measure { Length, Offset }
-import ./outline { Room, Walk }
+import ./names { Name }
+import ./outline { Walk }
 import ./shopping { Product }
 import ./survey { Correction, Leg, Opening, Survey, Turn, Wall }
 
@@ -43,15 +44,17 @@ pub fn suggest(measured: Survey) -> List<Hint> {
   hints
 }
 
-// A room that's all in the wrong unit still closes, so only its size gives it away.
-pub fn doubts(room: Room) -> List<Text> {
+// A room that's all in the wrong unit still closes, so only its size gives it away. A reply that's
+// about several rooms gives each one's name.
+pub fn doubts(measured: Survey, name: Name? = none) -> List<Text> {
+  label = if name is some(given) { "hint: room {given}" } else { "hint" }
   var found = List<Text>()
-  if room.survey.walls.all(wall => wall.leg.length < 1_000) {
-    found.push("hint: every wall is under a metre, so are they in the right unit?")
+  if measured.walls.all(wall => wall.leg.length < 1_000) {
+    found.push("{label}: every wall is under a metre, so are they in the right unit?")
   }
 
-  if not (1_500 <= room.survey.height <= 6_000) {
-    found.push("hint: is the ceiling really {room.survey.height} mm high?")
+  if not (1_500 <= measured.height <= 6_000) {
+    found.push("{label}: is the ceiling really {measured.height} mm high?")
   }
 
   found

@@ -171,8 +171,8 @@ test "any hint, once followed, gives a sound outline" (legs: List<Leg>) {
 }
 
 test "a room that closes in the wrong unit is doubted" {
-  expect doubts(rooms.room(rooms.rectangle)).is_empty()
-  expect doubts(rooms.room("400r 300r 400r 300r", 240)).size == 2
+  expect doubts(rooms.measured(rooms.rectangle)).is_empty()
+  expect doubts(rooms.measured("400r 300r 400r 300r", 240)).size == 2
 }
 
 // ## Following a hint

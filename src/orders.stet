@@ -1,6 +1,7 @@
 // One shopping list for all of a job's rooms.
 import cores
 import ./flooring { Boards }
+import ./hints
 import ./jobs { database, Interrupted }
 import ./names { Name }
 import ./shopping { Choice, Product, Purchase }
@@ -58,8 +59,13 @@ spec fn times_chosen(rooms: [(Name, Frozen<SavedRoom>)], name: Name, choice: Cho
   rooms.count(room => room.0 == name and has_chosen(room.1, choice))
 }
 
-// `bare_rooms` are those with no finishes.
-pub data Order { room_count: Size, lines: List<Line>, bare_rooms: List<Name> }
+// `bare_rooms` are those with no finishes, and `room_doubts` are about the rooms' sizes.
+pub data Order {
+  room_count: Size,
+  lines: List<Line>,
+  bare_rooms: List<Name>,
+  room_doubts: List<Text>,
+}
 
 // The first room that would get no estimate.
 pub type BadRoom = unchecked(room: Name) | unplanned(room: Name, product: BadProduct)
@@ -109,7 +115,8 @@ fn for_rooms(rooms: [(Name, Frozen<SavedRoom>)]) -> Order {
   }
 
   if needs.is_empty() { fail OrderError.not_chosen }
-  Order { room_count: rooms.size, lines: combine(needs), bare_rooms }
+  room_doubts = rooms.flat_map(((name, room)) => hints.doubts(room.survey, name))
+  Order { room_count: rooms.size, lines: combine(needs), bare_rooms, room_doubts }
 }
 
 fn shopping_list(name: Name, room: SavedRoom) -> List<Purchase> {

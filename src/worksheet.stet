@@ -177,7 +177,8 @@ pub fn Worksheet.run(edit self, command: RoomCommand) -> Reply {
     :estimate => {
       list = @shopping_list()
       if list.is_empty() { fail OrderError.not_chosen }
-      doubts = list.flat_map(needed => hints.product_doubts(needed.choice.product))
+      doubts =
+        list.flat_map(needed => hints.product_doubts(needed.choice.product)) + hints.doubts(@survey)
       ok("shopping list", list.map(needed => describe.purchase(needed)) + doubts)
     }
     :show => ok("the ceiling is {@survey.height} mm high", describe.measurements(@survey))
@@ -206,7 +207,7 @@ fn Worksheet.check_outline(edit self) -> Reply {
   }
 
   @stage = :checked(room)
-  ok(describe.size(room), hints.doubts(room))
+  ok(describe.size(room), hints.doubts(@survey))
 }
 
 fn Worksheet.enter(edit self, chosen: Size?) -> Reply {
