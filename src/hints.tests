@@ -216,6 +216,39 @@ test "a wall that's entered twice keeps the door of one entry and the window of 
   expect hint == "{twice} delete 5; enter 1; window 2000 1200 1200 900; leave"
 }
 
+test "walking past the start and entering a door there doesn't turn the floor" {
+  var worker = walked(["4000", "3000", "4000", "3000", "4000; door 400 840 2040"])
+  hints = details(edit worker, "check")
+  follow(edit worker, hints[0])
+  expect worker.respond("floor 1285 192 9 along")
+    .starts_with("OK floor: 6 packs of 9, boards 1285 x 192 mm (54 used, 0 spare)\n")
+  expect hints == ["{twice} delete 5; enter 1; door 400 840 2040; leave"]
+}
+
+test "wall 1 is lengthened to take the door of a longer last wall" {
+  var worker =
+    walked(["4000; window 900 1200 1200 900", "3000", "4000", "3000", "4004; door 3164 840 2040"])
+  hint = details(edit worker, "check")[0]
+  follow(edit worker, hint)
+  expect details(edit worker, "show") == [
+    "wall 1 is 4004 mm, then right",
+    "opening 1: window 1200 x 1200 at 900 (sill 900)",
+    "opening 2: door 840 x 2040 at 3164",
+    "wall 2 is 3000 mm, then right",
+    "wall 3 is 4004 mm, then right",
+    "wall 4 is 3000 mm, then right",
+  ]
+}
+
+test "a wall that was missed at the start goes after the last" {
+  var worker = walked(["4000", "3000", "4000"])
+  expect details(edit worker, "check") == ["hint: was a wall missed? insert 4 3000 right"]
+}
+
+test "a wall with a wrong turn and tape error is fixed once" {
+  expect hints_for("4000r 3000l 4000r 3004r") == ["hint: is a turn the wrong way? fix 2 3004 right"]
+}
+
 test "the shorter entry is deleted, and an opening that was measured again is left out" {
   (window, carried) =
     each(("; window 1500 600 600 1200", "; enter 2; window 1500 600 600 1200; leave"), ("", ""))
