@@ -123,11 +123,14 @@ fn measured_again(site: Site, wall: Size, error: TapeError) -> SiteWall {
 
 // Some hint leads back to the real room, give or take tape error, unless five others come first.
 fn check_is_hinted(site: Site, slip: Slip, wall: Size, error: TapeError) {
-  truth = site.walls.map(each => each.leg)
+  slipped = wall % site.walls.size
   var measured = Survey(site.height)
-  for i, entry in slip.made_in(site, wall % truth.size, error) {
-    measured.correct(:insert(i, entry.leg))
-  }
+  for i, entry in slip.made_in(site, slipped, error) { measured.correct(:insert(i, entry.leg)) }
+
+  // A worker who misses the first wall has started at the second.
+  legs = site.walls.map(each => each.leg)
+  start = if slip is :missed and slipped == 0 { 1 } else { 0 }
+  truth = legs[start..] + legs[..start]
 
   hints = suggest(measured)
   expect hints.size == 5 or hints.any(hint => {
@@ -186,10 +189,9 @@ fn details(edit worker: Dialogue, line: Str) -> List<Text> {
   worker.respond(line).lines().filter(each => each.starts_with("  ")).map(each => "{each.trim()}")
 }
 
-fn follow(edit worker: Dialogue, hint: Str) {
-  commands = hint.cut_text("? ").1 else panic("not a hint: {hint}")
-  type_in(edit worker, "{commands}; check")
-}
+fn commands_in(hint: Str) -> Str { hint.cut_text("? ").1 else panic("not a hint: {hint}") }
+
+fn follow(edit worker: Dialogue, hint: Str) { type_in(edit worker, "{commands_in(hint)}; check") }
 
 // Each wall is its length and then any openings, as in "4000; door 400 840 2040". It turns right.
 fn walked(walls: [Str]) -> Dialogue {
@@ -336,18 +338,46 @@ fn has_every_opening(now: [List<Text>], entered: Site) -> Bool {
   false
 }
 
+// Follows each wall through a hint's commands by the number that it was entered with.
+fn check_wall_numbers(hint: Str, entered: Site) {
+  var numbers = List.filled_by(entered.walls.size, i => i + 1), fixed = Set<Int>()
+  for command in commands_in(hint).split_text("; ") {
+    words = command.words().list()
+    number = words.get(1)?.to_int() else continue
+    match words[0] {
+      "insert" => numbers.insert(number - 1, 0)
+      "delete" => _ = numbers.remove(number - 1)
+      "fix" => expect fixed.add(numbers[number - 1])
+      else => {}
+    }
+  }
+
+  // If wall 1 was entered twice running, either entry is the wall where the worker started.
+  is_doubled = is_about([entered.walls[0].leg], [entered.walls[1].leg])
+  expect numbers[0] == 1 or (numbers[0] == 2 and is_doubled)
+}
+
+// Tries the slip by itself, and then with tape error in the next wall that runs the same way.
 fn check_each_hint(site: Site, slip: Slip, wall: Size, error: TapeError) {
-  entered = Site { ..site, walls: slip.made_in(site, wall % site.walls.size, error) }
+  slipped = wall % site.walls.size
+  var entered = Site { ..site, walls: slip.made_in(site, slipped, error) }
+  follow_each_hint(entered)
+  entered.walls[(slipped + 2) % entered.walls.size].leg.length += error.abs()
+  follow_each_hint(entered)
+}
+
+fn follow_each_hint(entered: Site) {
   var worker = Dialogue()
   type_in(edit worker, entered.typed().join("; "))
   for hint in details(edit worker, "check").filter(line => line.starts_with("hint: ")) {
     var follower = copy worker
     follow(edit follower, hint)
     expect has_every_opening(openings_in(details(edit follower, "export")), entered)
+    check_wall_numbers(hint, entered)
   }
 }
 
-test "any hint can be typed in, passes the check, and keeps every opening" (
+test "any hint can be typed in, passes the check, and keeps wall 1 and every opening" (
   sketch: Sketch,
   slip: Slip,
   wall: Size,
@@ -356,7 +386,7 @@ test "any hint can be typed in, passes the check, and keeps every opening" (
   check_each_hint(sketch.site(), slip, wall, error)
 }
 
-test "each hint in ordinary rooms can be typed in, and keeps every opening" {
+test "each hint in ordinary rooms can be typed in, and keeps wall 1 and every opening" {
   seed = each(0..30)
   check_each_hint(rooms.drawn(u32(seed)), each(Slip.all), seed, [0, -20, 20][seed % 3])
 }
