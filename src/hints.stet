@@ -37,7 +37,7 @@ pub fn suggest(measured: Survey) -> List<Hint> {
   guesses = turn_guesses(measured) + wall_guesses(measured) + length_guesses(measured)
   var hints = List<Hint>()
   for guess in likeliest_first(guesses) {
-    if confirm(measured, guess) is some(hint) { hints.push(hint) }
+    if confirm(measured, guess) is some(hint) { hints.push_unique(hint) }
     if hints.size == max_hints { break }
   }
 
@@ -84,7 +84,8 @@ fn likeliest_first(guesses: [Hint]) -> List<Hint> { guesses.sorted_by(guess => I
 fn confirm(measured: Survey, guess: Hint) -> Hint? {
   trial = try corrected(measured, guess.corrections)
   nudges = tape_corrections(trial)
-  var nudged = try corrected(trial, nudges)
+  corrections = with_nudges(guess.corrections, nudges)
+  var nudged = if nudges.is_empty() { trial } else { try corrected(measured, corrections) }
   if guess.carried is some(Carried { wall, openings }) {
     for opening in openings {
       nudged.add_opening(wall, opening) catch _ { return none }
@@ -92,7 +93,23 @@ fn confirm(measured: Survey, guess: Hint) -> Hint? {
   }
 
   _ = outline.enclose(nudged) catch _ { return none }
-  Hint { ..guess, corrections: guess.corrections + nudges }
+  Hint { ..guess, corrections }
+}
+
+// A nudge replaces an earlier fix of its wall. No guess renumbers the walls after it has fixed one.
+fn with_nudges(take corrections: List<Correction>, nudges: [Correction]) -> List<Correction> {
+  for nudge in nudges {
+    match corrections.find_where(each => fix_one_wall(each, nudge)) {
+      some(i) => corrections[i] = nudge
+      none => corrections.push(nudge)
+    }
+  }
+
+  corrections
+}
+
+fn fix_one_wall(a: Correction, b: Correction) -> Bool {
+  a is :fix(wall, _) and b is :fix(other, _) and wall == other
 }
 
 // Returns none if a correction is refused, as when a wall would be too short for its door.
@@ -166,16 +183,13 @@ fn wall_guesses(measured: Survey) -> List<Hint> {
   var guesses = List<Hint>()
   if measured.walls.size % 2 == 0 { return guesses }
   for i in 1..measured.walls.size {
-    if entered_twice(measured, i - 1, i) is some(guess) { guesses.push(guess) }
+    if entered_twice(measured, i - 1) is some(guess) { guesses.push(guess) }
   }
 
-  // A worker who walks on past the start enters wall 1 again.
-  if entered_twice(measured, 0, measured.walls.size - 1) is some(guess) {
-    guesses.push_unique(guess)
-  }
+  if walked_past_the_start(measured) is some(guess) { guesses.push(guess) }
 
-  // The last wall is the easiest to forget.
-  for position in reverse 0..measured.walls.size + 1 {
+  // The last wall is the easiest to forget. One that's missing before wall 1 goes there too.
+  for position in reverse 1..measured.walls.size + 1 {
     for turn in Turn.all {
       trial = corrected(copy measured, [:insert(position, Leg { length: 1, turn })]) else continue
       length = closing_length(trial, outline.walk(trial.walls), position) else continue
@@ -190,9 +204,29 @@ fn wall_guesses(measured: Survey) -> List<Hint> {
 }
 
 // Two readings of one wall may differ by tape error.
-fn entered_twice(measured: Survey, first: Size, second: Size) -> Hint? {
-  (a, b) = (measured.walls[first].leg, measured.walls[second].leg)
-  if a.turn != b.turn or (a.length - b.length).abs() > max_tape_error { return none }
+fn repeats(first: Wall, second: Wall) -> Bool {
+  first.leg.turn == second.leg.turn
+    and (first.leg.length - second.leg.length).abs() <= max_tape_error
+}
+
+// A worker who walks on past the start enters wall 1 again. The first entry is always the one
+// that's kept, since a floor's direction goes by whichever wall comes first.
+fn walked_past_the_start(measured: Survey) -> Hint? {
+  extra = measured.walls.size - 1
+  (first, last) = (measured.walls[0], measured.walls[extra])
+  if not repeats(first, last) { return none }
+
+  var corrections: List<Correction> = [:delete(extra)]
+  if not last.openings.is_empty() and last.leg.length > first.leg.length {
+    corrections.push(resized(measured, 0, last.leg.length))
+  }
+
+  Hint { mistake: :entered_twice, corrections, carried: carried_over(measured, extra, 0) }
+}
+
+fn entered_twice(measured: Survey, first: Size) -> Hint? {
+  second = first + 1
+  if not repeats(measured.walls[first], measured.walls[second]) { return none }
   is_first_kept = keeps_first(measured.walls[first], measured.walls[second])
   (kept, extra) = if is_first_kept { (first, second) } else { (second, first) }
   Hint {

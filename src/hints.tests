@@ -261,19 +261,47 @@ test "the shorter entry is deleted, and an opening that was measured again is le
   follow(edit worker, hint)
 }
 
-test "which entry is kept depends on its length only if both have openings" {
+test "of two neighbours, which is kept depends on its length only if both have openings" {
+  (door, window) = ("door 400 840 2040", "window 2802 1200 1200 900")
+  (first, second, commands) = each(
+    ("4000", "4002", "delete 2"),
+    ("4000; {door}", "4002", "delete 2"),
+    ("4002", "4000; {door}", "delete 1"),
+    ("4002; {window}", "4000; {door}", "delete 2; fix 3 4002 right; enter 1; {door}; leave"),
+    ("4000; {door}", "4002; {window}", "delete 1; fix 3 4002 right; enter 1; {door}; leave"),
+  )
+  var worker = walked([first, second, "3000", "4000", "3000"])
+  hint = details(edit worker, "check")[0]
+  expect hint == "{twice} {commands}"
+  follow(edit worker, hint)
+}
+
+test "a last wall that repeats wall 1 is deleted, and lengthens it only if it has openings" {
   (door, window) = ("door 400 840 2040", "window 2802 1200 1200 900")
   (first, second, commands) = each(
     ("4000", "4002", "delete 5"),
     ("4000; {door}", "4002", "delete 5"),
-    ("4002", "4000; {door}", "delete 1"),
+    ("4002", "4000; {door}", "delete 5; fix 3 4002 right; enter 1; {door}; leave"),
     ("4002; {window}", "4000; {door}", "delete 5; fix 3 4002 right; enter 1; {door}; leave"),
-    ("4000; {door}", "4002; {window}", "delete 1; fix 2 4002 right; enter 4; {door}; leave"),
+    (
+      "4000; {door}",
+      "4002; {window}",
+      "delete 5; fix 1 4002 right; fix 3 4002 right; enter 1; {window}; leave",
+    ),
+    ("4000; {door}", "4002; {door}", "delete 5; fix 1 4002 right; fix 3 4002 right"),
+    ("3990", "3995; {door}", "delete 5; fix 1 4000 right; enter 1; {door}; leave"),
   )
   var worker = walked([first, "3000", "4000", "3000", second])
   hint = details(edit worker, "check")[0]
   expect hint == "{twice} {commands}"
   follow(edit worker, hint)
+}
+
+test "two guesses that come to the same commands give one hint" {
+  door = "door 400 840 2040"
+  var worker = walked(["4000; {door}", "4004", "4004", "4004; {door}", "4004; {door}"])
+  expect details(edit worker, "check").count(hint => hint == "{twice} delete 5; fix 1 4004 right")
+    == 1
 }
 
 test "openings that only touch a kept one are carried, in their order" {
