@@ -342,3 +342,21 @@ test "a worker can swap their own room's product, or swap once their room is gon
     expect unsaved == after(papered)
   })
 }
+
+test "a swap can't take the name of a product with other sizes" {
+  database.upkeep().run(() => {
+    var ann = after("{rectangle(2400, 4000, 3000)}\ncheck\nfloor 1285 192 9 as oak")
+    type_in(edit ann, "save green hall\nsave green lounge\nfloor 1200 150 10 as ash\nnew")
+    before = ask(edit ann, "order green")
+
+    refusal = ask(edit ann, "swap green oak floor 1380 193 8 as ash")
+    expect refusal.starts_with("ERR taken:") and refusal.lines()[1..] == ["  room lounge"]
+    expect ask(edit ann, "order green") == before
+    expect ask(edit ann, "swap green elm floor 1380 193 8 as ash").starts_with("ERR missing:")
+
+    expect ask(edit ann, "swap green oak floor 1200 150 10 as ash")
+      == "OK swapped oak in 1 room: hall"
+    expect details(edit ann, "order green")
+      == ["floor (ash): 15 packs of 10, boards 1200 x 150 mm (146 used, 4 spare), for hall, lounge"]
+  })
+}
