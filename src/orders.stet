@@ -1,11 +1,9 @@
 // One shopping list for all of a job's rooms.
 import cores
-import ./flooring { Boards }
 import ./hints
 import ./jobs { database, Interrupted }
 import ./names { Name }
-import ./shopping { Choice, Product, Purchase }
-import ./wallpaper { Paper }
+import ./shopping { can_share, Choice, is_same_product, Purchase }
 import ./worksheet { BadProduct, OrderError, SavedRoom }
 
 // What one room's own plan calls for, for one finish.
@@ -16,19 +14,6 @@ pub type Line { pub readonly total: Purchase, pub readonly needs: List<Need> }
   claim @total.used == @needs.sum(need => need.purchase.used)
   claim not @needs.is_empty() and @total.choice == @needs[0].purchase.choice
   claim every need in @needs[1..] { is_same_product(@total.choice, need.purchase.choice) }
-
-spec fn is_same_product(a: Choice, b: Choice) -> Bool {
-  a.name is not none and a.name == b.name and match (a.product, b.product) {
-    (:floor(x), :floor(y)) =>
-      x.length == y.length and x.width == y.width and x.per_pack == y.per_pack
-    (:trim(x), :trim(y)) => x == y
-    (:paper(x), :paper(y)) => x.roll_length == y.roll_length
-      and x.width == y.width
-      and x.repeat == y.repeat
-      and (x.repeat == 0 or x.is_half_drop == y.is_half_drop)
-    else => false
-  }
-}
 
 spec fn are_distinct(lines: [Line]) -> Bool {
   every i in 0..lines.size {
@@ -185,20 +170,4 @@ fn Line.add(edit self, need: Need) {
 
   @total = @total.plus(need.purchase.used)
   @needs.push(need)
-}
-
-fn can_share(a: Choice, b: Choice) -> Bool {
-  claim result == is_same_product(a, b)
-
-  a.name is not none and a.name == b.name and as_sold(a.product) == as_sold(b.product)
-}
-
-// Leaves out how the product is laid, which makes no difference to what's bought.
-fn as_sold(product: Product) -> Product {
-  match product {
-    :floor(boards) => :floor(Boards { ..boards, direction: :along, bond: :third })
-    :trim(_) => product
-    :paper(paper) =>
-      :paper(Paper { ..paper, is_half_drop: paper.is_half_drop and paper.repeat > 0 })
-  }
 }

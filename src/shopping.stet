@@ -98,3 +98,35 @@ fn enough_for(list: CutList, choice: Choice) -> Purchase {
 
   in_whole_packs(choice, list.item_count())
 }
+
+// ## Telling products apart
+
+pub spec fn is_same_product(a: Choice, b: Choice) -> Bool {
+  a.name is not none and a.name == b.name and match (a.product, b.product) {
+    (:floor(x), :floor(y)) =>
+      x.length == y.length and x.width == y.width and x.per_pack == y.per_pack
+    (:trim(x), :trim(y)) => x == y
+    (:paper(x), :paper(y)) => x.roll_length == y.roll_length
+      and x.width == y.width
+      and x.repeat == y.repeat
+      and (x.repeat == 0 or x.is_half_drop == y.is_half_drop)
+    else => false
+  }
+}
+
+// Whether the two can be bought together, on one line of an order.
+pub fn can_share(a: Choice, b: Choice) -> Bool {
+  claim result == is_same_product(a, b)
+
+  a.name is not none and a.name == b.name and as_sold(a.product) == as_sold(b.product)
+}
+
+// Leaves out how the product is laid, which makes no difference to what's bought.
+fn as_sold(product: Product) -> Product {
+  match product {
+    :floor(boards) => :floor(Boards { ..boards, direction: :along, bond: :third })
+    :trim(_) => product
+    :paper(paper) =>
+      :paper(Paper { ..paper, is_half_drop: paper.is_half_drop and paper.repeat > 0 })
+  }
+}
