@@ -6,7 +6,7 @@ import server/rules
 import server/saved_state
 import server/store
 import ./names { Name }
-import ./shopping { Finish }
+import ./shopping { Choice, Finish }
 import ./swaps { Swap }
 import ./worksheet { SavedRoom }
 
@@ -208,6 +208,28 @@ spec fn Jobs.differs_only_by(self, before: Jobs, job: Name, wanted: Swap) -> Boo
   }
 }
 
+spec fn Jobs.choice_in(self, address: Address, finish: Finish) -> Choice? {
+  room = try @rooms.row(address)
+  room.chosen.get(finish)
+}
+
+// Two rooms' products that had different names have the same one only if they're the same product.
+spec fn Jobs.merges_no_products(self, before: Jobs, job: Name) -> Bool {
+  every finish: Finish {
+    every a: Name {
+      every b: Name {
+        if @choice_in((job, a), finish) is some(first)
+            and @choice_in((job, b), finish) is some(second)
+            and first.name == second.name
+            and before.choice_in((job, a), finish)?.name
+              != before.choice_in((job, b), finish)?.name {
+          shopping.is_same_product(first, second)
+        }
+      }
+    }
+  }
+}
+
 // Returns the rooms that had the product, in ASCII order.
 pub fn Jobs.swap(edit self, job: Name, wanted: Swap) -> List<Name> {
   // It reaches every room of the job that has the product, and is refused only if there's none.
@@ -222,6 +244,9 @@ pub fn Jobs.swap(edit self, job: Name, wanted: Swap) -> List<Name> {
 
   // It changes nothing else, in any job, and takes no room over.
   claim @differs_only_by(old self, job, wanted) and identical(@tokens, old @tokens)
+
+  // A later swap can still tell apart whatever this one could.
+  claim @merges_no_products(old self, job)
 
   rooms = @rooms_of(job)
   var swapped = List<Name>()
