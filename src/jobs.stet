@@ -42,6 +42,7 @@ pub type JobError =
   | no_such_room
   | no_such_product
   | taken
+  | product_name_taken(room: Name)
   | gone
   | job_is_full
   | server_is_full
@@ -230,17 +231,26 @@ spec fn Jobs.merges_no_products(self, before: Jobs, job: Name) -> Bool {
   }
 }
 
+spec fn Jobs.blocks(self, job: Name, wanted: Swap) -> Bool {
+  any name: Name {
+    @rooms.row((job, name)) is some(room) and wanted.is_blocked_by(room)
+  }
+}
+
 // Returns the rooms that had the product, in ASCII order.
 pub fn Jobs.swap(edit self, job: Name, wanted: Swap) -> List<Name> {
-  // It reaches every room of the job that has the product, and is refused only if there's none.
+  // It reaches every room of the job that has the product. It's refused only if there's none, or if
+  // a different product has the new name.
   claim every name: Name {
     if (old self).rooms.row((job, name)) is some(was) and wanted.is_for(was) {
-      succeeds
-        and result.has(name)
-        and @rooms.row((job, name)) is some(now)
-        and wanted.has_reached(was, now)
+      succeeds == not (old self).blocks(job, wanted)
+        and if succeeds {
+          result.has(name) and @rooms.row((job, name)) is some(now) and wanted.has_reached(was, now)
+        }
     }
   }
+
+  claim if fails { identical(self, old self) }
 
   // It changes nothing else, in any job, and takes no room over.
   claim @differs_only_by(old self, job, wanted) and identical(@tokens, old @tokens)
@@ -249,6 +259,11 @@ pub fn Jobs.swap(edit self, job: Name, wanted: Swap) -> List<Name> {
   claim @merges_no_products(old self, job)
 
   rooms = @rooms_of(job)
+  if not rooms.any(((_, room)) => wanted.applies_to(room)) { fail JobError.no_such_product }
+  if rooms.first_where(((_, room)) => wanted.clashes_with(room)) is some((name, _)) {
+    fail JobError.product_name_taken(name)
+  }
+
   var swapped = List<Name>()
   for done, (name, room) in rooms {
     invariant @differs_only_by(old self, job, wanted) and identical(@tokens, old @tokens)
@@ -265,6 +280,5 @@ pub fn Jobs.swap(edit self, job: Name, wanted: Swap) -> List<Name> {
     swapped.push(name)
   }
 
-  if swapped.is_empty() { fail JobError.no_such_product }
   swapped
 }

@@ -271,7 +271,7 @@ test "a swap leaves each room as retyping its floor would, if that floor has the
     ("smith 9", "floor 900 90 20 stack as oak\nenter", "floor 1380 193 8 stack as ash\nenter"),
     ("smith 10", "floor 1m 90 2 as oak\ntrim 3m as oak", "floor 1380 193 8 as ash\ntrim 3m as oak"),
     ("smith b", "floor 1285 192 9\ntrim 3m as oak", "floor 1285 192 9\ntrim 3m as oak"),
-    ("smith c", "floor 1285 192 9 as ash", "floor 1285 192 9 as ash"),
+    ("smith c", "floor 1380 193 8 stack as ash", "floor 1380 193 8 stack as ash"),
     ("smith-2 a", "floor 1285 192 9 as oak", "floor 1285 192 9 as oak"),
   ]
   database.upkeep().run(() => {
@@ -358,5 +358,44 @@ test "a swap can't take the name of a product with other sizes" {
       == "OK swapped oak in 1 room: hall"
     expect details(edit ann, "order green")
       == ["floor (ash): 15 packs of 10, boards 1200 x 150 mm (146 used, 4 spare), for hall, lounge"]
+  })
+}
+
+test "a name is taken only by other sizes of the same finish, in the same job" {
+  // What another room has, the new product, and whether that room is in the way.
+  (job, other, product, is_taken) = each(
+    ("smith", "floor 1380 193 8 across half as ash", "floor 1380 193 8 as ash", false),
+    ("smith", "floor 1381 193 8 as ash", "floor 1380 193 8 as ash", true),
+    ("smith", "floor 1380 194 8 as ash", "floor 1380 193 8 as ash", true),
+    ("smith", "floor 1380 193 9 as ash", "floor 1380 193 8 as ash", true),
+    ("smith", "trim 3m as ash", "trim 3001 as ash", true),
+    ("smith", "paper 10m 530 640 as ash", "paper 10m 530 640 half-drop as ash", true),
+    ("smith", "paper 10m 530 as ash", "paper 10m 530 0 half-drop as ash", false),
+    ("smith", "trim 3m as ash", "floor 1380 193 8 as ash", false),
+    ("smith", "trim 3m as oak", "trim 4m as oak", false),
+    ("smith", "trim 3m", "trim 4m as ash", false),
+    ("smith-2", "trim 3m as ash", "trim 4m as ash", false),
+  )
+  database.upkeep().run(() => {
+    var ann = after("{square}\ncheck\n{other}\nsave {job} c\nsave {job} b")
+    _ = after(
+      "{square}\ncheck\nfloor 1m 90 2 as oak\ntrim 2m as oak\npaper 9m 1m as oak\nsave smith a"
+    )
+    before = database.state().rooms_of("smith")
+    reply = ask(edit ann, "swap smith oak {product}")
+    if is_taken {
+      expect reply.starts_with("ERR taken:") and reply.ends_with("\n  room b")
+      expect database.state().rooms_of("smith") == before
+    } else {
+      expect reply.starts_with("OK swapped oak")
+    }
+  })
+}
+
+test "a refusal names the first room whose sizes differ, past any that match" {
+  database.upkeep().run(() => {
+    var ann = after("{square}\ncheck\ntrim 4m as ash\nsave smith a\nsave smith b\ntrim 2m as oak")
+    type_in(edit ann, "save smith d\ntrim 3m as ash\nsave smith c\nenter")
+    expect details(edit ann, "swap smith oak trim 4m as ash") == ["room c"]
   })
 }

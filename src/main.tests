@@ -366,6 +366,24 @@ test "workers who swap, measure, copy and order at once lose nothing, and see no
   })
 }
 
+test "of workers who swap to one name with different sizes at once, only one succeeds" {
+  with_server(() => {
+    type_in("ann", "height 2400;{walls(4000, 3000)};check")
+    for i in 0..3 {
+      type_in("ann", "save smith {i};trim 2400 as n{i}")
+      _ = receive("worker-{i}")
+    }
+
+    replies = simulate(
+      only: [],
+      () => tasks.map_index(3, i => ask("worker-{i}", "swap smith n{i} trim {3000 + i} as ogee")),
+    )
+    expect replies.count(reply => reply.starts_with("OK swapped")) == 1
+    expect replies.count(reply => reply.starts_with("ERR taken:")) == 2
+    expect ask("ann", "order smith").count("trim (ogee)") == 1
+  })
+}
+
 // ## Two jobs, from start to finish
 
 fn walls(length: Int, width: Int) -> Text {

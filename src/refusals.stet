@@ -97,6 +97,11 @@ pub fn of_job(error: JobError) -> Reply {
     :no_such_room => refused("missing", "that job has no such room")
     :no_such_product => refused("missing", "no room of that job has that finish with that name")
     :taken => refused("taken", "that job already has a room with that name")
+    :product_name_taken(room) => refused(
+      "taken",
+      "that job already has that name for a product with other sizes",
+      ["room {room}"],
+    )
     :gone => refused("gone", "this room was taken over or forgotten, so type open or new")
     :job_is_full => refused("limit", "a job can have {jobs.max_rooms_in_a_job} rooms")
     :server_is_full => refused("limit", "the server can have {jobs.max_rooms} rooms")

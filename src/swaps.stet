@@ -11,6 +11,14 @@ pub spec fn Swap.is_for(self, room: SavedRoom) -> Bool {
   room.chosen.get(@product.finish()) is some(choice) and choice.name == @old_name
 }
 
+// The room already has the new name for this finish, but on a product with other sizes.
+pub spec fn Swap.is_blocked_by(self, room: SavedRoom) -> Bool {
+  @new_name != @old_name
+    and room.chosen.get(@product.finish()) is some(choice)
+    and choice.name == @new_name
+    and not shopping.is_same_product(choice, Choice { product: @product, name: @new_name })
+}
+
 // The room has the new product under its new name, and a floor is laid as it was.
 pub spec fn Swap.has_reached(self, was: SavedRoom, now: SavedRoom) -> Bool {
   now.chosen.get(@product.finish()) is some(choice)
@@ -33,6 +41,21 @@ pub spec fn Swap.spares_the_rest(self, was: SavedRoom, now: SavedRoom) -> Bool {
     now.chosen.get(finish) == was.chosen.get(finish)
       or (finish == @product.finish() and @is_for(was))
   }
+}
+
+pub fn Swap.applies_to(self, room: SavedRoom) -> Bool {
+  claim result == @is_for(room)
+
+  room.chosen.get(@product.finish())?.name == @old_name
+}
+
+pub fn Swap.clashes_with(self, room: SavedRoom) -> Bool {
+  claim result == @is_blocked_by(room)
+
+  if @new_name == @old_name { return false }
+  current = room.chosen.get(@product.finish()) else return false
+  wanted = Choice { product: @product, name: @new_name }
+  current.name == wanted.name and not shopping.can_share(current, wanted)
 }
 
 pub fn Swap.applied_to(self, room: SavedRoom) -> SavedRoom? {
