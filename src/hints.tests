@@ -418,3 +418,33 @@ test "each hint in ordinary rooms can be typed in, and keeps wall 1 and every op
   seed = each(0..30)
   check_each_hint(rooms.drawn(u32(seed)), each(Slip.all), seed, [0, -20, 20][seed % 3])
 }
+
+// ## More suspects than hints
+
+fn entered(legs: Str) -> Dialogue {
+  var worker = Dialogue()
+  type_in(edit worker, describe.script(rooms.measured(legs)).join("; "))
+  worker
+}
+
+// The first wall that a hint's commands name.
+fn wall_in(hint: Str) -> Int {
+  commands_in(hint).words().get(1)?.to_int() else panic("no wall in {hint}")
+}
+
+test "a wrong wall that five hints leave out is named after them" {
+  var worker = entered("3240r 4580r 630r 380l 1090l 380r 3320r 4580r 400r 340l 1130l 340r")
+  lines = details(edit worker, "check")
+  expect lines[..5].map(hint => wall_in(hint)) == [3, 1, 9, 11, 5]
+  expect lines[5..] == ["also measure: wall 7"]
+  type_in(edit worker, "fix 7 3050 right; check")
+}
+
+test "several more suspects are named by rising number" {
+  var worker = entered(
+    "3240r 4580r 630r 380l 1090l 380r 1200r 380l 900l 380r 1220r 4580r 400r 340l 1130l 340r"
+  )
+  lines = details(edit worker, "check")
+  expect lines[..5].map(hint => wall_in(hint)) == [3, 1, 13, 15, 5]
+  expect lines[5..] == ["also measure: walls 7, 9, 11"]
+}
