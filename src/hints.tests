@@ -448,3 +448,67 @@ test "several more suspects are named by rising number" {
   expect lines[..5].map(hint => wall_in(hint)) == [3, 1, 13, 15, 5]
   expect lines[5..] == ["also measure: walls 7, 9, 11"]
 }
+
+const length_questions: List<Text> = [
+  "is a length in the wrong unit?",
+  "are two digits swapped?",
+  "was a length misread?",
+]
+
+// The numbers of the walls that would close the outline, if they alone were `gap` longer or
+// shorter.
+fn walls_that_could_be_out(measured: Survey, gap: Int) -> List<Int> {
+  var numbers = List<Int>()
+  for i, wall in measured.walls {
+    for change in [-gap, gap] {
+      length = Length.of(wall.leg.length + change) else continue
+      var trial = copy measured
+      trial.correct(:fix(i, Leg { ..wall.leg, length })) catch _ { continue }
+      _ = outline.enclose(trial) catch _ { continue }
+      numbers.push(i + 1)
+    }
+  }
+
+  numbers
+}
+
+fn check_suspects_are_named(site: Site, wall: Size, error: Int) {
+  // A wall that can't be that much too short is that much too long.
+  wrong = wall % site.walls.size
+  SiteWall { leg, openings } = site.walls[wrong]
+  least = openings.map(opening => opening.end()).max() else 1
+  length = if leg.length + error >= least { leg.length + error } else { leg.length - error }
+  var measured = copy site.room().survey
+  measured.correct(:fix(wrong, Leg { ..leg, length }))
+
+  var worker = Dialogue()
+  type_in(edit worker, describe.script(measured).join("; "))
+  lines = details(edit worker, "check")
+  hints = lines.first_items(5)
+  hinted = hints
+    .filter(hint => length_questions.any(question => hint.starts_with("hint: {question}")))
+    .map(hint => wall_in(hint))
+
+  suspects = walls_that_could_be_out(measured, error.abs())
+  expect suspects.has(wrong + 1) and hints.all(hint => hint.starts_with("hint: "))
+  others = suspects.filter(number => not hinted.has(number)).map(number => "{number}")
+  noun = if others.size == 1 { "wall" } else { "walls" }
+  expect lines[hints.size..]
+    == if others.is_empty() { [] } else { ["also measure: {noun} {others.join(", ")}"] }
+}
+
+type Blunder = Int where 21 <= it <= 2_000
+
+test "check names every wall whose length alone could be what's wrong" (
+  sketch: Sketch,
+  wall: Size,
+  error: Blunder,
+  is_short: Bool,
+) {
+  check_suspects_are_named(sketch.site(), wall, if is_short { -error } else { error })
+}
+
+test "check names every such wall in ordinary rooms" {
+  seed = each(0..30)
+  check_suspects_are_named(rooms.drawn(u32(seed)), seed, each(-270, -21, 21, 1_000))
+}
