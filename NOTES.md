@@ -20,6 +20,7 @@ None.
 14. A swap changes no measurement, no room's check and no other product.
 15. If `check` doubts a room's size, every shopping list for that room says so.
 16. Typing a hint's commands leaves wall 1 as the wall where I started.
+17. If one wrong length is all that keeps the outline open, by over 20 mm, and the true room would pass, `check` names that wall.
 
 ## Other rules
 - An outline closes to the millimetre, and the server never changes a measurement itself.
@@ -38,7 +39,8 @@ None.
 - A swap for the very same product is saved and answered like any other.
 - A swap's line is read before its job is looked for. A floor's direction or stagger gets `ERR usage:` whatever else is wrong with the product.
 - Adding or correcting a wall steps out of the one that was entered.
-- There are at most five hints. A gap of up to 20 mm each way is put down to tape error, and that hint only ever lengthens walls. A hint about a wrong length gives the one that closes the outline, which may differ from the tape by that much.
+- A gap of up to 20 mm each way is put down to tape error, and that hint only ever lengthens walls. A hint about a wrong length gives the one that closes the outline, which may differ from the tape by that much.
+- `also measure` names a wall even if its hint would have closed some tape error too, or another hint is about its turn.
 - The hint for a wall that was entered twice running deletes the second entry, or the first if only the second has openings. README.md says what it does if both have.
 - Deleting wall 1 makes the next one wall 1, which is then what `along` and `across` go by.
 - A room that closes gets a warning if every wall is under 1 m, or its ceiling is under 1.5 m or over 6 m.

@@ -1,6 +1,6 @@
 // Puts things into words. The worker counts walls and openings from 1.
 import ./flooring
-import ./hints { Hint }
+import ./hints { Advice, Hint }
 import ./orders { Order }
 import ./outline { Room }
 import ./shopping { Choice, Purchase }
@@ -67,6 +67,14 @@ pub fn room_count(count: Size) -> Text { count.with_noun("room", "rooms") }
 pub fn saved_room(room: SavedRoom) -> Text {
   walls = room.survey.walls.size.with_noun("wall", "walls")
   "{walls}, {if room.is_checked { "checked" } else { "not checked" }}"
+}
+
+pub fn advice(given: Advice) -> List<Text> {
+  lines = given.hints.map(found => hint(found))
+  numbers = given.other_suspects.map(index => "{index + 1}")
+  if numbers.is_empty() { return lines }
+  noun = if numbers.size == 1 { "wall" } else { "walls" }
+  lines + ["also measure: {noun} {numbers.join(", ")}"]
 }
 
 pub fn hint(found: Hint) -> Text {

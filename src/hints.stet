@@ -28,20 +28,35 @@ pub data Carried { wall: Size, openings: List<Opening> }
 
 pub data Hint { mistake: Mistake, corrections: List<Correction>, carried: Carried? = none }
 
+// `other_suspects` are the walls, in order, that only `max_hints` kept from a hint about their
+// length.
+pub data Advice { hints: List<Hint> = [], other_suspects: List<Size> = [] }
+
 // Each hint's corrections, made in order, give a sound outline with room for what it carries.
-pub fn suggest(measured: Survey) -> List<Hint> {
+pub fn suggest(measured: Survey) -> Advice {
   if confirm(measured, Hint { mistake: :tape_error, corrections: [] }) is some(hint) {
-    return if hint.corrections.is_empty() { [] } else { [hint] }
+    return if hint.corrections.is_empty() { Advice {} } else { Advice { hints: [hint] } }
   }
 
   guesses = turn_guesses(measured) + wall_guesses(measured) + length_guesses(measured)
-  var hints = List<Hint>()
+  var hints = List<Hint>(), other_suspects = List<Size>()
   for guess in likeliest_first(guesses) {
-    if confirm(measured, guess) is some(hint) { hints.push_unique(hint) }
-    if hints.size == max_hints { break }
+    if hints.size < max_hints {
+      if confirm(measured, guess) is some(hint) { hints.push_unique(hint) }
+    } else if mismeasured_wall(guess) is some(wall) and confirm(measured, guess) is not none {
+      other_suspects.push(wall)
+    }
   }
 
-  hints
+  Advice { hints, other_suspects: other_suspects.sorted() }
+}
+
+// Returns none unless the guess is about one wall's length and nothing else.
+fn mismeasured_wall(guess: Hint) -> Size? {
+  match (guess.mistake, guess.corrections.first()) {
+    (:wrong_unit | :swapped_digits | :misread, some(:fix(wall, _))) => wall
+    else => none
+  }
 }
 
 // A room that's all in the wrong unit still closes, so only its size gives it away. A reply that's

@@ -4,7 +4,7 @@ import ./dialogue { Dialogue }
 import ./rooms { Site, SiteWall, Sketch }
 
 fn hints_for(legs: Str) -> List<Text> {
-  suggest(rooms.measured(legs)).map(hint => describe.hint(hint))
+  suggest(rooms.measured(legs)).hints.map(hint => describe.hint(hint))
 }
 
 test "a sound outline needs no hints" {
@@ -50,7 +50,7 @@ test "a gap in both directions is put down to two lengths" {
 
 test "a wall isn't suspected of being too short for its own door" {
   var measured = rooms.measured("4100r 3000r 4000r 3000r")
-  expect suggest(measured).size == 2
+  expect suggest(measured).hints.size == 2
   measured.add_opening(0, survey.Opening {
     kind: :door,
     offset: 3250,
@@ -59,7 +59,7 @@ test "a wall isn't suspected of being too short for its own door" {
     sill: 0,
   })
 
-  expect suggest(measured).map(hint => describe.hint(hint))
+  expect suggest(measured).hints.map(hint => describe.hint(hint))
     == ["hint: was a length misread? fix 3 4100 right"]
 }
 
@@ -74,7 +74,7 @@ test "a wrong length is still suspected when the likeliest reading wouldn't fit"
     sill: 0,
   })
 
-  expect suggest(measured).map(hint => describe.hint(hint)) == [
+  expect suggest(measured).hints.map(hint => describe.hint(hint)) == [
     "hint: are two digits swapped? fix 3 3510 right",
     "hint: are two digits swapped? fix 1 3153 right",
   ]
@@ -89,7 +89,7 @@ test "whichever length is misread, one of the hints is the truth" {
   wall = each(0..6)
   var measured = truth
   measured.correct(resized(truth, wall, truth.walls[wall].leg.length + each(-1000, -50, 21, 3000)))
-  expect suggest(measured).any(hint => corrected(measured, hint.corrections) == truth)
+  expect suggest(measured).hints.any(hint => corrected(measured, hint.corrections) == truth)
 }
 
 type Slip = wrong_turn | misread | missed | measured_twice | walked_past_the_start
@@ -132,7 +132,7 @@ fn check_is_hinted(site: Site, slip: Slip, wall: Size, error: TapeError) {
   start = if slip is :missed and slipped == 0 { 1 } else { 0 }
   truth = legs[start..] + legs[..start]
 
-  hints = suggest(measured)
+  hints = suggest(measured).hints
   expect hints.size == 5 or hints.any(hint => {
     var mended = copy measured
     for correction in hint.corrections { mended.correct(correction) }
@@ -166,7 +166,7 @@ test "each slip is among the hints in ordinary rooms" {
 test "any hint, once followed, gives a sound outline" (legs: List<Leg>) {
   var measured = Survey(2400)
   for leg in legs.first_items(survey.max_walls) { measured.correct(:insert(0, leg)) }
-  for hint in suggest(measured) {
+  for hint in suggest(measured).hints {
     var mended = copy measured
     for correction in hint.corrections { mended.correct(correction) }
     expect outline.enclose(mended).survey == mended
@@ -511,4 +511,11 @@ test "check names every wall whose length alone could be what's wrong" (
 test "check names every such wall in ordinary rooms" {
   seed = each(0..30)
   check_suspects_are_named(rooms.drawn(u32(seed)), seed, each(-270, -21, 21, 1_000))
+}
+
+test "tape error the other way hides no suspect, and two wrong lengths add none" {
+  (second, last) = each((4590, "also measure: wall 7"), (4680, "hint: are two lengths wrong?"))
+  var worker = entered("3240r {second}r 630r 380l 1090l 380r 3320r 4580r 400r 340l 1130l 340r")
+  lines = details(edit worker, "check")
+  expect lines[lines.size - 1].starts_with(last)
 }

@@ -54,7 +54,7 @@ pub fn of_measurement(error: SurveyError) -> Reply {
 
 pub fn of_outline(error: BadOutline) -> Reply {
   code = if error.fault is :crossing(_, _) { "crossing" } else { "open" }
-  var advice = error.hints.map(hint => describe.hint(hint))
+  var advice = describe.advice(error.advice)
   if advice.is_empty() {
     advice.push("no one slip explains it, so type show and go round again")
   }

@@ -1,7 +1,7 @@
 // The work on one room.
 import ./cutting { CutError }
 import ./describe
-import ./hints { Hint }
+import ./hints { Advice }
 import ./measure { Length }
 import ./outline { Fault, Room }
 import ./plans
@@ -22,7 +22,7 @@ pub type Worksheet { survey: Survey, stage: Stage = :walking, chosen: Map<Finish
 // A command that came at the wrong point in the dialogue.
 pub type OrderError = no_height | not_in_a_wall | not_checked | not_chosen
 
-pub data BadOutline { fault: Fault, hints: List<Hint> }
+pub data BadOutline { fault: Fault, advice: Advice }
 
 pub data BadProduct { finish: Finish, reason: CutError }
 
@@ -203,7 +203,7 @@ fn Worksheet.correct(edit self, correction: Correction) -> Reply {
 
 fn Worksheet.check_outline(edit self) -> Reply {
   room = outline.enclose(@survey) catch fault {
-    fail BadOutline { fault, hints: hints.suggest(@survey) }
+    fail BadOutline { fault, advice: hints.suggest(@survey) }
   }
 
   @stage = :checked(room)
