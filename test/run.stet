@@ -48,15 +48,25 @@ fn largest_room() -> Text {
 fn check_largest_room(port: net.Port) {
   var lines = largest_room()
   lines.add("plan floor\nplan trim\nplan paper\nestimate\nshow\nexport\n")
+  lines.add("paper 10.05m 2m 686 half-drop\nplan paper\n")
+  lines.add("fix 200 99.1m right\ncheck\nfix 200 99m right\n")
   lines.add("fix 100 1500 left\ncheck\ndelete 100\ncheck\n")
 
   transcript = converse(port, lines)
   check_has(transcript, "200 walls, 396000 mm around, 4950.00 m2 of floor")
   check_has(transcript, "  row 495: 200 mm wide")
   check_has(transcript, "OK shopping list\n  floor: 2,391 packs of 8")
+  check_has(transcript, "OK paper: 67 rolls of 10050 x 2000 mm")
+  check_has(transcript, "OK 200 strips")
+
+  // The five hints are about walls 200, 2, 4, 6 and 8.
+  suspects = List.filled_by(95, i => "{10 + 2 * i}")
+  check_has(transcript, "  also measure: walls {suspects.join(", ")}\n")
   check_has(transcript, "was a length misread? fix 100 1000 left")
   check_has(transcript, "was a wall missed? insert 100 1000 left")
-  if transcript.count("\nERR ") != 2 { panic("something besides the last two checks was refused") }
+  if transcript.count("\nERR ") != 3 {
+    panic("something besides the last three checks was refused")
+  }
 }
 
 // Returns the job's order, and what `others` were told while it was being worked out.
