@@ -1,8 +1,5 @@
 # Notes
 
-## Open questions
-- Should `delete 5` come first when a square room has five equal walls? Any two neighbours could then be one wall entered twice, and those hints come before the one for a walk past the start. If wall 2 has a door and wall 1 has none, the first is `delete 1`. That keeps rule 16 if wall 1 was really entered twice running, but turns the floor of a worker who walked past the start and follows it. For now, the hints for neighbours keep their wording and their place.
-
 ## Rules that must always hold
 1. I never get an estimate for an outline that crosses itself or doesn't close, or for measurements that I've changed since they were checked.
 2. Every door and window fits its wall, and none overlaps another, whatever I correct later.
