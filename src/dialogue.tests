@@ -3,22 +3,12 @@ import system { FakeDisk, FakeEnv }
 import server/saved_state
 import ./rooms { Site, SiteWall, Sketch }
 import ./survey { Leg, Opening }
+import ./workers { after, plain_room, rectangle, Worker }
 
 with Env = FakeEnv {}, Fs, Disk, FileInfo, FileControl = FakeDisk.new()
 
-const rectangle = "height 2400\nwall 4000 right\nwall 3000 right\nwall 4000 right\nwall 3000 right"
-
-// Returns a dialogue that has accepted each of these lines.
-fn after(script: Str) -> Dialogue {
-  var worker = Dialogue()
-  for line in script.lines() { expect worker.respond(line).starts_with("OK ") }
-  worker
-}
-
-fn Dialogue.status(edit self, line: Str) -> Text { @respond(line).lines()[0] }
-
 test "a worker steps into a wall to add doors and windows" {
-  var worker = after(rectangle)
+  var worker = after(plain_room)
   expect worker.status("door 100 800 2000") == "ERR order: enter a wall first"
   expect worker.status("enter 5") == "ERR missing: there's no such wall"
   expect worker.status("enter 0") == "ERR usage: enter [WALL]"
@@ -38,7 +28,7 @@ test "there's no wall to enter at first" {
 }
 
 test "an opening may fill its wall, but not go a millimetre further" {
-  var worker = after("{rectangle}\nenter 1")
+  var worker = after("{plain_room}; enter 1")
   expect worker.status("door 1 4000 2400")
     == "ERR fit: the door 4000 x 2400 at 1 ends at 4001 mm, in a wall of 4000 mm"
   expect worker.status("window 0 4000 2400 1").ends_with("2401 mm, under a ceiling of 2400 mm")
@@ -47,7 +37,7 @@ test "an opening may fill its wall, but not go a millimetre further" {
 }
 
 test "openings may touch, side by side or one above another, but not overlap" {
-  var worker = after("{rectangle}\nenter 1\ndoor 1000 800 2000")
+  var worker = after("{plain_room}; enter 1; door 1000 800 2000")
   clash = each("1799 500 500 900", "1000 800 300 1999", "1100 100 100 900", "0 4000 2400 0")
   expect worker.status("window {clash}") == "ERR overlap: the door 800 x 2000 at 1000 is in the way"
   expect worker.status("window 1800 500 500 900").starts_with("OK")
@@ -55,7 +45,7 @@ test "openings may touch, side by side or one above another, but not overlap" {
 }
 
 test "walls and openings have quotas" {
-  var worker = after("height 2400{"\nwall 1000 left".repeat(200)}\nenter")
+  var worker = after("height 2400{"; wall 1000 left".repeat(200)}; enter")
   for i in 0..20 {
     expect worker.status("door {i * 10} 10 2000").starts_with("OK")
   }
@@ -65,7 +55,7 @@ test "walls and openings have quotas" {
 }
 
 test "walls can be fixed, inserted and deleted, and keep their openings" {
-  var worker = after("{rectangle}\nenter 2\ndoor 100 800 2000")
+  var worker = after("{plain_room}; enter 2; door 100 800 2000")
   expect worker.status("fix 2 900 left") == "OK wall 2 is 900 mm, then left"
   expect worker.status("insert 2 500 right") == "OK wall 2 is 500 mm, then right"
   expect worker.status("delete 4").starts_with("OK deleted wall 4")
@@ -83,13 +73,13 @@ test "walls can be fixed, inserted and deleted, and keep their openings" {
 }
 
 test "a wall can't be shortened through its door" {
-  var worker = after("{rectangle}\nenter 2\ndoor 100 800 2000")
+  var worker = after("{plain_room}; enter 2; door 100 800 2000")
   expect worker.status("fix 2 899 right")
     == "ERR fit: the door 800 x 2000 at 100 ends at 900 mm, in a wall of 899 mm"
 }
 
 test "check says whether the outline closes" {
-  var worker = after(rectangle)
+  var worker = after(plain_room)
   expect worker.status("check")
     == "OK the outline closes: 4 walls, 14000 mm around, 12.00 m2 of floor"
   _ = worker.status("fix 2 3100 right")
@@ -98,19 +88,12 @@ test "check says whether the outline closes" {
 }
 
 test "check says when only the last turn is wrong" {
-  var worker = after("{rectangle}\nfix 4 3000 left")
+  var worker = after("{plain_room}; fix 4 3000 left")
   expect worker.status("check") == "ERR open: the last turn doesn't lead into wall 1"
 }
 
-const figure_of_eight = """
-  height 2400
-  wall 2m right
-  wall 1m right
-  wall 1m right
-  wall 2m left
-  wall 1m left
-  wall 1m left
-  """
+const figure_of_eight: Text = "height 2400; wall 2m right; wall 1m right; wall 1m right; "
+  + "wall 2m left; wall 1m left; wall 1m left"
 
 test "check names the walls that cross" {
   var worker = after(figure_of_eight)
@@ -118,18 +101,18 @@ test "check names the walls that cross" {
 }
 
 test "a hint ends with the line that puts it right" {
-  var worker = after("{rectangle}\nfix 3 400 right")
+  var worker = after("{plain_room}; fix 3 400 right")
   expect worker.respond("check").lines()[1]
     == "  hint: is a length in the wrong unit? fix 3 4000 right"
   _ = worker.status("fix 3 4000 right")
   expect worker.status("check").starts_with("OK")
 }
 
-const finishes = "check\npaper 10.05m 53cm 64cm\ntrim 2.4m\nfloor 1000 200 8 stack"
+const finishes = "check; paper 10.05m 53cm 64cm; trim 2.4m; floor 1000 200 8 stack"
 const unchecked = "ERR order: the outline has to pass check first"
 
 test "the shopping list has whole packs, lengths and rolls" {
-  var worker = after("{rectangle}\n{finishes}")
+  var worker = after("{plain_room}; {finishes}")
   expect worker.respond("estimate").starts_with("""
     OK shopping list
       floor: 8 packs of 8, boards 1000 x 200 mm (60 used, 4 spare)
@@ -143,7 +126,7 @@ test "the shopping list has whole packs, lengths and rolls" {
 }
 
 test "a patterned paper's line ends with its repeat, when it's chosen and in the list" {
-  var worker = after("{rectangle}\nheight 2200\ncheck")
+  var worker = after("{plain_room}; height 2200; check")
   (pattern, line) = each(
     ("64", "paper: 7 rolls of 10050 x 530 mm, repeat 64 mm"),
     ("64cm half-drop", "paper: 9 rolls of 10050 x 530 mm, repeat 640 mm, half drop"),
@@ -153,32 +136,27 @@ test "a patterned paper's line ends with its repeat, when it's chosen and in the
     ("0 half-drop", "paper: 7 rolls of 10050 x 530 mm"),
   )
   expect worker.status("paper 10.05m 53cm {pattern}") == "OK {line}"
-  expect worker.details("estimate")[0] == "  {line}"
+  expect worker.details("estimate")[0] == line
 }
 
 test "a half drop takes 13 rolls for 35 strips, and no more with a door and a window" {
-  var worker = after("{rectangle}\nheight 2800")
-  for i, length in [5000, 4000, 5000, 4000] { _ = worker.status("fix {i + 1} {length} right") }
-  _ = worker.status("check")
+  var worker = after("{rectangle(5000, 4000, height: 2800)}; check")
   line = "paper: 13 rolls of 10050 x 530 mm, repeat 686 mm, half drop"
   expect worker.status("paper 10.05m 53cm 686 half-drop") == "OK {line}"
   expect worker.status("plan paper").starts_with("OK 35 strips")
 
-  for typed in ["enter 1", "door 400 840 2040", "enter 3", "window 900 1200 1200 900", "check"] {
-    expect worker.status(typed).starts_with("OK ")
-  }
-
+  worker.type_in("enter 1; door 400 840 2040; enter 3; window 900 1200 1200 900; check")
   expect worker.details("estimate")[0].words().get(1)?.to_int() is some(rolls) and rolls <= 13
 }
 
 test "a half drop can take fewer rolls than a straight match" {
-  var worker = after("{rectangle}\nheight 2800\ncheck")
+  var worker = after("{plain_room}; height 2800; check")
   (pattern, rolls) = each(("686 half-drop", 10), ("64cm half-drop", 12), ("686", 14))
   expect worker.status("paper 10.05m 53cm {pattern}").starts_with("OK paper: {rolls} rolls")
 }
 
 test "a product's name is in its line, until it's chosen again" {
-  var worker = after("{rectangle}\ncheck")
+  var worker = after("{plain_room}; check")
   (product, finish, rest) = each(
     ("floor 1285 192 9 across", "floor", "7 packs of 9, boards 1285 x 192 mm (56 used, 7 spare)"),
     ("trim 2400", "trim", "7 lengths of 2400 mm"),
@@ -188,12 +166,12 @@ test "a product's name is in its line, until it's chosen again" {
     expect worker.status("{product} {ending}") == "OK {finish}{label}: {rest}"
     expect worker.status("{product} as light_oak")
       == "ERR usage: a name is 1 to 30 letters, digits or hyphens"
-    expect worker.details("estimate") == ["  {finish}{label}: {rest}"]
+    expect worker.details("estimate") == ["{finish}{label}: {rest}"]
   }
 }
 
 test "an unlikely size is planned as typed, and doubted" {
-  var worker = after("{rectangle}\nheight 2200\ncheck")
+  var worker = after("{plain_room}; height 2200; check")
   expect worker.respond("floor 128 19 9").starts_with("""
     OK floor: 551 packs of 9, boards 128 x 19 mm (4951 used, 8 spare)
       hint: is the board length really 128 mm?
@@ -204,12 +182,11 @@ test "an unlikely size is planned as typed, and doubted" {
     expect worker.details(line).is_empty()
   }
 
-  expect worker.details("estimate").map(line => "{line.cut(':').0}")
-    == ["  floor", "  trim", "  paper"]
+  expect worker.details("estimate").map(line => "{line.cut(':').0}") == ["floor", "trim", "paper"]
 }
 
 test "each size is doubted just under its limit, and plain paper's repeat never is" {
-  var worker = after("{rectangle}\nheight 2200\ncheck")
+  var worker = after("{plain_room}; height 2200; check")
   (line, doubted) = each(
     ("floor 299 50 9", "board length really 299"),
     ("floor 300 49 9", "board width really 49"),
@@ -219,14 +196,14 @@ test "each size is doubted just under its limit, and plain paper's repeat never 
     ("paper 10.05m 53cm 64", "repeat really 64"),
     ("paper 10.05m 53cm 1", "repeat really 1"),
   )
-  expect worker.details(line) == ["  hint: is the {doubted} mm?"]
+  expect worker.details(line) == ["hint: is the {doubted} mm?"]
   for pattern in ["", "0", "64cm half-drop"] {
     expect worker.details("paper 10.05m 53cm {pattern}").is_empty()
   }
 }
 
 test "the list ends with the doubts about the products that are now chosen" {
-  var worker = after("{rectangle}\nheight 2200\ncheck\npaper 10.05m 53 64cm\ntrim 240")
+  var worker = after("{plain_room}; height 2200; check; paper 10.05m 53 64cm; trim 240")
   expect worker.respond("estimate").starts_with("""
     OK shopping list
       trim: 75 lengths of 240 mm
@@ -237,40 +214,40 @@ test "the list ends with the doubts about the products that are now chosen" {
     """)
   for line in ["paper 10.05m 53 64", "skip trim", "floor 128 192 9"] { _ = worker.status(line) }
   expect worker.details("estimate")[2..] == [
-    "  hint: is the board length really 128 mm?",
-    "  hint: is the paper width really 53 mm?",
-    "  hint: is the repeat really 64 mm?",
+    "hint: is the board length really 128 mm?",
+    "hint: is the paper width really 53 mm?",
+    "hint: is the repeat really 64 mm?",
   ]
 }
 
 test "there are no finishes until the outline passes its check" {
-  var worker = after(each(figure_of_eight, "{rectangle}\nfix 1 4001 right", "height 2400"))
+  var worker = after(each(figure_of_eight, "{plain_room}; fix 1 4001 right", "height 2400"))
   expect worker.status("check").starts_with("ERR")
   expect worker.status(each("floor 1000 200 8", "trim 2400", "paper 10m 530", "estimate"))
     == unchecked
 }
 
 test "changing a measurement calls for another check" {
-  change = each("fix 1 4001 right", "delete 1", "wall 1m left", "height 3m", "enter\ndoor 0 1m 2m")
-  var worker = after("{rectangle}\n{finishes}\n{change}")
+  change = each("fix 1 4001 right", "delete 1", "wall 1m left", "height 3m", "enter; door 0 1m 2m")
+  var worker = after("{plain_room}; {finishes}; {change}")
   expect worker.status("estimate") == unchecked
 }
 
 test "the finishes are planned again for a room that has changed" {
-  var worker = after("{rectangle}\n{finishes}\nheight 4m\ncheck")
+  var worker = after("{plain_room}; {finishes}; height 4m; check")
   expect worker.respond("estimate").contains("paper: 14 rolls")
-  for line in ["height 9.4m", "check"] { expect worker.status(line).starts_with("OK") }
+  worker.type_in("height 9.4m; check")
   expect worker.status(each("estimate", "plan paper"))
     == "ERR short: the paper has to give 9500 mm in one piece, and only 9411 mm can be relied on"
 }
 
 test "a new room starts with no finishes" {
-  var worker = after("{rectangle}\n{finishes}\nnew\n{rectangle}\ncheck")
+  var worker = after("{plain_room}; {finishes}; new; {plain_room}; check")
   expect worker.status("estimate") == "ERR order: choose the finish first"
 }
 
 test "a product that makes no sense is refused" {
-  var worker = after("{rectangle}\ncheck")
+  var worker = after("{plain_room}; check")
   (line, code) = each(
     ("floor 1000 200 0", "usage"),
     ("floor 1000 200 8 half third", "usage"),
@@ -284,7 +261,7 @@ test "a product that makes no sense is refused" {
 }
 
 test "a plan says where each piece goes, and what it's cut from" {
-  var worker = after("{rectangle}\nenter 1\ndoor 0 800 2000\n{finishes}")
+  var worker = after("{plain_room}; enter 1; door 0 800 2000; {finishes}")
   expect worker.respond("plan paper").starts_with("""
     OK 27 strips, with 50 mm over at both ends of each piece; measure every roll from the same motif
       strip 1: wall 1, at 0
@@ -309,7 +286,7 @@ test "a plan says where each piece goes, and what it's cut from" {
 
 test "skirting stops at a French window whose sill is under 100 mm" {
   sill = each(20, 99, 100)
-  var worker = after("{rectangle}\nenter 1\nwindow 1000 1800 2100 {sill}\ncheck")
+  var worker = after("{plain_room}; enter 1; window 1000 1800 2100 {sill}; check")
   (lengths, pieces) = if sill < 100 {
     (6, "1050 mm at 0, 1250 mm at 2800")
   } else {
@@ -351,7 +328,7 @@ fn Said.line(self) -> Text {
 
 test "every line gets a status and a prompt, and a refused one changes nothing" (said: List<Said>)
     with saved_state.Store = database.open() {
-  var worker = after("{rectangle}\n{finishes}")
+  var worker = after("{plain_room}; {finishes}")
   database.upkeep().run(() => {
     for step in said.filter(each => each.verb is not :quit) {
       before = copy worker
@@ -364,29 +341,25 @@ test "every line gets a status and a prompt, and a refused one changes nothing" 
 }
 
 test "an export enters the same room again" {
-  var worker = after("{rectangle}\nenter 2\ndoor 100 800 2000\nwindow 1m 1200 1100 900")
+  var worker = after("{plain_room}; enter 2; door 100 800 2000; window 1m 1200 1100 900")
   lines = worker.respond("export").lines().map(line => "{line}")
-  var other = after("{figure_of_eight}\n{lines[1..lines.size - 1].join("\n")}")
+  var other = after("{figure_of_eight}; {lines[1..lines.size - 1].join("; ")}")
   _ = worker.status("leave")
   expect other.respond("show") == worker.respond("show")
 }
 
 test "an export is the lines that were typed, for any room" (sketch: Sketch) {
   site = sketch.site()
-  expect_holds(after(site.typed().join("\n")), site)
+  expect_holds(after(site.typed().join("; ")), site)
 }
 
-// The export is this site, and pasting it over another room gives the same measurements.
+// The export is this site, and pasting it over another room gives the same measurements. It's
+// pasted with the indent that it was sent with.
 fn expect_holds(take worker: Dialogue, site: Site) {
   exported = worker.details("export")
-  expect exported == (["new"] + site.typed()).map(line => "  {line}")
-  var other = after("{figure_of_eight}\n{exported.join("\n")}")
+  expect exported == ["new"] + site.typed()
+  var other = after("{figure_of_eight}; {exported.join(";   ")}")
   expect other.details("show") == worker.details("show")
-}
-
-fn Dialogue.details(edit self, line: Str) -> List<Text> {
-  lines = @respond(line).lines().map(each => "{each}")
-  lines[1..lines.size - 1]
 }
 
 // ## A worker's notebook

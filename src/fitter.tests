@@ -1,14 +1,7 @@
 // Does the job as a worker and a fitter would. It types a room and a product into the dialogue, and
 // then follows the plan's text in the room as it was drawn. The allowances are those in NOTES.md.
-import ./dialogue { Dialogue }
 import ./rooms { Site, SiteWall, Sketch, Tile }
-
-// Returns the lines of a reply that says OK, without its prompt.
-fn ask(edit worker: Dialogue, line: Str) -> List<Text> {
-  lines = worker.respond(line).lines().map(each => "{each}")
-  expect lines[0].starts_with("OK ")
-  lines[..lines.size - 1]
-}
+import ./workers { after, Worker }
 
 fn doubt(name: Str, size: Int, is_unlikely: Bool) -> List<Text> {
   if is_unlikely { ["  hint: is the {name} really {size} mm?"] } else { [] }
@@ -16,17 +9,16 @@ fn doubt(name: Str, size: Int, is_unlikely: Bool) -> List<Text> {
 
 // Returns the text of the one finish's plan, and its line in the shopping list.
 fn plan_and_purchase(site: Site, finish: Str, product: Str, doubts: [Text]) -> (List<Text>, Text) {
-  var worker = Dialogue()
-  for line in site.typed() { _ = ask(edit worker, line) }
-  checked = ask(edit worker, "check")
-  chosen = ask(edit worker, "{finish} {product}")
+  var worker = after(site.typed().join("; "))
+  checked = worker.ok_lines("check")
+  chosen = worker.ok_lines("{finish} {product}")
   quoted = chosen[0].trim_prefix("OK ")
   expect chosen[1..] == doubts
-  expect ask(edit worker, "estimate") == ["OK shopping list", "  {quoted}"] + doubts + checked[1..]
+  expect worker.ok_lines("estimate") == ["OK shopping list", "  {quoted}"] + doubts + checked[1..]
 
   // Every size that was typed is said back, so a slip can be seen. A repeat of 0 means none.
   expect numbers_in(product).all(size => size == 0 or numbers_in(quoted).has(size))
-  (ask(edit worker, "plan {finish}"), quoted)
+  (worker.ok_lines("plan {finish}"), quoted)
 }
 
 // ## Reading a plan

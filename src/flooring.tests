@@ -8,20 +8,21 @@ fn lengths_in_row(floor: Floor, row: Size) -> List<Int> {
 }
 
 test "the area of an L is its two rectangles" {
-  expect area(rooms.room(rooms.l_shape)) == 5230 * 2110 + 3510 * 1940
+  expect area(rooms.room(rooms.l_shape_legs)) == 5230 * 2110 + 3510 * 1940
 }
 
 test "boards that fit exactly leave no waste" {
-  floor = lay(rooms.room(rooms.rectangle), Boards { ..planks, bond: :stack })
+  floor = lay(rooms.room(rooms.rectangle_legs), Boards { ..planks, bond: :stack })
   expect floor.rows.size == 15 and floor.boards.item_count() == 60
 }
 
 test "rows can run across wall 1" {
-  expect lay(rooms.room(rooms.rectangle), Boards { ..planks, direction: :across }).rows.size == 20
+  expect lay(rooms.room(rooms.rectangle_legs), Boards { ..planks, direction: :across }).rows.size
+    == 20
 }
 
 test "the joints repeat every third row" {
-  floor = lay(rooms.room(rooms.rectangle), Boards { ..planks, length: 1200 })
+  floor = lay(rooms.room(rooms.rectangle_legs), Boards { ..planks, length: 1200 })
   expect lengths_in_row(floor, 0) == [1200, 1200, 1200, 400]
   expect lengths_in_row(floor, 1) == [400, 1200, 1200, 1200]
   expect lengths_in_row(floor, 2) == [800, 1200, 1200, 800]

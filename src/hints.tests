@@ -2,13 +2,14 @@ import random
 import ./describe
 import ./dialogue { Dialogue }
 import ./rooms { Site, SiteWall, Sketch }
+import ./workers { after, Worker }
 
 fn hints_for(legs: Str) -> List<Text> {
   suggest(rooms.measured(legs)).hints.map(hint => describe.hint(hint))
 }
 
 test "a sound outline needs no hints" {
-  expect hints_for(each(rooms.rectangle, rooms.l_shape)).is_empty()
+  expect hints_for(each(rooms.rectangle_legs, rooms.l_shape_legs)).is_empty()
 }
 
 test "the first hint names the slip" {
@@ -85,7 +86,7 @@ test "a wrong length is still suspected when the likeliest reading wouldn't fit"
 }
 
 test "whichever length is misread, one of the hints is the truth" {
-  truth = rooms.measured(rooms.l_shape)
+  truth = rooms.measured(rooms.l_shape_legs)
   wall = each(0..6)
   var measured = truth
   measured.correct(resized(truth, wall, truth.walls[wall].leg.length + each(-1000, -50, 21, 3000)))
@@ -174,33 +175,24 @@ test "any hint, once followed, gives a sound outline" (legs: List<Leg>) {
 }
 
 test "a room that closes in the wrong unit is doubted" {
-  expect doubts(rooms.measured(rooms.rectangle)).is_empty()
+  expect doubts(rooms.measured(rooms.rectangle_legs)).is_empty()
   expect doubts(rooms.measured("400r 300r 400r 300r", 240)).size == 2
 }
 
 // ## Following a hint
 // These type a hint's own words into the dialogue, as a worker would.
 
-fn type_in(edit worker: Dialogue, commands: Str) {
-  for line in commands.split_text("; ") { expect worker.respond(line).starts_with("OK ") }
-}
-
-fn details(edit worker: Dialogue, line: Str) -> List<Text> {
-  worker.respond(line).lines().filter(each => each.starts_with("  ")).map(each => "{each.trim()}")
-}
-
 fn commands_in(hint: Str) -> Str { hint.cut_text("? ").1 else panic("not a hint: {hint}") }
 
-fn follow(edit worker: Dialogue, hint: Str) { type_in(edit worker, "{commands_in(hint)}; check") }
+fn follow(edit worker: Dialogue, hint: Str) { worker.type_in("{commands_in(hint)}; check") }
 
 // Each wall is its length and then any openings, as in "4000; door 400 840 2040". It turns right.
 fn walked(walls: [Str]) -> Dialogue {
-  var worker = Dialogue()
-  type_in(edit worker, "new; height 2400")
+  var worker = after("new; height 2400")
   for wall in walls {
     (length, openings) = wall.cut_text("; ")
-    type_in(edit worker, "wall {length} right")
-    if openings is some(lines) { type_in(edit worker, "enter; {lines}") }
+    worker.type_in("wall {length} right")
+    if openings is some(lines) { worker.type_in("enter; {lines}") }
   }
 
   worker
@@ -211,16 +203,16 @@ const twice = "hint: was a wall entered twice?"
 test "a wall that's entered twice keeps the door of one entry and the window of the other" {
   var worker =
     walked(["4000; door 400 840 2040", "3000", "4000", "3000", "4000; window 2000 1200 1200 900"])
-  hint = details(edit worker, "check")[0]
+  hint = worker.details("check")[0]
   follow(edit worker, hint)
-  expect details(edit worker, "enter 1")
+  expect worker.details("enter 1")
     == ["opening 1: door 840 x 2040 at 400", "opening 2: window 1200 x 1200 at 2000 (sill 900)"]
   expect hint == "{twice} delete 5; enter 1; window 2000 1200 1200 900; leave"
 }
 
 test "walking past the start and entering a door there doesn't turn the floor" {
   var worker = walked(["4000", "3000", "4000", "3000", "4000; door 400 840 2040"])
-  hints = details(edit worker, "check")
+  hints = worker.details("check")
   follow(edit worker, hints[0])
   expect worker.respond("floor 1285 192 9 along")
     .starts_with("OK floor: 6 packs of 9, boards 1285 x 192 mm (54 used, 0 spare)\n")
@@ -230,12 +222,12 @@ test "walking past the start and entering a door there doesn't turn the floor" {
 test "wall 1 is lengthened to take the door of a longer last wall" {
   var worker =
     walked(["4000; window 900 1200 1200 900", "3000", "4000", "3000", "4004; door 3164 840 2040"])
-  hint = details(edit worker, "check")[0]
+  hint = worker.details("check")[0]
   follow(edit worker, hint)
-  expect details(edit worker, "show") == [
+  expect worker.details("show") == [
     "wall 1 is 4004 mm, then right",
-    "opening 1: window 1200 x 1200 at 900 (sill 900)",
-    "opening 2: door 840 x 2040 at 3164",
+    "  opening 1: window 1200 x 1200 at 900 (sill 900)",
+    "  opening 2: door 840 x 2040 at 3164",
     "wall 2 is 3000 mm, then right",
     "wall 3 is 4004 mm, then right",
     "wall 4 is 3000 mm, then right",
@@ -244,7 +236,7 @@ test "wall 1 is lengthened to take the door of a longer last wall" {
 
 test "a wall that was missed at the start goes after the last" {
   var worker = walked(["4000", "3000", "4000"])
-  expect details(edit worker, "check") == ["hint: was a wall missed? insert 4 3000 right"]
+  expect worker.details("check") == ["hint: was a wall missed? insert 4 3000 right"]
 }
 
 test "a wall with a wrong turn and tape error is fixed once" {
@@ -256,7 +248,7 @@ test "the shorter entry is deleted, and an opening that was measured again is le
     each(("; window 1500 600 600 1200", "; enter 2; window 1500 600 600 1200; leave"), ("", ""))
   var worker =
     walked(["4000", "3000; door 100 840 2040{window}", "3002; door 102 840 2040", "4000", "3000"])
-  hint = details(edit worker, "check")[0]
+  hint = worker.details("check")[0]
   expect hint == "{twice} delete 2; fix 4 3002 right{carried}"
   follow(edit worker, hint)
 }
@@ -271,7 +263,7 @@ test "of two neighbours, which is kept depends on its length only if both have o
     ("4000; {door}", "4002; {window}", "delete 1; fix 3 4002 right; enter 1; {door}; leave"),
   )
   var worker = walked([first, second, "3000", "4000", "3000"])
-  hint = details(edit worker, "check")[0]
+  hint = worker.details("check")[0]
   expect hint == "{twice} {commands}"
   follow(edit worker, hint)
 }
@@ -292,7 +284,7 @@ test "a last wall that repeats wall 1 is deleted, and lengthens it only if it ha
     ("3990", "3995; {door}", "delete 5; fix 1 4000 right; enter 1; {door}; leave"),
   )
   var worker = walked([first, "3000", "4000", "3000", second])
-  hint = details(edit worker, "check")[0]
+  hint = worker.details("check")[0]
   expect hint == "{twice} {commands}"
   follow(edit worker, hint)
 }
@@ -300,14 +292,13 @@ test "a last wall that repeats wall 1 is deleted, and lengthens it only if it ha
 test "two guesses that come to the same commands give one hint" {
   door = "door 400 840 2040"
   var worker = walked(["4000; {door}", "4004", "4004", "4004; {door}", "4004; {door}"])
-  expect details(edit worker, "check").count(hint => hint == "{twice} delete 5; fix 1 4004 right")
-    == 1
+  expect worker.details("check").count(hint => hint == "{twice} delete 5; fix 1 4004 right") == 1
 }
 
 test "openings that only touch a kept one are carried, in their order" {
   touching = "door 1240 840 2040; window 400 840 300 2040; window 0 400 2040 0"
   var worker = walked(["4000; door 400 840 2040", "4000; {touching}", "3000", "4000", "3000"])
-  hint = details(edit worker, "check")[0]
+  hint = worker.details("check")[0]
   expect hint == "{twice} delete 2; enter 1; {touching}; leave"
   follow(edit worker, hint)
 }
@@ -319,7 +310,7 @@ test "a doubled wall is named only if the kept entry would have at most 20 openi
   // Ten doors are in both entries, and count once.
   (first, second) = (doors[..15].join("; "), doors[5..].join("; "))
   var worker = walked(["4000; {first}", "3000", "4000", "3000", "4000; {second}"])
-  offered = details(edit worker, "check").filter(line => line.starts_with(twice))
+  offered = worker.details("check").filter(line => line.starts_with(twice))
   expect offered.size == if count == 20 { 1 } else { 0 }
   for hint in offered { follow(edit worker, hint) }
 }
@@ -395,12 +386,11 @@ fn check_each_hint(site: Site, slip: Slip, wall: Size, error: TapeError) {
 }
 
 fn follow_each_hint(entered: Site) {
-  var worker = Dialogue()
-  type_in(edit worker, entered.typed().join("; "))
-  for hint in details(edit worker, "check").filter(line => line.starts_with("hint: ")) {
+  var worker = after(entered.typed().join("; "))
+  for hint in worker.details("check").filter(line => line.starts_with("hint: ")) {
     var follower = copy worker
     follow(edit follower, hint)
-    expect has_every_opening(openings_in(details(edit follower, "export")), entered)
+    expect has_every_opening(openings_in(follower.details("export")), entered)
     check_wall_numbers(hint, entered)
   }
 }
@@ -421,11 +411,7 @@ test "each hint in ordinary rooms can be typed in, and keeps wall 1 and every op
 
 // ## More suspects than hints
 
-fn entered(legs: Str) -> Dialogue {
-  var worker = Dialogue()
-  type_in(edit worker, describe.script(rooms.measured(legs)).join("; "))
-  worker
-}
+fn entered(legs: Str) -> Dialogue { after(describe.script(rooms.measured(legs)).join("; ")) }
 
 // The first wall that a hint's commands name.
 fn wall_in(hint: Str) -> Int {
@@ -434,17 +420,17 @@ fn wall_in(hint: Str) -> Int {
 
 test "a wrong wall that five hints leave out is named after them" {
   var worker = entered("3240r 4580r 630r 380l 1090l 380r 3320r 4580r 400r 340l 1130l 340r")
-  lines = details(edit worker, "check")
+  lines = worker.details("check")
   expect lines[..5].map(hint => wall_in(hint)) == [3, 1, 9, 11, 5]
   expect lines[5..] == ["also measure: wall 7"]
-  type_in(edit worker, "fix 7 3050 right; check")
+  worker.type_in("fix 7 3050 right; check")
 }
 
 test "several more suspects are named by rising number" {
   var worker = entered(
     "3240r 4580r 630r 380l 1090l 380r 1200r 380l 900l 380r 1220r 4580r 400r 340l 1130l 340r"
   )
-  lines = details(edit worker, "check")
+  lines = worker.details("check")
   expect lines[..5].map(hint => wall_in(hint)) == [3, 1, 13, 15, 5]
   expect lines[5..] == ["also measure: walls 7, 9, 11"]
 }
@@ -481,9 +467,8 @@ fn check_suspects_are_named(site: Site, wall: Size, error: Int) {
   var measured = copy site.room().survey
   measured.correct(:fix(wrong, Leg { ..leg, length }))
 
-  var worker = Dialogue()
-  type_in(edit worker, describe.script(measured).join("; "))
-  lines = details(edit worker, "check")
+  var worker = after(describe.script(measured).join("; "))
+  lines = worker.details("check")
   hints = lines.first_items(5)
   hinted = hints
     .filter(hint => length_questions.any(question => hint.starts_with("hint: {question}")))
@@ -516,6 +501,6 @@ test "check names every such wall in ordinary rooms" {
 test "tape error the other way hides no suspect, and two wrong lengths add none" {
   (second, last) = each((4590, "also measure: wall 7"), (4680, "hint: are two lengths wrong?"))
   var worker = entered("3240r {second}r 630r 380l 1090l 380r 3320r 4580r 400r 340l 1130l 340r")
-  lines = details(edit worker, "check")
+  lines = worker.details("check")
   expect lines[lines.size - 1].starts_with(last)
 }

@@ -1,7 +1,7 @@
 import ./rooms { room }
 
 test "a room closes whichever way round it's walked" {
-  legs = each(rooms.rectangle, rooms.l_shape, "4000l 3000l 4000l 3000l")
+  legs = each(rooms.rectangle_legs, rooms.l_shape_legs, "4000l 3000l 4000l 3000l")
   expect room(legs).survey == rooms.measured(legs)
 }
 

@@ -18,8 +18,8 @@ pub fn measured(legs: Str, height: Length = 2400) -> Survey {
 
 pub fn room(legs: Str, height: Length = 2400) -> Room { outline.enclose(measured(legs, height)) }
 
-pub const rectangle = "4000r 3000r 4000r 3000r"
-pub const l_shape = "5230r 2110r 1720l 1940r 3510r 4050r"
+pub const rectangle_legs = "4000r 3000r 4000r 3000r"
+pub const l_shape_legs = "5230r 2110r 1720l 1940r 3510r 4050r"
 
 // ## Generated rooms
 

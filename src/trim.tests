@@ -8,7 +8,7 @@ fn on_wall(list: CutList, wall: Size) -> List<(Int, Int)> {
 }
 
 test "skirting stops for a door, and runs under a window" {
-  var measured = rooms.measured(rooms.rectangle)
+  var measured = rooms.measured(rooms.rectangle_legs)
   measured.add_opening(1, Opening { kind: :door, offset: 100, width: 800, height: 2000, sill: 0 })
   measured.add_opening(1, Opening {
     kind: :window,
@@ -24,7 +24,7 @@ test "skirting stops for a door, and runs under a window" {
 }
 
 test "two low windows, one above the other, leave one gap" {
-  var measured = rooms.measured(rooms.rectangle)
+  var measured = rooms.measured(rooms.rectangle_legs)
   vent = Opening { kind: :window, offset: 800, width: 400, height: 50, sill: 10 }
   measured.add_opening(0, Opening { ..vent, offset: 1000, width: 1800, height: 2100, sill: 99 })
   measured.add_opening(0, vent)
@@ -32,11 +32,11 @@ test "two low windows, one above the other, leave one gap" {
 }
 
 test "a wall doesn't end in a stub" {
-  expect on_wall(fit(rooms.room(rooms.rectangle), 4040), 0) == [(0, 3003), (3003, 997)]
+  expect on_wall(fit(rooms.room(rooms.rectangle_legs), 4040), 0) == [(0, 3003), (3003, 997)]
 }
 
 test "stock that's no longer than the allowance is refused" {
-  expect fit(rooms.room(rooms.rectangle), 50) fails :too_long(51, 50)
+  expect fit(rooms.room(rooms.rectangle_legs), 50) fails :too_long(51, 50)
 }
 
 type StockLength = Int where 100 <= it <= 2_000

@@ -4,7 +4,7 @@ import ./survey { Opening }
 const plain = Paper { roll_length: 10_050, width: 530 }
 
 test "a plain roll gives four strips, and a large repeat only three" {
-  room = rooms.room(rooms.rectangle)
+  room = rooms.room(rooms.rectangle_legs)
   expect hang(room, plain).strips.size == 27
   expect hang(room, plain).rolls.item_count() == 7
   expect hang(room, Paper { ..plain, repeat: 640 }).rolls.item_count() == 9
@@ -12,12 +12,12 @@ test "a plain roll gives four strips, and a large repeat only three" {
 
 test "a half drop moves every second strip on by half a repeat" {
   paper = Paper { ..plain, repeat: 640, is_half_drop: true }
-  cuts = hang(rooms.room(rooms.rectangle), paper).rolls.cuts
+  cuts = hang(rooms.room(rooms.rectangle_legs), paper).rolls.cuts
   expect cuts.first_items(3).map(cut => Int(cut.start)) == [0, 2880, 5760]
 }
 
 test "a strip within a window's width is two short pieces, still in step with the pattern" {
-  var measured = rooms.measured(rooms.rectangle)
+  var measured = rooms.measured(rooms.rectangle_legs)
   measured.add_opening(0, Opening {
     kind: :window,
     offset: 530,
@@ -34,7 +34,7 @@ test "a strip within a window's width is two short pieces, still in step with th
 }
 
 test "a roll that's too short for one strip is refused" {
-  room = rooms.room(rooms.rectangle)
+  room = rooms.room(rooms.rectangle_legs)
   expect hang(room, Paper { ..plain, roll_length: 2500 }).rolls.item_count() == 27
   expect hang(room, Paper { ..plain, roll_length: 2499 }) fails :too_long(2500, 2499)
   expect hang(room, Paper { ..plain, roll_length: 2500, repeat: 2 }) fails :too_long(2500, 2499)
