@@ -3,6 +3,7 @@ import tasks
 import server/scenarios {
   checkpoint, kill, power_loss, send_sigterm, set_disk_fault, start, wait, write_bytes,
 }
+import ./workers { plain_room, rectangle, Worker }
 
 with scenarios
 
@@ -10,23 +11,36 @@ fn with_server(scenario: fn()) {
   scenarios.run(main, settings: ["--listen", "127.0.0.1:8090"], scenario)
 }
 
-// Sends text on the named connection, which stays open, and returns what arrives within a second.
-fn send(connection: Str, text: Str) -> Text {
-  write_bytes(connection, text, 1s).bytes().utf8_lossy()
+// A connection, which is opened by whatever is first sent on it, and then stays open.
+data Client { name: Text }
+
+// Returns what arrives within a second.
+fn Client.send(self, text: Str) -> Text { write_bytes(@name, text, 1s).bytes().utf8_lossy() }
+
+fn Client.receive(self) -> Text { @send("") }
+
+Client is Worker {
+  fn reply_to(edit self, line: Str) -> Text { @send("{line}\n") }
 }
 
-fn receive(connection: Str) -> Text { send(connection, "") }
+// Opens a connection, and reads past the greeting.
+fn connect(name: Str) -> Client {
+  client = Client { name }
+  _ = client.receive()
+  client
+}
 
 test "the server asks for the height, and then for each wall" {
   with_server(() => {
-    expect receive("ann").ends_with("\n? ceiling: height LENGTH\n")
-    expect send("ann", "wall 4m right\n")
+    ann = Client { name: "ann" }
+    expect ann.receive().ends_with("\n? ceiling: height LENGTH\n")
+    expect ann.send("wall 4m right\n")
       == "ERR order: give the ceiling's height first\n? ceiling: height LENGTH\n"
-    expect send("ann", "Height 2.4m\r\n")
+    expect ann.send("Height 2.4m\r\n")
       == "OK the ceiling is 2400 mm high\n? wall 1: wall LENGTH left|right\n"
-    expect send("ann", "wall 4m right\n").starts_with("OK wall 1 is 4000 mm, then right\n? wall 2:")
+    expect ann.send("wall 4m right\n").starts_with("OK wall 1 is 4000 mm, then right\n? wall 2:")
 
-    goodbye = write_bytes("ann", "quit\nshow\n", 1s)
+    goodbye = write_bytes(ann.name, "quit\nshow\n", 1s)
     expect goodbye.bytes() == "OK goodbye\n"
     expect goodbye.is_closed()
   })
@@ -34,21 +48,22 @@ test "the server asks for the height, and then for each wall" {
 
 test "a bad line doesn't lose the room" {
   with_server(() => {
-    _ = send("ann", "height 2400\nwall 4000 right\n")
-    expect send("ann", "wlal 3000 right\n").starts_with("ERR unknown:")
-    expect send("ann", "wall 3000\n").starts_with("ERR usage: wall LENGTH left|right\n")
-    expect send("ann", "wall 0 left\n").starts_with("ERR length:")
-    expect send("ann", "{"x".repeat(5_000)}\n").starts_with("ERR limit:")
-    expect write_bytes("ann", [0xff, '\n'], 1s).bytes().starts_with("ERR unknown:")
-    expect send("ann", "show\n").contains("\n  wall 1 is 4000 mm, then right\n? wall 2:")
+    ann = Client { name: "ann" }
+    _ = ann.send("height 2400\nwall 4000 right\n")
+    expect ann.send("wlal 3000 right\n").starts_with("ERR unknown:")
+    expect ann.send("wall 3000\n").starts_with("ERR usage: wall LENGTH left|right\n")
+    expect ann.send("wall 0 left\n").starts_with("ERR length:")
+    expect ann.send("{"x".repeat(5_000)}\n").starts_with("ERR limit:")
+    expect write_bytes(ann.name, [0xff, '\n'], 1s).bytes().starts_with("ERR unknown:")
+    expect ann.send("show\n").contains("\n  wall 1 is 4000 mm, then right\n? wall 2:")
   })
 }
 
 test "a line that's too long is dropped to its end, and no further" {
   size = each(1_025, 100_000)
   with_server(() => {
-    _ = receive("ann")
-    expect send("ann", "{" ".repeat(size)}quit\nheight 2400\n") == """
+    var ann = connect("ann")
+    expect ann.send("{" ".repeat(size)}quit\nheight 2400\n") == """
       ERR limit: a line can have 1024 bytes
       ? ceiling: height LENGTH
       OK the ceiling is 2400 mm high
@@ -61,8 +76,9 @@ test "a line that's too long is dropped to its end, and no further" {
 test "workers who measure at once each have a room of their own" {
   with_server(() => {
     replies = simulate(only: [], () => tasks.map_index(3, i => {
-      _ = send("worker-{i}", "height 2400\nwall {1000 + i} left\n")
-      send("worker-{i}", "show\n")
+      worker = Client { name: "worker-{i}" }
+      _ = worker.send("height 2400\nwall {1000 + i} left\n")
+      worker.send("show\n")
     }))
 
     for i, shown in replies {
@@ -73,23 +89,25 @@ test "workers who measure at once each have a room of their own" {
 
 test "a connection outlasts a lunch break, but not an afternoon" {
   with_server(() => {
-    _ = send("ann", "\n")
+    ann = Client { name: "ann" }
+    _ = ann.send("\n")
     wait(90m)
-    expect send("ann", "\n").starts_with("OK still here\n")
+    expect ann.send("\n").starts_with("OK still here\n")
     wait(3h)
-    expect receive("ann") == "BYE you've been silent for too long\n"
+    expect ann.receive() == "BYE you've been silent for too long\n"
   })
 }
 
 test "a shutdown doesn't wait for an idle client" {
   with_server(() => {
-    _ = send("ann", "\n")
+    ann = Client { name: "ann" }
+    _ = ann.send("\n")
     since = checkpoint()
     send_sigterm()
     expect since.exit_codes() == [0]
     elapsed_ms = checkpoint().at - since.at
     expect elapsed_ms < 1000
-    expect receive("ann") == "BYE the server is stopping\n"
+    expect ann.receive() == "BYE the server is stopping\n"
   })
 }
 
@@ -97,10 +115,11 @@ test "the server hands back the measurements before it hangs up, wherever the wo
   is_stopping = each(true, false)
   unfinished = each("", "wall 3", "x".repeat(1_025), "x".repeat(100_000))
   with_server(() => {
-    _ = send("ann", "height 2.4m\nwall 4m right\n{unfinished}")
+    ann = Client { name: "ann" }
+    _ = ann.send("height 2.4m\nwall 4m right\n{unfinished}")
     if is_stopping { send_sigterm() } else { wait(3h) }
     why = if is_stopping { "the server is stopping" } else { "you've been silent for too long" }
-    expect receive("ann") == """
+    expect ann.receive() == """
       OK paste these lines to enter the room again
         new
         height 2400
@@ -113,61 +132,58 @@ test "the server hands back the measurements before it hangs up, wherever the wo
 
 // ## Saved rooms
 
-// Returns the reply to one line, without its prompt.
-fn ask(connection: Str, line: Str) -> Text { send(connection, "{line}\n").cut_text("\n? ").0 }
-
-fn type_in(connection: Str, script: Str) {
-  _ = receive(connection)
-  for line in script.split(';') { expect ask(connection, line).starts_with("OK ") }
-}
-
 test "a change that can't be saved is refused, and the room can still be opened as it was" {
   with_server(() => {
-    type_in("ann", "height 2400;wall 4m right;save smith hall")
+    var ann = connect("ann")
+    ann.type_in("height 2400; wall 4m right; save smith hall")
     set_disk_fault(:full)
     for line in ["delete 1", "height 3m", "save smith porch", "forget smith hall"] {
-      expect ask("ann", line).starts_with("ERR storage:")
+      expect ann.ask(line).starts_with("ERR storage:")
     }
 
     shown = "OK the ceiling is 2400 mm high\n  wall 1 is 4000 mm, then right"
-    expect ask("ann", "show") == shown
-    type_in("bo", "open smith hall")
-    expect ask("bo", "show") == shown
+    expect ann.ask("show") == shown
+    var bo = connect("bo")
+    bo.type_in("open smith hall")
+    expect bo.ask("show") == shown
 
     set_disk_fault(:ok)
     wait(10s)
-    type_in("bo", "wall 3m left;save smith porch")
-    expect ask("ann", "open smith hall") == "OK opened smith hall: 2 walls, not checked"
+    bo.type_in("wall 3m left; save smith porch")
+    expect ann.ask("open smith hall") == "OK opened smith hall: 2 walls, not checked"
   })
 }
 
 test "a change that may have reached the disk doesn't outlast the next one" {
   with_server(() => {
-    type_in("ann", "height 2400;save smith hall")
+    var ann = connect("ann")
+    ann.type_in("height 2400; save smith hall")
     set_disk_fault(:error)
-    expect ask("ann", "height 3m") == "ERR storage: that may not have been saved, so try it again"
+    expect ann.ask("height 3m") == "ERR storage: that may not have been saved, so try it again"
     set_disk_fault(:ok)
     wait(10s)
-    type_in("ann", "height 2400")
+    ann.type_in("height 2400")
     kill()
     start([])
-    type_in("bo", "open smith hall")
-    expect ask("bo", "show") == "OK the ceiling is 2400 mm high"
+    var bo = connect("bo")
+    bo.type_in("open smith hall")
+    expect bo.ask("show") == "OK the ceiling is 2400 mm high"
   })
 }
 
 test "whatever fails, a room keeps every change that got its OK" {
   with_server(() => {
-    _ = receive("ann")
+    var ann = connect("ann")
     lines = ["height 2400", "save smith hall", "wall 1m left", "wall 2m left", "wall 3m left"]
-    replies = simulate(() => lines.map(line => ask("ann", line)))
+    replies = simulate(() => lines.map(line => ann.ask(line)))
     power_loss()
     start([])
 
     // After a crash the line goes to a new connection, whose greeting also begins with OK.
     if replies[1] != "OK saved as smith hall" { return }
-    type_in("bo", "open smith hall")
-    shown = ask("bo", "show")
+    var bo = connect("bo")
+    bo.type_in("open smith hall")
+    shown = bo.ask("show")
     for i in 1..=3 {
       if replies[i + 1].starts_with("OK wall") { expect shown.contains(" is {i}000 mm") }
     }
@@ -176,14 +192,15 @@ test "whatever fails, a room keeps every change that got its OK" {
 
 test "workers who take a room from each other never overwrite a change that got its OK" {
   with_server(() => {
-    type_in("ann", "height 2400;save smith hall")
+    var ann = connect("ann")
+    ann.type_in("height 2400; save smith hall")
     transcripts = simulate(only: [], () => tasks.map_index(3, i => {
       lines = List.filled_by(4, j => "open smith hall\nwall {i + 1}00{j} left\n")
-      send("worker-{i}", lines.join(""))
+      Client { name: "worker-{i}" }.send(lines.join(""))
     }))
 
-    type_in("ann", "open smith hall")
-    shown = ask("ann", "show")
+    ann.type_in("open smith hall")
+    shown = ann.ask("show")
     for i, transcript in transcripts {
       expect transcript.count("\nOK wall ") + transcript.count("\nERR gone:") == 4
       for j in 0..4 {
@@ -196,28 +213,29 @@ test "workers who take a room from each other never overwrite a change that got 
 
 test "a room that's opened while a change is being saved has that change" {
   with_server(() => {
-    type_in("ann", "height 2400;save smith hall")
-    _ = receive("bo")
+    var ann = connect("ann")
+    ann.type_in("height 2400; save smith hall")
+    var bo = connect("bo")
     set_disk_fault(:slow(3s))
-    expect send("ann", "wall 1m left\n") == ""
-    early = send("bo", "open smith hall\n")
+    expect ann.send("wall 1m left\n") == ""
+    early = bo.send("open smith hall\n")
     wait(10s)
-    expect receive("ann").starts_with("OK wall 1")
-    expect (early + receive("bo")).starts_with("OK opened smith hall: 1 wall,")
-    expect ask("ann", "show").starts_with("ERR gone:")
+    expect ann.receive().starts_with("OK wall 1")
+    expect (early + bo.receive()).starts_with("OK opened smith hall: 1 wall,")
+    expect ann.ask("show").starts_with("ERR gone:")
   })
 }
 
 test "whatever fails as a room is taken over, its new holder has the change only if it was saved" {
   with_server(() => {
-    type_in("ann", "height 2400;save smith hall")
-    _ = receive("bo")
-    (changed, opened) = simulate(
-      () => tasks.all(() => ask("ann", "wall 1m left"), () => ask("bo", "open smith hall"))
-    )
+    var ann = connect("ann")
+    ann.type_in("height 2400; save smith hall")
+    var bo = connect("bo")
+    (changed, opened) =
+      simulate(() => tasks.all(() => ann.ask("wall 1m left"), () => bo.send("open smith hall\n")))
 
     if changed.starts_with("OK wall") and opened.starts_with("OK opened") {
-      expect opened == "OK opened smith hall: 1 wall, not checked"
+      expect opened.starts_with("OK opened smith hall: 1 wall, not checked\n? ")
     }
 
     if changed == "ERR storage: that couldn't be saved, so try it again" {
@@ -228,14 +246,16 @@ test "whatever fails as a room is taken over, its new holder has the change only
 
 test "an order is for one moment, while another worker changes its rooms" {
   with_server(() => {
-    type_in("ann", "height 2400;{walls(4000, 3000)};check;trim 2400 as torus;save smith a")
-    type_in("ann", "skip trim;save smith b")
+    var ann = connect("ann")
+    ann.type_in("{plain_room}; check; trim 2400 as torus; save smith a")
+    ann.type_in("skip trim; save smith b")
+    bo = Client { name: "bo" }
 
     // At no moment do both rooms have trim.
     moves = "open smith a\nskip trim\nopen smith b\ntrim 2400 as torus\n"
     (_, orders) = simulate(
       only: [],
-      () => tasks.all(() => send("ann", moves), () => send("bo", "order smith\n".repeat(8))),
+      () => tasks.all(() => ann.send(moves), () => bo.send("order smith\n".repeat(8))),
     )
     only_a = orders.count("7 lengths of 2400 mm, for a\n  hint: room b has no finishes\n")
     only_b = orders.count("7 lengths of 2400 mm, for b\n  hint: room a has no finishes\n")
@@ -245,20 +265,23 @@ test "an order is for one moment, while another worker changes its rooms" {
 
 test "a shutdown hands a room back while the disk is still saving it" {
   with_server(() => {
-    type_in("ann", "height 2400")
+    var ann = connect("ann")
+    ann.type_in("height 2400")
     set_disk_fault(:slow(3s))
-    expect send("ann", "save smith hall\n") == ""
+    expect ann.send("save smith hall\n") == ""
     send_sigterm()
-    expect receive("ann").ends_with("  new\n  height 2400\nBYE the server is stopping\n")
+    expect ann.receive().ends_with("  new\n  height 2400\nBYE the server is stopping\n")
   })
 }
 
 test "a web page can't post commands, however long its address is" {
   path = "a".repeat(each(1, 2_000, 100_000))
   with_server(() => {
-    type_in("ann", "height 2400;save smith hall")
-    _ = send("page", "POST /{path} HTTP/1.1\r\nHost: localhost\r\n\r\nforget smith hall\n")
-    expect ask("ann", "jobs") == "OK 1 job\n  smith: 1 room"
+    var ann = connect("ann")
+    ann.type_in("height 2400; save smith hall")
+    page = Client { name: "page" }
+    _ = page.send("POST /{path} HTTP/1.1\r\nHost: localhost\r\n\r\nforget smith hall\n")
+    expect ann.ask("jobs") == "OK 1 job\n  smith: 1 room"
   })
 }
 
@@ -268,56 +291,59 @@ const torus_for_ogee = "swap smith torus trim 4200 as ogee"
 const all_torus = "OK order for smith: 3 rooms\n  trim (torus): 21 lengths of 2400 mm, for a, b, c"
 const all_ogee = "OK order for smith: 3 rooms\n  trim (ogee): 12 lengths of 4200 mm, for a, b, c"
 
-// Ann is left with room c at hand, and Bo with none.
-fn save_three_rooms_with_torus() {
-  type_in("ann", "height 2400;{walls(4000, 3000)};check;trim 2400 as torus")
-  type_in("ann", "save smith a;save smith b;save smith c")
-  _ = receive("bo")
+// Returns Ann, who is left with room c at hand.
+fn save_three_rooms_with_torus() -> Client {
+  var ann = connect("ann")
+  ann.type_in("{plain_room}; check; trim 2400 as torus")
+  ann.type_in("save smith a; save smith b; save smith c")
+  ann
 }
 
 test "a swap that can't be saved reaches no room, and can be tried again" {
   fault = each(scenarios.DiskFault.full, scenarios.DiskFault.error)
   with_server(() => {
-    save_three_rooms_with_torus()
+    var ann = save_three_rooms_with_torus()
+    var bo = connect("bo")
     set_disk_fault(fault)
-    expect ask("bo", torus_for_ogee).starts_with("ERR storage:")
+    expect bo.ask(torus_for_ogee).starts_with("ERR storage:")
     set_disk_fault(:ok)
     wait(10s)
-    expect ask("bo", "order smith") == all_torus
-    expect ask("ann", "estimate").contains("trim (torus)")
+    expect bo.ask("order smith") == all_torus
+    expect ann.ask("estimate").contains("trim (torus)")
 
-    expect ask("bo", torus_for_ogee) == "OK swapped torus in 3 rooms: a, b, c"
+    expect bo.ask(torus_for_ogee) == "OK swapped torus in 3 rooms: a, b, c"
     kill()
     start([])
-    _ = receive("cy")
-    expect ask("cy", "order smith") == all_ogee
+    var cy = connect("cy")
+    expect cy.ask("order smith") == all_ogee
   })
 }
 
 test "a change that may have reached the disk isn't in the room at hand, or in a copy of it" {
   line = each("skip trim", "trim 3m", "height 3m")
   with_server(() => {
-    save_three_rooms_with_torus()
-    before = ask("ann", "estimate")
+    var ann = save_three_rooms_with_torus()
+    before = ann.ask("estimate")
     set_disk_fault(:error)
-    expect ask("ann", line).starts_with("ERR storage: that may not have been saved")
+    expect ann.ask(line).starts_with("ERR storage: that may not have been saved")
     set_disk_fault(:ok)
     wait(10s)
-    expect ask("ann", "estimate") == before
-    type_in("ann", "save smith d;open smith d")
-    expect ask("ann", "estimate") == before
+    expect ann.ask("estimate") == before
+    ann.type_in("save smith d; open smith d")
+    expect ann.ask("estimate") == before
   })
 }
 
 test "whatever fails, a swap reaches all of its rooms or none" {
   with_server(() => {
-    save_three_rooms_with_torus()
-    reply = simulate(() => ask("bo", torus_for_ogee))
+    _ = save_three_rooms_with_torus()
+    var bo = connect("bo")
+    reply = simulate(() => bo.ask(torus_for_ogee))
     power_loss()
     start([])
 
-    _ = receive("cy")
-    order = ask("cy", "order smith")
+    var cy = connect("cy")
+    order = cy.ask("order smith")
     expect order == all_torus or order == all_ogee
     if reply.starts_with("OK swapped") { expect order == all_ogee }
     if reply.starts_with("ERR storage: that couldn't") { expect order == all_torus }
@@ -333,82 +359,80 @@ test "a line that's typed while a swap is being saved neither undoes it nor miss
     ("trim 2400 as torus", "(ogee): 8 lengths of 4200 mm, for a, b"),  // This is meant to undo it.
   )
   with_server(() => {
-    save_three_rooms_with_torus()
+    ann = save_three_rooms_with_torus()
+    var bo = connect("bo")
     set_disk_fault(:slow(3s))
-    expect send("bo", "{torus_for_ogee}\n") == ""
-    early = send("ann", "{line}\n")
+    expect bo.send("{torus_for_ogee}\n") == ""
+    early = ann.send("{line}\n")
     wait(20s)
-    expect receive("bo").starts_with("OK swapped torus in 3 rooms: a, b, c\n")
-    expect not (early + receive("ann")).contains("ERR")
-    expect ask("bo", "order smith").lines()[1] == "  trim {trim}"
+    expect bo.receive().starts_with("OK swapped torus in 3 rooms: a, b, c\n")
+    expect not (early + ann.receive()).contains("ERR")
+    expect bo.ask("order smith").lines()[1] == "  trim {trim}"
   })
 }
 
 test "workers who swap, measure, copy and order at once lose nothing, and see no half swap" {
   with_server(() => {
-    save_three_rooms_with_torus()
+    ann = save_three_rooms_with_torus()
+    var bo = connect("bo")
+    cy = Client { name: "cy" }
     edits = "check\nsave smith d\ncheck\nsave smith e\nskip floor\nheight 2500\ncheck\n"
     swaps = List.filled_by(4, i => "swap smith n{i} trim 4200 as n{i + 1}\n").join("")
     (edited, swapped, orders) = simulate(
       only: [],
       () => tasks.all(
-        () => send("ann", edits),
-        () => send("bo", "swap smith torus trim 3m as n0\n{swaps}"),
-        () => send("cy", "order smith\n".repeat(4)),
+        () => ann.send(edits),
+        () => bo.send("swap smith torus trim 3m as n0\n{swaps}"),
+        () => cy.send("order smith\n".repeat(4)),
       ),
     )
     expect edited.count("OK ") == 7 and swapped.count("OK ") == 5
     expect orders.count("\n  trim (") == orders.count("OK order")
 
-    expect ask("bo", "order smith").ends_with("trim (n4): 20 lengths of 4200 mm, for a, b, c, d, e")
-    type_in("bo", "open smith e")
-    expect ask("bo", "show").starts_with("OK the ceiling is 2500 mm high")
+    expect bo.ask("order smith").ends_with("trim (n4): 20 lengths of 4200 mm, for a, b, c, d, e")
+    bo.type_in("open smith e")
+    expect bo.ask("show").starts_with("OK the ceiling is 2500 mm high")
   })
 }
 
 test "of workers who swap to one name with different sizes at once, only one succeeds" {
   with_server(() => {
-    type_in("ann", "height 2400;{walls(4000, 3000)};check")
-    for i in 0..3 {
-      type_in("ann", "save smith {i};trim 2400 as n{i}")
-      _ = receive("worker-{i}")
-    }
+    var ann = connect("ann")
+    ann.type_in("{plain_room}; check")
+    for i in 0..3 { ann.type_in("save smith {i}; trim 2400 as n{i}") }
+    others = List.filled_by(3, i => connect("worker-{i}"))
 
     replies = simulate(
       only: [],
-      () => tasks.map_index(3, i => ask("worker-{i}", "swap smith n{i} trim {3000 + i} as ogee")),
+      () => tasks.map_index(3, i => others[i].send("swap smith n{i} trim {3000 + i} as ogee\n")),
     )
     expect replies.count(reply => reply.starts_with("OK swapped")) == 1
     expect replies.count(reply => reply.starts_with("ERR taken:")) == 2
-    expect ask("ann", "order smith").count("trim (ogee)") == 1
+    expect ann.ask("order smith").count("trim (ogee)") == 1
   })
 }
 
 // ## Two jobs, from start to finish
 
-fn walls(length: Int, width: Int) -> Text {
-  [length, width, length, width].map(side => "wall {side} right").join(";")
-}
-
-fn restart() {
+// Kills the server and starts it again, and returns a new connection to it.
+fn restart() -> Client {
   kill()
   start([])
   scenarios.close("a")
-  _ = receive("a")
+  connect("a")
 }
 
-fn measure_the_lounge() {
-  _ = receive("a")
-  expect ask("a", "save smith lounge") == "ERR order: give the ceiling's height first"
-  type_in("a", "height 2400")
-  expect ask("a", "save Smith Lounge") == "OK saved as smith lounge"
-  type_in("a", "{walls(4000, 3000)};check")
-  expect ask("a", "floor 1285 192 9 across as Oak")
+fn measure_the_lounge(edit a: Client) {
+  expect a.ask("save smith lounge") == "ERR order: give the ceiling's height first"
+  a.type_in("height 2400")
+  expect a.ask("save Smith Lounge") == "OK saved as smith lounge"
+  a.type_in("wall 4m right; wall 3m right; wall 4m right; wall 3m right; check")
+  expect a.ask("floor 1285 192 9 across as Oak")
     == "OK floor (oak): 7 packs of 9, boards 1285 x 192 mm (56 used, 7 spare)"
-  type_in("a", "trim 2400 as torus;paper 10.05m 53cm 64cm as fern")
-  restart()
-  expect ask("a", "open smith lounge") == "OK opened smith lounge: 4 walls, checked"
-  expect ask("a", "estimate") == """
+  a.type_in("trim 2400 as torus; paper 10.05m 53cm 64cm as fern")
+  a = restart()
+  expect a.ask("open smith lounge") == "OK opened smith lounge: 4 walls, checked"
+  expect a.ask("estimate") == """
     OK shopping list
       floor (oak): 7 packs of 9, boards 1285 x 192 mm (56 used, 7 spare)
       trim (torus): 7 lengths of 2400 mm
@@ -416,15 +440,15 @@ fn measure_the_lounge() {
     """
 }
 
-fn add_the_hall() {
-  type_in("a", "new;height 2400;{walls(3000, 1100)}")
-  expect ask("a", "save smith lounge").starts_with("ERR taken:")
-  expect ask("a", "save smith back_hall").starts_with("ERR usage:")
-  type_in("a", "save smith hall;check")
-  expect ask("a", "floor 1285 192 9 along half as oak")
+fn add_the_hall(edit a: Client) {
+  a.type_in("new; {rectangle(3000, 1100)}")
+  expect a.ask("save smith lounge").starts_with("ERR taken:")
+  expect a.ask("save smith back_hall").starts_with("ERR usage:")
+  a.type_in("save smith hall; check")
+  expect a.ask("floor 1285 192 9 along half as oak")
     == "OK floor (oak): 2 packs of 9, boards 1285 x 192 mm (15 used, 3 spare)"
-  type_in("a", "trim 2400 as torus;paper 10.05m 53cm 64cm as stripe")
-  expect ask("a", "order smith") == """
+  a.type_in("trim 2400 as torus; paper 10.05m 53cm 64cm as stripe")
+  expect a.ask("order smith") == """
     OK order for smith: 2 rooms
       floor (oak): 8 packs of 9, boards 1285 x 192 mm (71 used, 1 spare), for hall, lounge
       trim (torus): 11 lengths of 2400 mm, for hall, lounge
@@ -433,9 +457,9 @@ fn add_the_hall() {
     """
 }
 
-fn try_other_products() {
-  type_in("a", "floor 1285 192 8 along half as oak;trim 240")
-  expect ask("a", "order smith") == """
+fn try_other_products(edit a: Client) {
+  a.type_in("floor 1285 192 8 along half as oak; trim 240")
+  expect a.ask("order smith") == """
     OK order for smith: 2 rooms
       floor (oak): 2 packs of 8, boards 1285 x 192 mm (15 used, 1 spare), for hall
       floor (oak): 7 packs of 9, boards 1285 x 192 mm (56 used, 7 spare), for lounge
@@ -445,32 +469,32 @@ fn try_other_products() {
       paper (fern): 9 rolls of 10050 x 530 mm, repeat 640 mm, for lounge
       hint: is the skirting length really 240 mm?
     """
-  type_in("a", "floor 1285 192 9 along half as oak;trim 2400 as torus")
+  a.type_in("floor 1285 192 9 along half as oak; trim 2400 as torus")
 }
 
-fn take_the_hall_over() {
-  type_in("b", "open smith hall;fix 1 3600 right;fix 3 3600 right")
+fn take_the_hall_over(edit a: Client, edit b: Client) {
+  b.type_in("open smith hall; fix 1 3600 right; fix 3 3600 right")
   for line in ["fix 2 1200 right", "estimate", "save smith porch"] {
-    expect ask("a", line).starts_with("ERR gone:")
+    expect a.ask(line).starts_with("ERR gone:")
   }
 
-  expect ask("a", "order smith") == "ERR order: the outline has to pass check first\n  room hall"
-  expect ask("a", "rooms smith")
+  expect a.ask("order smith") == "ERR order: the outline has to pass check first\n  room hall"
+  expect a.ask("rooms smith")
     == "OK smith: 2 rooms\n  hall: 4 walls, not checked\n  lounge: 4 walls, checked"
-  expect ask("b", "check").starts_with("OK the outline closes: 4 walls, 9400 mm around")
-  expect ask("a", "order smith").lines()[1..3] == [
+  expect b.ask("check").starts_with("OK the outline closes: 4 walls, 9400 mm around")
+  expect a.ask("order smith").lines()[1..3] == [
     "  floor (oak): 9 packs of 9, boards 1285 x 192 mm (74 used, 7 spare), for hall, lounge",
     "  trim (torus): 12 lengths of 2400 mm, for hall, lounge",
   ]
 }
 
-fn copy_it_to_another_job() {
-  before = ask("a", "order smith")
-  type_in("b", "save jones hall;skip floor;skip paper;trim 2400")
-  type_in("b", "save jones landing;save jones porch;skip trim")
-  expect ask("a", "order smith") == before
-  expect ask("b", "jobs") == "OK 2 jobs\n  jones: 3 rooms\n  smith: 2 rooms"
-  expect ask("b", "order jones") == """
+fn copy_it_to_another_job(edit a: Client, edit b: Client) {
+  before = a.ask("order smith")
+  b.type_in("save jones hall; skip floor; skip paper; trim 2400")
+  b.type_in("save jones landing; save jones porch; skip trim")
+  expect a.ask("order smith") == before
+  expect b.ask("jobs") == "OK 2 jobs\n  jones: 3 rooms\n  smith: 2 rooms"
+  expect b.ask("order jones") == """
     OK order for jones: 3 rooms
       trim: 5 lengths of 2400 mm, for hall
       trim: 5 lengths of 2400 mm, for landing
@@ -478,42 +502,42 @@ fn copy_it_to_another_job() {
     """
 }
 
-fn outgrow_the_paper() {
-  type_in("b", "paper 3m 53cm;height 3000;check")
-  expect ask("b", "order jones") == """
+fn outgrow_the_paper(edit b: Client) {
+  b.type_in("paper 3m 53cm; height 3000; check")
+  expect b.ask("order jones") == """
     ERR short: the paper has to give 3100 mm in one piece, and only 3000 mm can be relied on
       room porch
     """
-  expect ask("b", "open jones attic").starts_with("ERR missing:")
-  expect ask("b", "show").starts_with("OK the ceiling is 3000 mm high")
+  expect b.ask("open jones attic").starts_with("ERR missing:")
+  expect b.ask("show").starts_with("OK the ceiling is 3000 mm high")
 }
 
-fn forget_that_job() {
-  expect ask("a", "forget jones porch") == "OK forgot jones porch"
-  type_in("a", "new;height 2400;save jones porch")
-  expect ask("b", "wall 1000 right").starts_with("ERR gone:")
-  expect ask("b", "rooms jones").ends_with("\n  porch: 0 walls, not checked")
-  type_in("a", "forget jones hall;forget jones landing;forget jones porch")
-  expect ask("a", "order jones").starts_with("ERR missing:")
-  restart()
-  expect ask("a", "jobs") == "OK 1 job\n  smith: 2 rooms"
+fn forget_that_job(edit a: Client, edit b: Client) {
+  expect a.ask("forget jones porch") == "OK forgot jones porch"
+  a.type_in("new; height 2400; save jones porch")
+  expect b.ask("wall 1000 right").starts_with("ERR gone:")
+  expect b.ask("rooms jones").ends_with("\n  porch: 0 walls, not checked")
+  a.type_in("forget jones hall; forget jones landing; forget jones porch")
+  expect a.ask("order jones").starts_with("ERR missing:")
+  a = restart()
+  expect a.ask("jobs") == "OK 1 job\n  smith: 2 rooms"
 }
 
-fn swap_the_oak() {
-  type_in("a", "open smith hall;save jones hall;new")
-  expect ask("a", "swap Smith Oak floor 1380 193 8 as Ash")
+fn swap_the_oak(edit a: Client) {
+  a.type_in("open smith hall; save jones hall; new")
+  expect a.ask("swap Smith Oak floor 1380 193 8 as Ash")
     == "OK swapped oak in 2 rooms: hall, lounge"
-  expect ask("a", "order smith").lines()[1]
+  expect a.ask("order smith").lines()[1]
     == "  floor (ash): 9 packs of 8, boards 1380 x 193 mm (67 used, 5 spare), for hall, lounge"
-  expect ask("a", "order jones").lines()[1]
+  expect a.ask("order jones").lines()[1]
     == "  floor (oak): 2 packs of 9, boards 1285 x 192 mm (18 used, 0 spare), for hall"
 }
 
-fn swap_for_an_unlikely_size() {
+fn swap_for_an_unlikely_size(edit a: Client) {
   swapped = "OK swapped torus in 2 rooms: hall, lounge"
-  expect ask("a", "swap smith torus trim 420")
+  expect a.ask("swap smith torus trim 420")
     == "{swapped}\n  hint: is the skirting length really 420 mm?"
-  expect ask("a", "swap smith torus trim 4.2m") == swapped
+  expect a.ask("swap smith torus trim 4.2m") == swapped
 }
 
 const order_after_swaps = """
@@ -523,18 +547,18 @@ const order_after_swaps = """
     paper (stripe): 15 rolls of 10050 x 530 mm, repeat 640 mm, for hall, lounge
   """
 
-fn swap_for_a_paper_that_is_too_short() {
-  expect ask("a", "swap smith fern paper 2m 53cm") == "OK swapped fern in 1 room: lounge"
-  expect ask("a", "order smith") == """
+fn swap_for_a_paper_that_is_too_short(edit a: Client) {
+  expect a.ask("swap smith fern paper 2m 53cm") == "OK swapped fern in 1 room: lounge"
+  expect a.ask("order smith") == """
     ERR short: the paper has to give 2500 mm in one piece, and only 2000 mm can be relied on
       room lounge
     """
-  type_in("a", "swap smith fern paper 10.05m 53cm 64cm as stripe")
-  restart()
-  expect ask("a", "order smith") == order_after_swaps
+  a.type_in("swap smith fern paper 10.05m 53cm 64cm as stripe")
+  a = restart()
+  expect a.ask("order smith") == order_after_swaps
 }
 
-fn try_swaps_that_are_refused() {
+fn try_swaps_that_are_refused(edit a: Client) {
   for (line, code) in [
     ("swap smith oak floor 1285 192 9", "missing"),
     ("swap smith ash trim 2400", "missing"),
@@ -544,46 +568,48 @@ fn try_swaps_that_are_refused() {
     ("swap smith ash floor 1285 192 9 half", "usage"),
     ("swap smith torus trim 0", "length"),
   ] {
-    expect ask("a", line).starts_with("ERR {code}:")
+    expect a.ask(line).starts_with("ERR {code}:")
   }
 
-  expect ask("a", "order smith") == order_after_swaps
+  expect a.ask("order smith") == order_after_swaps
 }
 
-fn swap_an_unchecked_room() {
-  type_in("a", "open jones hall;floor 1380 244 8 along half as oak;save jones landing")
-  type_in("a", "floor 1285 192 9 along half as oak;height 2500;new")
-  expect ask("a", "swap jones oak floor 1285 192 8") == "OK swapped oak in 2 rooms: hall, landing"
-  expect ask("a", "rooms jones")
+fn swap_an_unchecked_room(edit a: Client) {
+  a.type_in("open jones hall; floor 1380 244 8 along half as oak; save jones landing")
+  a.type_in("floor 1285 192 9 along half as oak; height 2500; new")
+  expect a.ask("swap jones oak floor 1285 192 8") == "OK swapped oak in 2 rooms: hall, landing"
+  expect a.ask("rooms jones")
     == "OK jones: 2 rooms\n  hall: 4 walls, checked\n  landing: 4 walls, not checked"
-  type_in("a", "open jones landing;check;new")
-  expect ask("a", "order jones").lines()[1]
+  a.type_in("open jones landing; check; new")
+  expect a.ask("order jones").lines()[1]
     == "  floor (oak): 5 packs of 8, boards 1285 x 192 mm (36 used, 4 spare), for hall, landing"
 }
 
-fn swap_beside_another_worker() {
+fn swap_beside_another_worker(edit a: Client, edit b: Client) {
   scenarios.close("b")
-  type_in("b", "open smith hall;skip paper")
-  expect ask("a", "swap smith stripe paper 10.05m 686") == "OK swapped stripe in 1 room: lounge"
-  expect ask("b", "show").starts_with("OK the ceiling is 2400 mm high")
-  expect ask("a", "order smith")
-    .ends_with("\n  paper (stripe): 6 rolls of 10050 x 686 mm, for lounge")
+  b = connect("b")
+  b.type_in("open smith hall; skip paper")
+  expect a.ask("swap smith stripe paper 10.05m 686") == "OK swapped stripe in 1 room: lounge"
+  expect b.ask("show").starts_with("OK the ceiling is 2400 mm high")
+  expect a.ask("order smith").ends_with("\n  paper (stripe): 6 rolls of 10050 x 686 mm, for lounge")
 }
 
 test "two workers save, share, order and forget rooms, and swap products, across restarts" {
   with_server(() => {
-    measure_the_lounge()
-    add_the_hall()
-    try_other_products()
-    take_the_hall_over()
-    copy_it_to_another_job()
-    outgrow_the_paper()
-    forget_that_job()
-    swap_the_oak()
-    swap_for_an_unlikely_size()
-    swap_for_a_paper_that_is_too_short()
-    try_swaps_that_are_refused()
-    swap_an_unchecked_room()
-    swap_beside_another_worker()
+    var a = connect("a")
+    measure_the_lounge(edit a)
+    add_the_hall(edit a)
+    try_other_products(edit a)
+    var b = connect("b")
+    take_the_hall_over(edit a, edit b)
+    copy_it_to_another_job(edit a, edit b)
+    outgrow_the_paper(edit b)
+    forget_that_job(edit a, edit b)
+    swap_the_oak(edit a)
+    swap_for_an_unlikely_size(edit a)
+    swap_for_a_paper_that_is_too_short(edit a)
+    try_swaps_that_are_refused(edit a)
+    swap_an_unchecked_room(edit a)
+    swap_beside_another_worker(edit a, edit b)
   })
 }

@@ -2,6 +2,7 @@
 import ./dialogue { Dialogue }
 import ./jobs { Interrupted }
 
+// Most tests talk straight to a Dialogue. Those in main.tests go through a connection.
 pub trait Worker {
   // Types one line, and returns all that comes back, including the prompt.
   reply_to(edit self, line: Str) -> Text fails Interrupted
