@@ -2,8 +2,8 @@
 // and its work takes no time, so this needs the built one.
 import exec
 import net
-import settings
 import tasks
+import ./server
 
 // Returns what arrives, until it includes `wanted` or the server hangs up.
 fn read_until(client: net.Conn, wanted: Str) -> Text {
@@ -21,18 +21,8 @@ fn keep_busy(port: net.Port) -> List<net.Conn> {
   clients
 }
 
-fn start_server(port: net.Port, memory: Setting) -> exec.Child {
-  program = Env.get("PROGRAM") else panic("PROGRAM isn't set")
-  command = exec.any_program(program, ["--listen", "127.0.0.1:{port}"])
-  limit = exec.EnvVar { name: "STET_MEMORY", value: memory }
-  :started(server) = exec.start(command, exec.Start { output: :pipe, settings: [limit] })
-    else panic("the server didn't start")
-  if Exec.stream(server, :output)?.next() is none { panic("the server didn't start") }
-  server
-}
-
 fn check_failed_wait_for_memory(port: net.Port) {
-  server = start_server(port, "32M")
+  running = server.start(port, "32M")
   worker = net.connect("127.0.0.1", port)
   worker.add("height 2400\nwall 4000 left\n".bytes)
   _ = read_until(worker, "? wall 2:")
@@ -46,13 +36,13 @@ fn check_failed_wait_for_memory(port: net.Port) {
     panic("with {others.size} others waiting, the worker got {goodbye}")
   }
 
-  _ = exec.stop(server, :term, 10s)
+  _ = exec.stop(running, :term, 10s)
 }
 
 // The workers have sent more than can be done in the time that a shutdown allows. So it finds them
 // being worked on, waiting for a core or for memory, or reading a reply.
 fn check_shutdown(port: net.Port, memory: Setting, count: Size) {
-  server = start_server(port, memory)
+  running = server.start(port, memory)
   workers = List.filled_by(count, _ => net.connect("127.0.0.1", port))
   walls = "wall 70000 right\n".repeat(4)
   for worker in workers {
@@ -68,7 +58,7 @@ fn check_shutdown(port: net.Port, memory: Setting, count: Size) {
     () => tasks.map(workers, worker => last_words(worker)),
     () => {
       _ = tasks.sleep(300ms)
-      exec.stop(server, :term, 10s)
+      exec.stop(running, :term, 10s)
     },
   )
 
@@ -88,7 +78,7 @@ fn last_words(client: net.Conn) -> Text {
 }
 
 fn main() {
-  port = settings.port("PORT") else panic("PORT isn't set")
+  port = server.free_port()
   check_failed_wait_for_memory(port)
   check_shutdown(port, "1G", 1)
   check_shutdown(port, "1G", 60)

@@ -1,9 +1,9 @@
-// Checks the built server over real sockets. Its path is in PROGRAM, and a free port is in PORT.
+// Checks the built server over real sockets.
 import exec
 import net
-import settings
 import tasks
 import unix
+import ./server
 
 // Sends all the lines and a `quit`, and returns everything that the server says.
 fn converse(port: net.Port, lines: Str) -> Text {
@@ -107,12 +107,8 @@ fn check_largest_swap(port: net.Port) {
 }
 
 fn main() {
-  program = Env.get("PROGRAM") else panic("PROGRAM isn't set")
-  port = settings.port("PORT") else panic("PORT isn't set")
-  command = exec.any_program(program, ["--listen", "127.0.0.1:{port}"])
-  :started(server) = exec.start(command, exec.Start { output: :pipe, error: :inherit })
-    else panic("the server didn't start")
-  if Exec.stream(server, :output)?.next() is none { panic("the server didn't start") }
+  port = server.free_port()
+  running = server.start(port)
 
   check_many_workers(port)
   check_largest_room(port)
@@ -120,7 +116,7 @@ fn main() {
   check_largest_swap(port)
 
   // On Windows, :term is a kill.
-  stopped = exec.stop(server, :term, 10s)
+  stopped = exec.stop(running, :term, 10s)
   if stopped is not :exited(0) and Process.system() is not :windows {
     panic("the server didn't stop cleanly")
   }
