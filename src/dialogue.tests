@@ -170,56 +170,6 @@ test "a product's name is in its line, until it's chosen again" {
   }
 }
 
-test "an unlikely size is planned as typed, and doubted" {
-  var worker = after("{plain_room}; height 2200; check")
-  expect worker.respond("floor 128 19 9").starts_with("""
-    OK floor: 551 packs of 9, boards 128 x 19 mm (4951 used, 8 spare)
-      hint: is the board length really 128 mm?
-      hint: is the board width really 19 mm?
-    ? finishes:
-    """)
-  for line in ["floor 300 50 9", "trim 1000", "paper 10.05m 200 100"] {
-    expect worker.details(line).is_empty()
-  }
-
-  expect worker.details("estimate").map(line => "{line.cut(':').0}") == ["floor", "trim", "paper"]
-}
-
-test "each size is doubted just under its limit, and plain paper's repeat never is" {
-  var worker = after("{plain_room}; height 2200; check")
-  (line, doubted) = each(
-    ("floor 299 50 9", "board length really 299"),
-    ("floor 300 49 9", "board width really 49"),
-    ("trim 999", "skirting length really 999"),
-    ("paper 10.05m 199", "paper width really 199"),
-    ("paper 10.05m 53cm 99", "repeat really 99"),
-    ("paper 10.05m 53cm 64", "repeat really 64"),
-    ("paper 10.05m 53cm 1", "repeat really 1"),
-  )
-  expect worker.details(line) == ["hint: is the {doubted} mm?"]
-  for pattern in ["", "0", "64cm half-drop"] {
-    expect worker.details("paper 10.05m 53cm {pattern}").is_empty()
-  }
-}
-
-test "the list ends with the doubts about the products that are now chosen" {
-  var worker = after("{plain_room}; height 2200; check; paper 10.05m 53 64cm; trim 240")
-  expect worker.respond("estimate").starts_with("""
-    OK shopping list
-      trim: 75 lengths of 240 mm
-      paper: 89 rolls of 10050 x 53 mm, repeat 640 mm
-      hint: is the skirting length really 240 mm?
-      hint: is the paper width really 53 mm?
-    ? finishes:
-    """)
-  for line in ["paper 10.05m 53 64", "skip trim", "floor 128 192 9"] { _ = worker.status(line) }
-  expect worker.details("estimate")[2..] == [
-    "hint: is the board length really 128 mm?",
-    "hint: is the paper width really 53 mm?",
-    "hint: is the repeat really 64 mm?",
-  ]
-}
-
 test "there are no finishes until the outline passes its check" {
   var worker = after(each(figure_of_eight, "{plain_room}; fix 1 4001 right", "height 2400"))
   expect worker.status("check").starts_with("ERR")

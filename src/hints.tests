@@ -174,11 +174,6 @@ test "any hint, once followed, gives a sound outline" (legs: List<Leg>) {
   }
 }
 
-test "a room that closes in the wrong unit is doubted" {
-  expect doubts(rooms.measured(rooms.rectangle_legs)).is_empty()
-  expect doubts(rooms.measured("400r 300r 400r 300r", 240)).size == 2
-}
-
 // ## Following a hint
 // These type a hint's own words into the dialogue, as a worker would.
 

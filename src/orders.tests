@@ -1,5 +1,29 @@
+// Orders from a real store, on a fake disk. Crashes and races are in main.tests.
+import system { FakeDisk, FakeEnv }
+import server/saved_state
 import ./protocol
 import ./rooms
+import ./workers { after, square_room, Worker }
+
+with Env = FakeEnv {}, Fs, Disk, FileInfo, FileControl = FakeDisk.new()
+with saved_state.Store = database.open_in("data")
+
+test "an order is refused for the first room that would get no estimate" {
+  unchecked = "ERR order: the outline has to pass check first\n  room"
+  database.upkeep().run(() => {
+    var ann = after("{square_room}; check; save smith c; save smith b")
+    expect ann.ask("order smith") == "ERR order: choose the finish first"
+    ann.type_in("paper 3m 53cm; height 3m; check; open smith c; enter")
+    expect ann.ask("order smith").starts_with("ERR short:")
+    expect ann.ask("order smith").ends_with("relied on\n  room b")
+    ann.type_in("save smith a")
+    expect ann.ask("order smith") == "{unchecked} a"
+    ann.type_in("forget smith a; forget smith b")
+    expect ann.ask("order smith") == "{unchecked} c"
+  })
+}
+
+// ## Sharing lines
 
 // What the product calls for in a made-up room.
 fn need_of(room: Name, typed: Str) -> Need {

@@ -51,3 +51,6 @@ pub fn rectangle(length: Int, width: Int, height: Int = 2400) -> Text {
 }
 
 pub const plain_room: Text = rectangle(4000, 3000)
+pub const square_room: Text = rectangle(3000, 3000)
+
+pub const gone = "ERR gone: this room was taken over or forgotten, so type open or new"
