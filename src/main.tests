@@ -412,133 +412,181 @@ test "of workers who swap to one name with different sizes at once, only one suc
   })
 }
 
-// ## Two jobs, from start to finish
+// ## The Smiths' job, across restarts
 
-// Kills the server and starts it again, and returns a new connection to it.
+// Kills the server and starts it again, and returns Ann's new connection to it.
 fn restart() -> Client {
   kill()
   start([])
-  scenarios.close("a")
-  connect("a")
+  scenarios.close("ann")
+  connect("ann")
 }
 
-fn measure_the_lounge(edit a: Client) {
-  expect a.ask("save smith lounge") == "ERR order: give the ceiling's height first"
-  a.type_in("height 2400")
-  expect a.ask("save Smith Lounge") == "OK saved as smith lounge"
-  a.type_in("wall 4m right; wall 3m right; wall 4m right; wall 3m right; check")
-  expect a.ask("floor 1285 192 9 across as Oak")
-    == "OK floor (oak): 7 packs of 9, boards 1285 x 192 mm (56 used, 7 spare)"
-  a.type_in("trim 2400 as torus; paper 10.05m 53cm 64cm as fern")
-  a = restart()
-  expect a.ask("open smith lounge") == "OK opened smith lounge: 4 walls, checked"
-  expect a.ask("estimate") == """
-    OK shopping list
-      floor (oak): 7 packs of 9, boards 1285 x 192 mm (56 used, 7 spare)
-      trim (torus): 7 lengths of 2400 mm
-      paper (fern): 9 rolls of 10050 x 530 mm, repeat 640 mm
-    """
+// Returns Ann after a restart, with no room at hand.
+fn save_the_lounge() -> Client {
+  var ann = connect("ann")
+  ann.type_in("{plain_room}; save smith lounge; check; floor 1285 192 9 across as oak")
+  ann.type_in("trim 2400 as torus; paper 10.05m 53cm 64cm as fern")
+  restart()
 }
 
-fn add_the_hall(edit a: Client) {
-  a.type_in("new; {rectangle(3000, 1100)}")
-  expect a.ask("save smith lounge").starts_with("ERR taken:")
-  expect a.ask("save smith back_hall").starts_with("ERR usage:")
-  a.type_in("save smith hall; check")
-  expect a.ask("floor 1285 192 9 along half as oak")
-    == "OK floor (oak): 2 packs of 9, boards 1285 x 192 mm (15 used, 3 spare)"
-  a.type_in("trim 2400 as torus; paper 10.05m 53cm 64cm as stripe")
-  expect a.ask("order smith") == """
-    OK order for smith: 2 rooms
-      floor (oak): 8 packs of 9, boards 1285 x 192 mm (71 used, 1 spare), for hall, lounge
-      trim (torus): 11 lengths of 2400 mm, for hall, lounge
-      paper (stripe): 6 rolls of 10050 x 530 mm, repeat 640 mm, for hall
-      paper (fern): 9 rolls of 10050 x 530 mm, repeat 640 mm, for lounge
-    """
+// Returns Ann, who is left with the hall at hand.
+fn save_the_lounge_and_hall(hall_length: Int) -> Client {
+  var ann = save_the_lounge()
+  ann.type_in("{rectangle(hall_length, 1100)}; save smith hall; check")
+  ann.type_in("floor 1285 192 9 along half as oak")
+  ann.type_in("trim 2400 as torus; paper 10.05m 53cm 64cm as stripe")
+  ann
 }
 
-fn try_other_products(edit a: Client) {
-  a.type_in("floor 1285 192 8 along half as oak; trim 240")
-  expect a.ask("order smith") == """
-    OK order for smith: 2 rooms
-      floor (oak): 2 packs of 8, boards 1285 x 192 mm (15 used, 1 spare), for hall
-      floor (oak): 7 packs of 9, boards 1285 x 192 mm (56 used, 7 spare), for lounge
-      trim: 44 lengths of 240 mm, for hall
-      trim (torus): 7 lengths of 2400 mm, for lounge
-      paper (stripe): 6 rolls of 10050 x 530 mm, repeat 640 mm, for hall
-      paper (fern): 9 rolls of 10050 x 530 mm, repeat 640 mm, for lounge
-      hint: is the skirting length really 240 mm?
-    """
-  a.type_in("floor 1285 192 9 along half as oak; trim 2400 as torus")
+// Makes a second job from the Smiths' hall. Returns Bo, who is left with its porch at hand.
+fn copy_the_hall_for_the_joneses() -> Client {
+  var bo = connect("bo")
+  bo.type_in("open smith hall; save jones hall; skip floor; skip paper; trim 2400")
+  bo.type_in("save jones landing; save jones porch; skip trim")
+  bo
 }
 
-fn take_the_hall_over(edit a: Client, edit b: Client) {
-  b.type_in("open smith hall; fix 1 3600 right; fix 3 3600 right")
-  for line in ["fix 2 1200 right", "estimate", "save smith porch"] {
-    expect a.ask(line).starts_with("ERR gone:")
-  }
-
-  expect a.ask("order smith") == "ERR order: the outline has to pass check first\n  room hall"
-  expect a.ask("rooms smith")
-    == "OK smith: 2 rooms\n  hall: 4 walls, not checked\n  lounge: 4 walls, checked"
-  expect b.ask("check").starts_with("OK the outline closes: 4 walls, 9400 mm around")
-  expect a.ask("order smith").lines()[1..3] == [
-    "  floor (oak): 9 packs of 9, boards 1285 x 192 mm (74 used, 7 spare), for hall, lounge",
-    "  trim (torus): 12 lengths of 2400 mm, for hall, lounge",
-  ]
+test "a room that was saved before it was measured is all there after a restart" {
+  with_server(() => {
+    var ann = connect("ann")
+    expect ann.ask("save smith lounge") == "ERR order: give the ceiling's height first"
+    ann.type_in("height 2400")
+    expect ann.ask("save Smith Lounge") == "OK saved as smith lounge"
+    ann.type_in("wall 4m right; wall 3m right; wall 4m right; wall 3m right; check")
+    expect ann.ask("floor 1285 192 9 across as Oak")
+      == "OK floor (oak): 7 packs of 9, boards 1285 x 192 mm (56 used, 7 spare)"
+    ann.type_in("trim 2400 as torus; paper 10.05m 53cm 64cm as fern")
+    ann = restart()
+    expect ann.ask("open smith lounge") == "OK opened smith lounge: 4 walls, checked"
+    expect ann.ask("estimate") == """
+      OK shopping list
+        floor (oak): 7 packs of 9, boards 1285 x 192 mm (56 used, 7 spare)
+        trim (torus): 7 lengths of 2400 mm
+        paper (fern): 9 rolls of 10050 x 530 mm, repeat 640 mm
+      """
+  })
 }
 
-fn copy_it_to_another_job(edit a: Client, edit b: Client) {
-  before = a.ask("order smith")
-  b.type_in("save jones hall; skip floor; skip paper; trim 2400")
-  b.type_in("save jones landing; save jones porch; skip trim")
-  expect a.ask("order smith") == before
-  expect b.ask("jobs") == "OK 2 jobs\n  jones: 3 rooms\n  smith: 2 rooms"
-  expect b.ask("order jones") == """
-    OK order for jones: 3 rooms
-      trim: 5 lengths of 2400 mm, for hall
-      trim: 5 lengths of 2400 mm, for landing
-      hint: room porch has no finishes
-    """
+test "a room that's added after a restart shares an order with the first" {
+  with_server(() => {
+    var ann = save_the_lounge()
+    ann.type_in("open smith lounge; new; {rectangle(3000, 1100)}")
+    expect ann.ask("save smith lounge").starts_with("ERR taken:")
+    expect ann.ask("save smith back_hall").starts_with("ERR usage:")
+    ann.type_in("save smith hall; check")
+    expect ann.ask("floor 1285 192 9 along half as oak")
+      == "OK floor (oak): 2 packs of 9, boards 1285 x 192 mm (15 used, 3 spare)"
+    ann.type_in("trim 2400 as torus; paper 10.05m 53cm 64cm as stripe")
+    expect ann.ask("order smith") == """
+      OK order for smith: 2 rooms
+        floor (oak): 8 packs of 9, boards 1285 x 192 mm (71 used, 1 spare), for hall, lounge
+        trim (torus): 11 lengths of 2400 mm, for hall, lounge
+        paper (stripe): 6 rolls of 10050 x 530 mm, repeat 640 mm, for hall
+        paper (fern): 9 rolls of 10050 x 530 mm, repeat 640 mm, for lounge
+      """
+  })
 }
 
-fn outgrow_the_paper(edit b: Client) {
-  b.type_in("paper 3m 53cm; height 3000; check")
-  expect b.ask("order jones") == """
-    ERR short: the paper has to give 3100 mm in one piece, and only 3000 mm can be relied on
-      room porch
-    """
-  expect b.ask("open jones attic").starts_with("ERR missing:")
-  expect b.ask("show").starts_with("OK the ceiling is 3000 mm high")
+test "an order follows the products that a room has now" {
+  with_server(() => {
+    var ann = save_the_lounge_and_hall(hall_length: 3000)
+    before = ann.ask("order smith")
+    ann.type_in("floor 1285 192 8 along half as oak; trim 240")
+    expect ann.ask("order smith") == """
+      OK order for smith: 2 rooms
+        floor (oak): 2 packs of 8, boards 1285 x 192 mm (15 used, 1 spare), for hall
+        floor (oak): 7 packs of 9, boards 1285 x 192 mm (56 used, 7 spare), for lounge
+        trim: 44 lengths of 240 mm, for hall
+        trim (torus): 7 lengths of 2400 mm, for lounge
+        paper (stripe): 6 rolls of 10050 x 530 mm, repeat 640 mm, for hall
+        paper (fern): 9 rolls of 10050 x 530 mm, repeat 640 mm, for lounge
+        hint: is the skirting length really 240 mm?
+      """
+    ann.type_in("floor 1285 192 9 along half as oak; trim 2400 as torus")
+    expect ann.ask("order smith") == before
+  })
 }
 
-fn forget_that_job(edit a: Client, edit b: Client) {
-  expect a.ask("forget jones porch") == "OK forgot jones porch"
-  a.type_in("new; height 2400; save jones porch")
-  expect b.ask("wall 1000 right").starts_with("ERR gone:")
-  expect b.ask("rooms jones").ends_with("\n  porch: 0 walls, not checked")
-  a.type_in("forget jones hall; forget jones landing; forget jones porch")
-  expect a.ask("order jones").starts_with("ERR missing:")
-  a = restart()
-  expect a.ask("jobs") == "OK 1 job\n  smith: 2 rooms"
+test "a room that's taken over and changed holds up the order until it's checked" {
+  with_server(() => {
+    var ann = save_the_lounge_and_hall(hall_length: 3000)
+    var bo = connect("bo")
+    bo.type_in("open smith hall; fix 1 3600 right; fix 3 3600 right")
+    for line in ["fix 2 1200 right", "estimate", "save smith porch"] {
+      expect ann.ask(line).starts_with("ERR gone:")
+    }
+
+    expect ann.ask("order smith") == "ERR order: the outline has to pass check first\n  room hall"
+    expect ann.ask("rooms smith")
+      == "OK smith: 2 rooms\n  hall: 4 walls, not checked\n  lounge: 4 walls, checked"
+    expect bo.ask("check").starts_with("OK the outline closes: 4 walls, 9400 mm around")
+    expect ann.ask("order smith").lines()[1..3] == [
+      "  floor (oak): 9 packs of 9, boards 1285 x 192 mm (74 used, 7 spare), for hall, lounge",
+      "  trim (torus): 12 lengths of 2400 mm, for hall, lounge",
+    ]
+  })
 }
 
-fn swap_the_oak(edit a: Client) {
-  a.type_in("open smith hall; save jones hall; new")
-  expect a.ask("swap Smith Oak floor 1380 193 8 as Ash")
-    == "OK swapped oak in 2 rooms: hall, lounge"
-  expect a.ask("order smith").lines()[1]
-    == "  floor (ash): 9 packs of 8, boards 1380 x 193 mm (67 used, 5 spare), for hall, lounge"
-  expect a.ask("order jones").lines()[1]
-    == "  floor (oak): 2 packs of 9, boards 1285 x 192 mm (18 used, 0 spare), for hall"
+test "copying a room to another job leaves the first job's order as it was" {
+  with_server(() => {
+    var ann = save_the_lounge_and_hall(hall_length: 3600)
+    before = ann.ask("order smith")
+    var bo = copy_the_hall_for_the_joneses()
+    expect ann.ask("order smith") == before
+    expect bo.ask("jobs") == "OK 2 jobs\n  jones: 3 rooms\n  smith: 2 rooms"
+    expect bo.ask("order jones") == """
+      OK order for jones: 3 rooms
+        trim: 5 lengths of 2400 mm, for hall
+        trim: 5 lengths of 2400 mm, for landing
+        hint: room porch has no finishes
+      """
+  })
 }
 
-fn swap_for_an_unlikely_size(edit a: Client) {
-  swapped = "OK swapped torus in 2 rooms: hall, lounge"
-  expect a.ask("swap smith torus trim 420")
-    == "{swapped}\n  hint: is the skirting length really 420 mm?"
-  expect a.ask("swap smith torus trim 4.2m") == swapped
+test "a ceiling that outgrows its paper stops the order, and a refused open keeps the room" {
+  with_server(() => {
+    _ = save_the_lounge_and_hall(hall_length: 3600)
+    var bo = copy_the_hall_for_the_joneses()
+    bo.type_in("paper 3m 53cm; height 3000; check")
+    expect bo.ask("order jones") == """
+      ERR short: the paper has to give 3100 mm in one piece, and only 3000 mm can be relied on
+        room porch
+      """
+    expect bo.ask("open jones attic").starts_with("ERR missing:")
+    expect bo.ask("show").starts_with("OK the ceiling is 3000 mm high")
+  })
 }
+
+test "a job whose rooms are all forgotten is still gone after a restart" {
+  with_server(() => {
+    var ann = save_the_lounge_and_hall(hall_length: 3600)
+    var bo = copy_the_hall_for_the_joneses()
+    expect ann.ask("forget jones porch") == "OK forgot jones porch"
+    ann.type_in("new; height 2400; save jones porch")
+    expect bo.ask("wall 1000 right").starts_with("ERR gone:")
+    expect bo.ask("rooms jones").ends_with("\n  porch: 0 walls, not checked")
+    ann.type_in("forget jones hall; forget jones landing; forget jones porch")
+    expect ann.ask("order jones").starts_with("ERR missing:")
+    ann = restart()
+    expect ann.ask("jobs") == "OK 1 job\n  smith: 2 rooms"
+    ann.type_in("open smith hall; save jones hall")
+  })
+}
+
+// ## Swaps in the Smiths' job
+
+// Returns Ann after a restart, with no room at hand. The Joneses have a copy of the Smiths' hall.
+fn save_two_jobs_with_oak() -> Client {
+  _ = save_the_lounge_and_hall(hall_length: 3600)
+  var ann = restart()
+  ann.type_in("open smith hall; save jones hall; new")
+  ann
+}
+
+const oak_for_ash = "swap smith oak floor 1380 193 8 as ash"
+const longer_torus = "swap smith torus trim 4.2m"
+const fern_for_stripe = "swap smith fern paper 10.05m 53cm 64cm as stripe"
 
 const order_after_swaps = """
   OK order for smith: 2 rooms
@@ -547,69 +595,92 @@ const order_after_swaps = """
     paper (stripe): 15 rolls of 10050 x 530 mm, repeat 640 mm, for hall, lounge
   """
 
-fn swap_for_a_paper_that_is_too_short(edit a: Client) {
-  expect a.ask("swap smith fern paper 2m 53cm") == "OK swapped fern in 1 room: lounge"
-  expect a.ask("order smith") == """
-    ERR short: the paper has to give 2500 mm in one piece, and only 2000 mm can be relied on
-      room lounge
-    """
-  a.type_in("swap smith fern paper 10.05m 53cm 64cm as stripe")
-  a = restart()
-  expect a.ask("order smith") == order_after_swaps
+// Makes all three of those swaps too, and returns Ann after another restart.
+fn save_two_jobs_and_swap() -> Client {
+  var ann = save_two_jobs_with_oak()
+  ann.type_in("{oak_for_ash}; {longer_torus}; {fern_for_stripe}")
+  restart()
 }
 
-fn try_swaps_that_are_refused(edit a: Client) {
-  for (line, code) in [
-    ("swap smith oak floor 1285 192 9", "missing"),
-    ("swap smith ash trim 2400", "missing"),
-    ("swap brown ash floor 1285 192 9", "missing"),
-    ("swap smith ash", "usage"),
-    ("swap smith ash floor 1285 192 9 along", "usage"),
-    ("swap smith ash floor 1285 192 9 half", "usage"),
-    ("swap smith torus trim 0", "length"),
-  ] {
-    expect a.ask(line).starts_with("ERR {code}:")
-  }
-
-  expect a.ask("order smith") == order_after_swaps
-}
-
-fn swap_an_unchecked_room(edit a: Client) {
-  a.type_in("open jones hall; floor 1380 244 8 along half as oak; save jones landing")
-  a.type_in("floor 1285 192 9 along half as oak; height 2500; new")
-  expect a.ask("swap jones oak floor 1285 192 8") == "OK swapped oak in 2 rooms: hall, landing"
-  expect a.ask("rooms jones")
-    == "OK jones: 2 rooms\n  hall: 4 walls, checked\n  landing: 4 walls, not checked"
-  a.type_in("open jones landing; check; new")
-  expect a.ask("order jones").lines()[1]
-    == "  floor (oak): 5 packs of 8, boards 1285 x 192 mm (36 used, 4 spare), for hall, landing"
-}
-
-fn swap_beside_another_worker(edit a: Client, edit b: Client) {
-  scenarios.close("b")
-  b = connect("b")
-  b.type_in("open smith hall; skip paper")
-  expect a.ask("swap smith stripe paper 10.05m 686") == "OK swapped stripe in 1 room: lounge"
-  expect b.ask("show").starts_with("OK the ceiling is 2400 mm high")
-  expect a.ask("order smith").ends_with("\n  paper (stripe): 6 rolls of 10050 x 686 mm, for lounge")
-}
-
-test "two workers save, share, order and forget rooms, and swap products, across restarts" {
+test "a swap changes its own job's order, and no other's" {
   with_server(() => {
-    var a = connect("a")
-    measure_the_lounge(edit a)
-    add_the_hall(edit a)
-    try_other_products(edit a)
-    var b = connect("b")
-    take_the_hall_over(edit a, edit b)
-    copy_it_to_another_job(edit a, edit b)
-    outgrow_the_paper(edit b)
-    forget_that_job(edit a, edit b)
-    swap_the_oak(edit a)
-    swap_for_an_unlikely_size(edit a)
-    swap_for_a_paper_that_is_too_short(edit a)
-    try_swaps_that_are_refused(edit a)
-    swap_an_unchecked_room(edit a)
-    swap_beside_another_worker(edit a, edit b)
+    var ann = save_two_jobs_with_oak()
+    expect ann.ask("swap Smith Oak floor 1380 193 8 as Ash")
+      == "OK swapped oak in 2 rooms: hall, lounge"
+    expect ann.ask("order smith").lines()[1]
+      == "  floor (ash): 9 packs of 8, boards 1380 x 193 mm (67 used, 5 spare), for hall, lounge"
+    expect ann.ask("order jones").lines()[1]
+      == "  floor (oak): 2 packs of 9, boards 1285 x 192 mm (18 used, 0 spare), for hall"
+  })
+}
+
+test "a swap doubts an unlikely size once, and can be put right" {
+  with_server(() => {
+    var ann = save_two_jobs_with_oak()
+    swapped = "OK swapped torus in 2 rooms: hall, lounge"
+    expect ann.ask("swap smith torus trim 420")
+      == "{swapped}\n  hint: is the skirting length really 420 mm?"
+    expect ann.ask(longer_torus) == swapped
+    expect ann.details("order smith")[1] == "trim (torus): 7 lengths of 4200 mm, for hall, lounge"
+  })
+}
+
+test "a paper that's too short stops the order until it's swapped, and swaps outlast a restart" {
+  with_server(() => {
+    var ann = save_two_jobs_with_oak()
+    ann.type_in("{oak_for_ash}; {longer_torus}")
+    expect ann.ask("swap smith fern paper 2m 53cm") == "OK swapped fern in 1 room: lounge"
+    expect ann.ask("order smith") == """
+      ERR short: the paper has to give 2500 mm in one piece, and only 2000 mm can be relied on
+        room lounge
+      """
+    ann.type_in(fern_for_stripe)
+    ann = restart()
+    expect ann.ask("order smith") == order_after_swaps
+  })
+}
+
+test "a swap that's refused leaves the order as it was" {
+  with_server(() => {
+    var ann = save_two_jobs_and_swap()
+    for (line, code) in [
+      ("swap smith oak floor 1285 192 9", "missing"),
+      ("swap smith ash trim 2400", "missing"),
+      ("swap brown ash floor 1285 192 9", "missing"),
+      ("swap smith ash", "usage"),
+      ("swap smith ash floor 1285 192 9 along", "usage"),
+      ("swap smith ash floor 1285 192 9 half", "usage"),
+      ("swap smith torus trim 0", "length"),
+    ] {
+      expect ann.ask(line).starts_with("ERR {code}:")
+    }
+
+    expect ann.ask("order smith") == order_after_swaps
+  })
+}
+
+test "a swap reaches a name whatever its sizes, and leaves each room checked or not" {
+  with_server(() => {
+    var ann = save_two_jobs_with_oak()
+    ann.type_in("open jones hall; floor 1380 244 8 along half as oak; save jones landing")
+    ann.type_in("floor 1285 192 9 along half as oak; height 2500; new")
+    expect ann.ask("swap jones oak floor 1285 192 8") == "OK swapped oak in 2 rooms: hall, landing"
+    expect ann.ask("rooms jones")
+      == "OK jones: 2 rooms\n  hall: 4 walls, checked\n  landing: 4 walls, not checked"
+    ann.type_in("open jones landing; check; new")
+    expect ann.ask("order jones").lines()[1]
+      == "  floor (oak): 5 packs of 8, boards 1285 x 192 mm (36 used, 4 spare), for hall, landing"
+  })
+}
+
+test "a swap passes by a room whose holder has skipped that finish" {
+  with_server(() => {
+    var ann = save_two_jobs_and_swap()
+    var bo = connect("bo")
+    bo.type_in("open smith hall; skip paper")
+    expect ann.ask("swap smith stripe paper 10.05m 686") == "OK swapped stripe in 1 room: lounge"
+    expect bo.ask("show").starts_with("OK the ceiling is 2400 mm high")
+    expect ann.ask("order smith")
+      .ends_with("\n  paper (stripe): 6 rolls of 10050 x 686 mm, for lounge")
   })
 }
