@@ -7,6 +7,23 @@ import ./workers { after, plain_room, rectangle, Worker }
 
 with Env = FakeEnv {}, Fs, Disk, FileInfo, FileControl = FakeDisk.new()
 
+test "the prompt offers what can be done next" {
+  var worker = Dialogue()
+  wall = "wall LENGTH left|right"
+  for (line, prompt) in [
+    ("height 2400", "wall 1: {wall}"),
+    ("wall 4000 right", "wall 2: {wall}, enter"),
+    ("wall 3000 right", "wall 3: {wall}, enter"),
+    ("wall 4000 right", "wall 4: {wall}, enter"),
+    ("wall 3000 right", "wall 5: {wall}, enter, check"),
+    ("check", "finishes: floor, trim, paper"),
+    ("trim 2400", "finishes: floor, trim, paper, plan, estimate"),
+    ("skip trim", "finishes: floor, trim, paper"),
+  ] {
+    expect worker.respond(line).ends_with("\n? {prompt}\n")
+  }
+}
+
 test "a worker steps into a wall to add doors and windows" {
   var worker = after(plain_room)
   expect worker.status("door 100 800 2000") == "ERR order: enter a wall first"
@@ -208,6 +225,20 @@ test "a product that makes no sense is refused" {
     ("paper 530 10m", "short"),
   )
   expect worker.status(line).starts_with("ERR {code}:")
+}
+
+test "a line that can't be read is refused with its reason, and no detail" {
+  var worker = after("{plain_room}; check")
+  (line, refusal) = each(
+    ("floor 1285 192 1001", "usage: a pack holds from 1 to 1000 boards"),
+    ("paper 2m 53cm 2001", "short: the paper's repeat is longer than its roll"),
+    (
+      "swap black oak floor 1285 192 9 half",
+      "usage: each floor keeps its own direction and stagger",
+    ),
+    ("measure 4000", "unknown: that isn't a command, and help lists them"),
+  )
+  expect worker.ask(line) == "ERR {refusal}"
 }
 
 test "a plan says where each piece goes, and what it's cut from" {

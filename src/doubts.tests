@@ -112,6 +112,24 @@ test "an estimate and an order end with the doubts about their rooms" {
   })
 }
 
+test "only an order names the room that it doubts" {
+  database.upkeep().run(() => {
+    var ann = after("{rectangle(900, 580, height: 6001)}; check")
+    ann.type_in("trim 2400; floor 290 45 10 stack; save white box")
+    expect ann.ask("order white") == """
+      OK order for white: 1 room
+        floor: 6 packs of 10, boards 290 x 45 mm (52 used, 8 spare), for box
+        trim: 2 lengths of 2400 mm, for box
+        hint: is the board length really 290 mm?
+        hint: is the board width really 45 mm?
+        hint: room box: every wall is under a metre, so are they in the right unit?
+        hint: room box: is the ceiling really 6001 mm high?
+      """
+    expect ann.details("estimate") == ann.details("order white")
+      .map(line => line.replace(", for box", "").replace("room box: ", ""))
+  })
+}
+
 // These are on both sides of each limit for a doubt.
 const ceilings = [240, 1_499, 1_500, 2_400, 6_000, 6_001]
 const sides = [300, 999, 1_000, 4_000]

@@ -284,6 +284,19 @@ test "a last wall that repeats wall 1 is deleted, and lengthens it only if it ha
   follow(edit worker, hint)
 }
 
+test "any of five equal walls could be the extra one, so the last isn't the first to be named" {
+  var worker = walked(["3000", "3000; door 400 840 2040", "3000", "3000", "3000"])
+  expect worker.details("check") == [1, 3, 4, 5].map(wall => "{twice} delete {wall}")
+}
+
+test "an outline that no one slip explains gets no hint" {
+  var worker = walked(["4000", "3000", "3500", "2000", "1000"])
+  expect worker.ask("check") == """
+    ERR open: the walls miss the start by 1500 mm along wall 1, and 1000 mm across it
+      no one slip explains it, so type show and go round again
+    """
+}
+
 test "two guesses that come to the same commands give one hint" {
   door = "door 400 840 2040"
   var worker = walked(["4000; {door}", "4004", "4004", "4004; {door}", "4004; {door}"])
@@ -419,6 +432,15 @@ test "a wrong wall that five hints leave out is named after them" {
   expect lines[..5].map(hint => wall_in(hint)) == [3, 1, 9, 11, 5]
   expect lines[5..] == ["also measure: wall 7"]
   worker.type_in("fix 7 3050 right; check")
+}
+
+test "a wall isn't named after the hints if its door wouldn't fit the other length" {
+  var worker = entered("3240r 4580r 630r 380l 1090l 380r 3320r 4580r 400r 340l 1130l 340r")
+  hints = worker.details("check")[..5]
+  worker.type_in("enter 7; door 2210 840 2040")
+  expect worker.details("check") == hints + ["also measure: wall 7"]
+  worker.type_in("remove 1; door 2211 840 2040")
+  expect worker.details("check") == hints
 }
 
 test "several more suspects are named by rising number" {

@@ -94,6 +94,23 @@ test "a worker can swap their own room's product, or swap once their room is gon
   })
 }
 
+test "a swap to a floor that can't be planned is accepted, and stops the lists until it's skipped" {
+  database.upkeep().run(() => {
+    var ann = after("{plain_room}; check; floor 1285 192 9 as oak; trim 2400; save black hall")
+    expect ann.ask("swap black oak floor 10 10 9") == """
+      OK swapped oak in 1 room: hall
+        hint: is the board length really 10 mm?
+        hint: is the board width really 10 mm?
+      """
+
+    refusal = "ERR limit: the floor would take over 20000 pieces"
+    expect ann.ask("order black") == "{refusal}\n  room hall"
+    expect ann.ask("estimate") == refusal
+    ann.type_in("skip floor")
+    expect ann.details("order black") == ["trim: 7 lengths of 2400 mm, for hall"]
+  })
+}
+
 test "a swap can't take the name of a product with other sizes" {
   database.upkeep().run(() => {
     var ann = after("{plain_room}; check; floor 1285 192 9 as oak")

@@ -163,6 +163,13 @@ test "a half drop takes the fewest rolls for as many as 200 strips" {
   expect hanging.rolls.item_count() == fewest_rolls(paper, 2800, 200)
 }
 
+test "a half drop of 201 strips is cut longest first" {
+  room = rooms.room("26480r 26600r 26480r 26600r", 2800)
+  hanging = hang(room, Paper { ..plain, repeat: 686, is_half_drop: true })
+  expect hanging.strips.size == 201 and hanging.rolls.item_count() == 100
+  expect hanging.rolls.cuts == longest_first(hanging.rolls).cuts
+}
+
 test "paper with no drop is cut longest first" {
   (repeat, is_half_drop) = each((0, false), (0, true), (1, true), (640, false))
   rolls = hang(rooms.drawn(u32(each(0..20))).room(), Paper { ..plain, repeat, is_half_drop }).rolls
