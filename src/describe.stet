@@ -1,4 +1,5 @@
 // Puts things into words. The worker counts walls and openings from 1.
+import ./doubts { Doubt }
 import ./flooring
 import ./hints { Advice, Hint }
 import ./orders { Order }
@@ -114,18 +115,28 @@ pub fn purchase(needed: Purchase) -> Text {
   }
 }
 
+fn pattern(paper: Paper) -> Text {
+  if paper.repeat == 0 { return "" }
+  drop = if paper.is_half_drop { ", half drop" } else { "" }
+  ", repeat {paper.repeat} mm{drop}"
+}
+
 pub fn order(whole: Order) -> List<Text> {
   products = whole.lines.map(line => {
     "{purchase(line.total)}, for {line.needs.map(need => need.room).join(", ")}"
   })
 
-  doubts = whole.lines.flat_map(line => hints.product_doubts(line.total.choice.product))
-  bare_rooms = whole.bare_rooms.map(name => "hint: room {name} has no finishes")
-  products + doubts + bare_rooms + whole.room_doubts
+  products + doubted(whole.doubts)
 }
 
-fn pattern(paper: Paper) -> Text {
-  if paper.repeat == 0 { return "" }
-  drop = if paper.is_half_drop { ", half drop" } else { "" }
-  ", repeat {paper.repeat} mm{drop}"
+pub fn doubted(found: [Doubt]) -> List<Text> { found.map(each => "hint: {doubt(each)}") }
+
+fn doubt(found: Doubt) -> Text {
+  match found {
+    :small_product(dimension, given) => "is the {dimension.label} really {given} mm?"
+    :short_walls => "every wall is under a metre, so are they in the right unit?"
+    :unlikely_ceiling(height) => "is the ceiling really {height} mm high?"
+    :no_finishes(room) => "room {room} has no finishes"
+    :in_room(room, inner) => "room {room}: {doubt(inner)}"
+  }
 }

@@ -2,7 +2,7 @@
 import cores
 import server/saved_state
 import ./describe
-import ./hints
+import ./doubts
 import ./jobs { Address, database, Hold, Interrupted, JobError, StorageError }
 import ./names { Name }
 import ./orders { BadRoom }
@@ -222,6 +222,6 @@ fn swap_product(job: Name, wanted: Swap) -> Reply {
   rooms = jobs.change((edit saved, _) => saved.swap(job, wanted))
   ok(
     "swapped {wanted.old_name} in {describe.room_count(rooms.size)}: {rooms.join(", ")}",
-    hints.product_doubts(wanted.product),
+    describe.doubted(doubts.about_product(wanted.product)),
   )
 }

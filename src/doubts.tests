@@ -2,7 +2,6 @@
 import system { FakeDisk, FakeEnv }
 import server/saved_state
 import ./dialogue { Dialogue }
-import ./hints
 import ./jobs { database }
 import ./rooms
 import ./workers { after, plain_room, rectangle, square_room, Worker }
@@ -11,8 +10,9 @@ with Env = FakeEnv {}, Fs, Disk, FileInfo, FileControl = FakeDisk.new()
 with saved_state.Store = database.open_in("data")
 
 test "a room that closes in the wrong unit is doubted" {
-  expect hints.doubts(rooms.measured(rooms.rectangle_legs)).is_empty()
-  expect hints.doubts(rooms.measured("400r 300r 400r 300r", 240)).size == 2
+  expect about_room(rooms.measured(rooms.rectangle_legs)).is_empty()
+  expect about_room(rooms.measured("400r 300r 400r 300r", 240))
+    == [:short_walls, :unlikely_ceiling(240)]
 }
 
 test "an unlikely size is planned as typed, and doubted" {

@@ -1,10 +1,7 @@
 // Points to the likely mistakes in an outline. It guesses at slips that people make, and keeps
-// only the guesses that the outline's own check accepts once they're put right. It also doubts
-// the sizes of a room or a product that look to be in the wrong unit.
-import ./measure { Length, Offset }
-import ./names { Name }
+// only the guesses that the outline's own check accepts once they're put right.
+import ./measure { Length }
 import ./outline { Walk }
-import ./shopping { Product }
 import ./survey { Correction, Leg, Opening, Survey, Turn, Wall }
 
 const max_tape_error = 20  // in mm, in each direction, over the whole outline
@@ -57,38 +54,6 @@ fn mismeasured_wall(guess: Hint) -> Size? {
     (:wrong_unit | :swapped_digits | :misread, some(:fix(wall, _))) => wall
     else => none
   }
-}
-
-// A room that's all in the wrong unit still closes, so only its size gives it away. A reply that's
-// about several rooms gives each one's name.
-pub fn doubts(measured: Survey, name: Name? = none) -> List<Text> {
-  label = if name is some(given) { "hint: room {given}" } else { "hint" }
-  var found = List<Text>()
-  if measured.walls.all(wall => wall.leg.length < 1_000) {
-    found.push("{label}: every wall is under a metre, so are they in the right unit?")
-  }
-
-  if not (1_500 <= measured.height <= 6_000) {
-    found.push("{label}: is the ceiling really {measured.height} mm high?")
-  }
-
-  found
-}
-
-// A product in the wrong unit can often be planned too, so its size is all there is to go by.
-pub fn product_doubts(product: Product) -> List<Text> {
-  match product {
-    :floor(boards) => doubt_if_under(300, "board length", boards.length)
-      + doubt_if_under(50, "board width", boards.width)
-    :trim(length) => doubt_if_under(1_000, "skirting length", length)
-    :paper(paper) =>
-      doubt_if_under(200, "paper width", paper.width) + doubt_if_under(100, "repeat", paper.repeat)
-  }
-}
-
-// Only a repeat can be 0, which means that there is none.
-fn doubt_if_under(smallest_likely: Length, name: Str, size: Offset) -> List<Text> {
-  if 0 < size < smallest_likely { ["hint: is the {name} really {size} mm?"] } else { [] }
 }
 
 fn likeliest_first(guesses: [Hint]) -> List<Hint> { guesses.sorted_by(guess => Int(guess.mistake)) }

@@ -1,6 +1,6 @@
 // One shopping list for all of a job's rooms.
 import cores
-import ./hints
+import ./doubts { Doubt }
 import ./jobs { database, Interrupted }
 import ./names { Name }
 import ./shopping { can_share, Choice, is_same_product, Purchase }
@@ -44,13 +44,7 @@ spec fn times_chosen(rooms: [(Name, Frozen<SavedRoom>)], name: Name, choice: Cho
   rooms.count(room => room.0 == name and has_chosen(room.1, choice))
 }
 
-// `bare_rooms` are those with no finishes, and `room_doubts` are about the rooms' sizes.
-pub data Order {
-  room_count: Size,
-  lines: List<Line>,
-  bare_rooms: List<Name>,
-  room_doubts: List<Text>,
-}
+pub data Order { room_count: Size, lines: List<Line>, doubts: List<Doubt> }
 
 // The first room that would get no estimate.
 pub type BadRoom = unchecked(room: Name) | unplanned(room: Name, product: BadProduct)
@@ -84,7 +78,7 @@ fn for_rooms(rooms: [(Name, Frozen<SavedRoom>)]) -> Order {
     }
   }
 
-  var needs = List<Need>(), bare_rooms = List<Name>()
+  var needs = List<Need>()
   for done, (name, room) in rooms {
     invariant every other: Name {
       every choice: Choice {
@@ -95,13 +89,13 @@ fn for_rooms(rooms: [(Name, Frozen<SavedRoom>)]) -> Order {
 
     // Taking one room at a time lets other workers' plans in between.
     list = cores.compute(() => shopping_list(name, room)) else fail Interrupted {}
-    if list.is_empty() { bare_rooms.push(name) }
     needs.append(list.map(purchase => Need { room: name, purchase }))
   }
 
   if needs.is_empty() { fail OrderError.not_chosen }
-  room_doubts = rooms.flat_map(((name, room)) => hints.doubts(room.survey, name))
-  Order { room_count: rooms.size, lines: combine(needs), bare_rooms, room_doubts }
+  lines = combine(needs)
+  doubted = doubts.about_order(lines.map(line => line.total), rooms)
+  Order { room_count: rooms.size, lines, doubts: doubted }
 }
 
 fn shopping_list(name: Name, room: SavedRoom) -> List<Purchase> {

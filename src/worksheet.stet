@@ -1,6 +1,7 @@
 // The work on one room.
 import ./cutting { CutError }
 import ./describe
+import ./doubts
 import ./hints { Advice }
 import ./measure { Length }
 import ./outline { Fault, Room }
@@ -163,7 +164,7 @@ pub fn Worksheet.run(edit self, command: RoomCommand) -> Reply {
     :choose(choice) => {
       needed = purchase(@checked_room(), choice)
       @chosen[choice.product.finish()] = choice
-      ok(describe.purchase(needed), hints.product_doubts(choice.product))
+      ok(describe.purchase(needed), describe.doubted(doubts.about_product(choice.product)))
     }
     :skip(finish) => {
       _ = @chosen.swap_remove(finish)
@@ -174,13 +175,7 @@ pub fn Worksheet.run(edit self, command: RoomCommand) -> Reply {
       choice = @chosen.get(finish) else fail OrderError.not_chosen
       plans.write_out(room, choice.product) catch reason { fail BadProduct { finish, reason } }
     }
-    :estimate => {
-      list = @shopping_list()
-      if list.is_empty() { fail OrderError.not_chosen }
-      doubts =
-        list.flat_map(needed => hints.product_doubts(needed.choice.product)) + hints.doubts(@survey)
-      ok("shopping list", list.map(needed => describe.purchase(needed)) + doubts)
-    }
+    :estimate => @estimate()
     :show => ok("the ceiling is {@survey.height} mm high", describe.measurements(@survey))
     :export => @export()
   }
@@ -207,7 +202,7 @@ fn Worksheet.check_outline(edit self) -> Reply {
   }
 
   @stage = :checked(room)
-  ok(describe.size(room), hints.doubts(@survey))
+  ok(describe.size(room), describe.doubted(doubts.about_room(@survey)))
 }
 
 fn Worksheet.enter(edit self, chosen: Size?) -> Reply {
@@ -233,6 +228,13 @@ fn Worksheet.list_openings(self, index: Size) -> Reply {
 fn Worksheet.checked_room(self) -> read Room {
   :checked(room) = @stage else fail OrderError.not_checked
   room
+}
+
+fn Worksheet.estimate(self) -> Reply {
+  list = @shopping_list()
+  if list.is_empty() { fail OrderError.not_chosen }
+  products = list.map(needed => describe.purchase(needed))
+  ok("shopping list", products + describe.doubted(doubts.about_estimate(list, @survey)))
 }
 
 pub fn Worksheet.shopping_list(self) -> List<Purchase> {
