@@ -7,6 +7,9 @@ import ./survey { Correction, Leg, Opening, Survey, Turn, Wall }
 const max_tape_error = 20  // in mm, in each direction, over the whole outline
 const max_hints = 5
 
+// If two lengths are wrong, this many of the likeliest walls in each direction are tried in pairs.
+const max_walls_to_pair = 5
+
 // The likeliest come first.
 pub table Mistake | question: Str {
   tape_error      | "is it just tape error?"
@@ -23,15 +26,26 @@ pub table Mistake | question: Str {
 // Openings from a deleted wall, to add to another. `wall` is its index after the corrections.
 pub data Carried { wall: Size, openings: List<Opening> }
 
-pub data Hint { mistake: Mistake, corrections: List<Correction>, carried: Carried? = none }
+// A slip that may have been made, and what would put it right. It hasn't been tried yet.
+data Guess { mistake: Mistake, corrections: List<Correction>, carried: Carried? = none }
+
+// A guess that `confirm` has tried. Its corrections, made in order, give a sound outline with room
+// for what it carries.
+pub type Hint {
+  pub readonly mistake: Mistake,
+  pub readonly corrections: List<Correction>,
+  pub readonly carried: Carried?,
+}
 
 // `other_suspects` are the walls, in order, that only `max_hints` kept from a hint about their
 // length.
 pub data Advice { hints: List<Hint> = [], other_suspects: List<Size> = [] }
 
-// Each hint's corrections, made in order, give a sound outline with room for what it carries.
 pub fn suggest(measured: Survey) -> Advice {
-  if confirm(measured, Hint { mistake: :tape_error, corrections: [] }) is some(hint) {
+  // If tape error explains the whole gap, there's no blunder to look for. `confirm` allows for that
+  // error in every guess, so this one needs no corrections of its own. A sound outline gets none.
+  tape_error_alone = Guess { mistake: :tape_error, corrections: [] }
+  if confirm(measured, tape_error_alone) is some(hint) {
     return if hint.corrections.is_empty() { Advice {} } else { Advice { hints: [hint] } }
   }
 
@@ -49,19 +63,21 @@ pub fn suggest(measured: Survey) -> Advice {
 }
 
 // Returns none unless the guess is about one wall's length and nothing else.
-fn mismeasured_wall(guess: Hint) -> Size? {
+fn mismeasured_wall(guess: Guess) -> Size? {
   match (guess.mistake, guess.corrections.first()) {
     (:wrong_unit | :swapped_digits | :misread, some(:fix(wall, _))) => wall
     else => none
   }
 }
 
-fn likeliest_first(guesses: [Hint]) -> List<Hint> { guesses.sorted_by(guess => Int(guess.mistake)) }
+fn likeliest_first(guesses: [Guess]) -> List<Guess> {
+  guesses.sorted_by(guess => Int(guess.mistake))
+}
 
 // ## Trying a guess
 
 // A blunder usually comes with a little tape error too, so this adds the corrections for that.
-fn confirm(measured: Survey, guess: Hint) -> Hint? {
+fn confirm(measured: Survey, guess: Guess) -> Hint? {
   trial = try corrected(measured, guess.corrections)
   nudges = tape_corrections(trial)
   corrections = with_nudges(guess.corrections, nudges)
@@ -73,13 +89,13 @@ fn confirm(measured: Survey, guess: Hint) -> Hint? {
   }
 
   _ = outline.enclose(nudged) catch _ { return none }
-  Hint { ..guess, corrections }
+  Hint { mistake: guess.mistake, corrections, carried: guess.carried }
 }
 
 // A nudge replaces an earlier fix of its wall. No guess renumbers the walls after it has fixed one.
 fn with_nudges(take corrections: List<Correction>, nudges: [Correction]) -> List<Correction> {
   for nudge in nudges {
-    match corrections.find_where(each => fix_one_wall(each, nudge)) {
+    match corrections.find_where(each => are_fixes_of_the_same_wall(each, nudge)) {
       some(i) => corrections[i] = nudge
       none => corrections.push(nudge)
     }
@@ -88,7 +104,7 @@ fn with_nudges(take corrections: List<Correction>, nudges: [Correction]) -> List
   corrections
 }
 
-fn fix_one_wall(a: Correction, b: Correction) -> Bool {
+fn are_fixes_of_the_same_wall(a: Correction, b: Correction) -> Bool {
   a is :fix(wall, _) and b is :fix(other, _) and wall == other
 }
 
@@ -140,13 +156,13 @@ fn resized(measured: Survey, wall: Size, length: Length) -> Correction {
 
 // ## Guesses
 
-fn turn_guesses(measured: Survey) -> List<Hint> {
-  var guesses = List<Hint>()
+fn turn_guesses(measured: Survey) -> List<Guess> {
+  var guesses = List<Guess>()
   for i, wall in measured.walls {
-    guesses.push(Hint { mistake: :wrong_turn, corrections: [turned_round(measured, i)] })
+    guesses.push(Guess { mistake: :wrong_turn, corrections: [turned_round(measured, i)] })
     if i > 0 and measured.walls[i - 1].leg.turn != wall.leg.turn {
       corrections: List<Correction> = [turned_round(measured, i - 1), turned_round(measured, i)]
-      guesses.push(Hint { mistake: :swapped_turns, corrections })
+      guesses.push(Guess { mistake: :swapped_turns, corrections })
     }
   }
 
@@ -159,8 +175,8 @@ fn turned_round(measured: Survey, wall: Size) -> Correction {
 }
 
 // A room has an even number of walls, so an odd number has one too many or one too few.
-fn wall_guesses(measured: Survey) -> List<Hint> {
-  var guesses = List<Hint>()
+fn wall_guesses(measured: Survey) -> List<Guess> {
+  var guesses = List<Guess>()
   if measured.walls.size % 2 == 0 { return guesses }
   for i in 1..measured.walls.size {
     if entered_twice(measured, i - 1) is some(guess) { guesses.push(guess) }
@@ -173,7 +189,7 @@ fn wall_guesses(measured: Survey) -> List<Hint> {
     for turn in Turn.all {
       trial = corrected(copy measured, [:insert(position, Leg { length: 1, turn })]) else continue
       length = closing_length(trial, outline.walk(trial.walls), position) else continue
-      guesses.push(Hint {
+      guesses.push(Guess {
         mistake: :missed_wall,
         corrections: [:insert(position, Leg { length, turn })],
       })
@@ -191,7 +207,7 @@ fn repeats(first: Wall, second: Wall) -> Bool {
 
 // A worker who walks on past the start enters wall 1 again. The first entry is always the one
 // that's kept, since a floor's direction goes by whichever wall comes first.
-fn walked_past_the_start(measured: Survey) -> Hint? {
+fn walked_past_the_start(measured: Survey) -> Guess? {
   extra = measured.walls.size - 1
   (first, last) = (measured.walls[0], measured.walls[extra])
   if not repeats(first, last) { return none }
@@ -201,15 +217,15 @@ fn walked_past_the_start(measured: Survey) -> Hint? {
     corrections.push(resized(measured, 0, last.leg.length))
   }
 
-  Hint { mistake: :entered_twice, corrections, carried: carried_over(measured, extra, 0) }
+  Guess { mistake: :entered_twice, corrections, carried: carried_over(measured, extra, 0) }
 }
 
-fn entered_twice(measured: Survey, first: Size) -> Hint? {
+fn entered_twice(measured: Survey, first: Size) -> Guess? {
   second = first + 1
   if not repeats(measured.walls[first], measured.walls[second]) { return none }
   is_first_kept = keeps_first(measured.walls[first], measured.walls[second])
   (kept, extra) = if is_first_kept { (first, second) } else { (second, first) }
-  Hint {
+  Guess {
     mistake: :entered_twice,
     corrections: [:delete(extra)],
     carried: carried_over(measured, extra, kept),
@@ -232,32 +248,32 @@ fn carried_over(measured: Survey, deleted: Size, kept: Size) -> Carried? {
   Carried { wall: if kept > deleted { kept - 1 } else { kept }, openings }
 }
 
-fn length_guesses(measured: Survey) -> List<Hint> {
+fn length_guesses(measured: Survey) -> List<Guess> {
   along = suspect_lengths(measured, parallel_walls(measured, 0))
   across = suspect_lengths(measured, parallel_walls(measured, 1))
   if along.is_empty() or across.is_empty() { return along + across }
 
   // A gap in both directions takes a wrong length in each.
-  var pairs = List<Hint>()
-  for a in along.first_items(max_hints) {
-    for b in across.first_items(max_hints) {
-      pairs.push(Hint { mistake: :two_lengths, corrections: a.corrections + b.corrections })
+  var pairs = List<Guess>()
+  for a in along.first_items(max_walls_to_pair) {
+    for b in across.first_items(max_walls_to_pair) {
+      pairs.push(Guess { mistake: :two_lengths, corrections: a.corrections + b.corrections })
     }
   }
 
   pairs
 }
 
-fn suspect_lengths(measured: Survey, walls: [Size]) -> List<Hint> {
+fn suspect_lengths(measured: Survey, walls: [Size]) -> List<Guess> {
   path = outline.walk(measured.walls)
-  var guesses = List<Hint>()
+  var guesses = List<Guess>()
 
   // Of two equally likely guesses, the one that makes the room larger is the safer to lead with.
   for wall in walls.sorted_by(i => -shortfall(path, i)) {
     if shortfall(path, wall).abs() <= max_tape_error { continue }
     needed = closing_length(measured, path, wall) else continue
     mistake = explain_length(measured.walls[wall].leg.length, needed)
-    guesses.push(Hint { mistake, corrections: [resized(measured, wall, needed)] })
+    guesses.push(Guess { mistake, corrections: [resized(measured, wall, needed)] })
   }
 
   likeliest_first(guesses)
