@@ -2,7 +2,7 @@
 part proofs/wallpaper
 
 import ./cutting { CutList, Piece, Stock }
-import ./half_drop
+import ./cutting_sequence { WholeStrips }
 import ./measure { Length, Offset }
 import ./outline { Room }
 import ./spans { Span }
@@ -33,6 +33,11 @@ fn Paper.period(self) -> Length {
 // How much further through the pattern every second strip is.
 fn Paper.drop(self) -> Offset {
   if @is_half_drop { @period() / 2 } else { 0 }
+}
+
+// A roll may begin just past the pattern's start, so nearly a whole repeat can be lost.
+fn Paper.stock(self) -> Stock {
+  Stock { length: @roll_length - (@period() - 1), repeat: @period() }
 }
 
 // Where a strip's first edge is.
@@ -111,34 +116,16 @@ pub fn hang(room: Room, paper: Paper) -> Hanging {
   }
 
   strips = place_strips(room.survey.walls, paper.width)
-  var pieces = List<Piece>()
-  for index, strip in strips {
-    invariant every piece in pieces { is_in_phase(paper, piece) }
-    invariant is_hung(room, strips, paper.width, pieces, index)
-
-    bare = bare_parts(room, strip, paper.width)
-    pieces.append(bare.map(span => piece_for(paper, index, span)))
-    cutting.check_quota(pieces.size)
+  pieces = pieces_for(room, paper, strips)
+  whole = WholeStrips {
+    count: strips.size,
+    length: room.survey.height + 2 * trimming,
+    drop: paper.drop(),
   }
 
-  // Short pieces come last, to use up the ends of the rolls.
-  pieces.sort_by(piece => -piece.length)
-  proof hung_strips_leave_nothing_bare(room, strips, paper.width, pieces)
-
-  // A roll may begin just past the pattern's start, so nearly a whole repeat can be lost.
-  stock = Stock { length: paper.roll_length - (paper.period() - 1), repeat: paper.period() }
-  rolls = cutting.cut_all(stock, pieces)
-  if paper.drop() == 0 or strips.size > half_drop.max_strips { return Hanging { strips, rolls } }
-
-  // A strip's pieces fit where the whole strip would have, if the openings between them are high
-  // enough for their trimming. Cutting from the first roll with room can then only save rolls.
-  places = half_drop.places(stock, strips.size, room.survey.height + 2 * trimming, paper.drop())
-  pieces.sort_by(piece => (places[piece.run], piece.from))
-  proof hung_strips_leave_nothing_bare(room, strips, paper.width, pieces)
-  recut = cutting.cut_all(stock, pieces)
-
-  // Where openings leave many short pieces, longest first may still be better.
-  Hanging { strips, rolls: if recut.item_count() < rolls.item_count() { recut } else { rolls } }
+  rolls = cutting_sequence.cut_from_rolls(paper.stock(), pieces, whole)
+  proof hung_strips_leave_nothing_bare(room, strips, paper.width, rolls.pieces())
+  Hanging { strips, rolls }
 }
 
 fn place_strips(walls: [Wall], width: Length) -> List<Strip> {
@@ -165,6 +152,26 @@ fn place_strips(walls: [Wall], width: Length) -> List<Strip> {
   }
 
   strips
+}
+
+fn pieces_for(room: Room, paper: Paper, strips: [Strip]) -> List<Piece> {
+  claim if succeeds {
+    every piece in result { is_in_phase(paper, piece) }
+  }
+
+  claim if succeeds { is_hung(room, strips, paper.width, result, strips.size) }
+
+  var pieces = List<Piece>()
+  for index, strip in strips {
+    invariant every piece in pieces { is_in_phase(paper, piece) }
+    invariant is_hung(room, strips, paper.width, pieces, index)
+
+    bare = bare_parts(room, strip, paper.width)
+    pieces.append(bare.map(span => piece_for(paper, index, span)))
+    cutting.check_quota(pieces.size)
+  }
+
+  pieces
 }
 
 // Returns the parts of a strip that need paper, measured down from the ceiling. An opening saves
