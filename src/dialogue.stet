@@ -5,14 +5,14 @@ import ./describe
 import ./doubts
 import ./jobs { Address, database, Hold, Interrupted, JobError, StorageError }
 import ./names { Name }
-import ./orders { BadRoom }
+import ./orders { OrderRefusal }
 import ./protocol { Command, ParseError, RoomCommand, Verb }
 import ./refusals
 import ./reply { ok, Reply }
 import ./shopping { Finish }
 import ./survey { SurveyError }
 import ./swaps { Swap }
-import ./worksheet { BadOutline, BadProduct, OrderError, SavedRoom, Worksheet }
+import ./worksheet { BadOutline, BadProduct, SavedRoom, TooEarly, Worksheet }
 
 pub type Dialogue {
   sheet: Worksheet? = none,  // There's none until the ceiling's height is known.
@@ -37,11 +37,11 @@ pub fn Dialogue.respond(edit self, line: [u8]) -> Text {
   answer = @run(protocol.parse(line)) catch e {
     match e {
       ParseError(error) => refusals.of_line(error)
-      OrderError(error) => refusals.of_order(error)
+      TooEarly(error) => refusals.of_early_command(error)
       SurveyError(error) => refusals.of_measurement(error)
       BadOutline(error) => refusals.of_outline(error)
       BadProduct(error) => refusals.of_product(error)
-      BadRoom(error) => refusals.of_room(error)
+      OrderRefusal(error) => refusals.of_order(error)
       JobError(error) => refusals.of_job(error)
       StorageError(error) => refusals.of_storage(error)
       Interrupted(error) => fail error
@@ -140,7 +140,7 @@ fn Dialogue.stored_room(self) -> Frozen<SavedRoom>? {
 // A large plan takes a tenth of a second, so it's worked out where it can't hold up other workers.
 fn Dialogue.work_on_room(edit self, command: RoomCommand) -> Reply {
   stored = @stored_room()
-  sheet = @sheet else fail OrderError.no_height
+  sheet = @sheet else fail TooEarly.no_height
   (next, answer) = cores.compute(() => {
     var draft = copy sheet
     if stored is some(room) { draft.copy_finishes(room) }
@@ -177,7 +177,7 @@ fn write(hold: Hold, room: Frozen<SavedRoom>, finish: Finish?) {
 
 fn Dialogue.save(edit self, address: Address) -> Reply {
   @check_hold()
-  sheet = @sheet else fail OrderError.no_height
+  sheet = @sheet else fail TooEarly.no_height
   @hold = jobs.change((edit saved, _) => {
     // The original is read in this change, so that a copy can't miss a swap.
     room = if @hold is some(hold) { saved.held_room(hold) } else { Frozen.of(sheet.saved()) }

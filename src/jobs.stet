@@ -41,7 +41,7 @@ pub type JobError =
   | no_such_job
   | no_such_room
   | no_such_product
-  | taken
+  | room_name_taken
   | product_name_taken(room: Name)
   | gone
   | job_is_full
@@ -126,7 +126,7 @@ pub fn Jobs.add(edit self, address: Address, room: Frozen<SavedRoom>, token: Uui
 
   claim @differs_only_at(old self, address)
 
-  if @rooms.has(address) { fail JobError.taken }
+  if @rooms.has(address) { fail JobError.room_name_taken }
   if @rooms.count_under(address.0) >= max_rooms_in_a_job { fail JobError.job_is_full }
   if @rooms.size() >= max_rooms { fail JobError.server_is_full }
   @rooms.insert(address, room)
@@ -233,7 +233,7 @@ spec fn Jobs.merges_no_products(self, before: Jobs, job: Name) -> Bool {
 
 spec fn Jobs.blocks(self, job: Name, wanted: Swap) -> Bool {
   any name: Name {
-    @rooms.row((job, name)) is some(room) and wanted.is_blocked_by(room)
+    @rooms.row((job, name)) is some(room) and wanted.should_clash_with(room)
   }
 }
 
@@ -242,7 +242,7 @@ pub fn Jobs.swap(edit self, job: Name, wanted: Swap) -> List<Name> {
   // It reaches every room of the job that has the product. It's refused only if there's none, or if
   // a different product has the new name.
   claim every name: Name {
-    if (old self).rooms.row((job, name)) is some(was) and wanted.is_for(was) {
+    if (old self).rooms.row((job, name)) is some(was) and wanted.should_apply_to(was) {
       succeeds == not (old self).blocks(job, wanted)
         and if succeeds {
           result.has(name) and @rooms.row((job, name)) is some(now) and wanted.has_reached(was, now)
@@ -268,14 +268,14 @@ pub fn Jobs.swap(edit self, job: Name, wanted: Swap) -> List<Name> {
   for done, (name, room) in rooms {
     invariant @differs_only_by(old self, job, wanted) and identical(@tokens, old @tokens)
     invariant every (earlier, was) in rooms[..done] {
-      if wanted.is_for(was) {
+      if wanted.should_apply_to(was) {
         swapped.has(earlier)
           and @rooms.row((job, earlier)) is some(now)
           and wanted.has_reached(was, now)
       }
     }
 
-    changed = wanted.applied_to(room) else continue
+    changed = wanted.rewrite(room) else continue
     @rooms.put((job, name), Frozen.of(changed))
     swapped.push(name)
   }

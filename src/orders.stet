@@ -4,7 +4,7 @@ import ./doubts { Doubt }
 import ./jobs { database, Interrupted }
 import ./names { Name }
 import ./shopping { can_share, Choice, is_same_product, Purchase }
-import ./worksheet { BadProduct, OrderError, SavedRoom }
+import ./worksheet { BadProduct, SavedRoom, TooEarly }
 
 // What one room's own plan calls for, for one finish.
 pub data Need { room: Name, purchase: Purchase }
@@ -46,8 +46,8 @@ spec fn times_chosen(rooms: [(Name, Frozen<SavedRoom>)], name: Name, choice: Cho
 
 pub data Order { room_count: Size, lines: List<Line>, doubts: List<Doubt> }
 
-// The first room that would get no estimate.
-pub type BadRoom = unchecked(room: Name) | unplanned(room: Name, product: BadProduct)
+// An order is refused for the first of its rooms that would get no estimate.
+pub type OrderRefusal = unchecked(room: Name) | unplanned(room: Name, product: BadProduct)
 
 pub fn for_job(job: Name) -> Order {
   claim if succeeds {
@@ -92,7 +92,7 @@ fn for_rooms(rooms: [(Name, Frozen<SavedRoom>)]) -> Order {
     needs.append(list.map(purchase => Need { room: name, purchase }))
   }
 
-  if needs.is_empty() { fail OrderError.not_chosen }
+  if needs.is_empty() { fail TooEarly.not_chosen }
   lines = combine(needs)
   doubted = doubts.about_order(lines.map(line => line.total), rooms)
   Order { room_count: rooms.size, lines, doubts: doubted }
@@ -109,8 +109,8 @@ fn shopping_list(name: Name, room: SavedRoom) -> List<Purchase> {
 
   worksheet.restore(room).shopping_list() catch e {
     match e {
-      OrderError(_) => fail BadRoom.unchecked(name)
-      BadProduct(product) => fail BadRoom.unplanned(name, product)
+      TooEarly(_) => fail OrderRefusal.unchecked(name)
+      BadProduct(product) => fail OrderRefusal.unplanned(name, product)
     }
   }
 }

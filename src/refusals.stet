@@ -5,12 +5,12 @@ import ./flooring
 import ./jobs { JobError, StorageError }
 import ./measure
 import ./names
-import ./orders { BadRoom }
+import ./orders { OrderRefusal }
 import ./outline { Fault }
 import ./protocol { ParseError }
 import ./reply { refused, Reply }
 import ./survey { SurveyError }
-import ./worksheet { BadOutline, BadProduct, OrderError }
+import ./worksheet { BadOutline, BadProduct, TooEarly }
 
 pub fn of_line(error: ParseError) -> Reply {
   match error {
@@ -27,7 +27,7 @@ pub fn of_line(error: ParseError) -> Reply {
   }
 }
 
-pub table of_order(error: OrderError) -> Reply {
+pub table of_early_command(error: TooEarly) -> Reply {
   :no_height     => refused("order", "give the ceiling's height first")
   :not_in_a_wall => refused("order", "enter a wall first")
   :not_checked   => refused("order", "the outline has to pass check first")
@@ -84,9 +84,9 @@ pub fn of_product(error: BadProduct) -> Reply {
   }
 }
 
-pub fn of_room(error: BadRoom) -> Reply {
+pub fn of_order(error: OrderRefusal) -> Reply {
   match error {
-    :unchecked(room) => of_order(:not_checked).with_detail("room {room}")
+    :unchecked(room) => of_early_command(:not_checked).with_detail("room {room}")
     :unplanned(room, product) => of_product(product).with_detail("room {room}")
   }
 }
@@ -96,7 +96,7 @@ pub fn of_job(error: JobError) -> Reply {
     :no_such_job => refused("missing", "there's no such job")
     :no_such_room => refused("missing", "that job has no such room")
     :no_such_product => refused("missing", "no room of that job has that finish with that name")
-    :taken => refused("taken", "that job already has a room with that name")
+    :room_name_taken => refused("taken", "that job already has a room with that name")
     :product_name_taken(room) => refused(
       "taken",
       "that job already has that name for a product with other sizes",

@@ -6,8 +6,6 @@ pub data Span { from: Int, to: Int } where from < to
 
 pub fn Span.length(self) -> Size { @to - @from }
 
-pub fn Span.has(self, point: Int) -> Bool { @from <= point < @to }
-
 pub spec fn any_has(all: [Span], point: Int) -> Bool {
   any span in all { span.from <= point < span.to }
 }

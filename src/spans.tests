@@ -1,5 +1,7 @@
 type Small = Int where 1 <= it <= 12
 
+fn Span.has(self, point: Int) -> Bool { @from <= point < @to }
+
 fn spans_of(pairs: [(Small, Small)]) -> List<Span> {
   pairs.map(((from, length)) => Span { from, to: from + length })
 }

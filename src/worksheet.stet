@@ -20,8 +20,8 @@ pub type Worksheet { survey: Survey, stage: Stage = :walking, chosen: Map<Finish
   // A check never outlives the measurements that it was made on.
   claim if @stage is :checked(room) { room.survey == @survey }
 
-// A command that came at the wrong point in the dialogue.
-pub type OrderError = no_height | not_in_a_wall | not_checked | not_chosen
+// A command that came before the step that it needs.
+pub type TooEarly = no_height | not_in_a_wall | not_checked | not_chosen
 
 pub data BadOutline { fault: Fault, advice: Advice }
 
@@ -172,7 +172,7 @@ pub fn Worksheet.run(edit self, command: RoomCommand) -> Reply {
     }
     :plan(finish) => {
       room = @checked_room()
-      choice = @chosen.get(finish) else fail OrderError.not_chosen
+      choice = @chosen.get(finish) else fail TooEarly.not_chosen
       plans.write_out(room, choice.product) catch reason { fail BadProduct { finish, reason } }
     }
     :estimate => @estimate()
@@ -213,7 +213,7 @@ fn Worksheet.enter(edit self, chosen: Size?) -> Reply {
 }
 
 fn Worksheet.entered_wall(self) -> Size {
-  :in_wall(wall) = @stage else fail OrderError.not_in_a_wall
+  :in_wall(wall) = @stage else fail TooEarly.not_in_a_wall
   wall
 }
 
@@ -226,13 +226,13 @@ fn Worksheet.list_openings(self, index: Size) -> Reply {
 // ## Finishes
 
 fn Worksheet.checked_room(self) -> read Room {
-  :checked(room) = @stage else fail OrderError.not_checked
+  :checked(room) = @stage else fail TooEarly.not_checked
   room
 }
 
 fn Worksheet.estimate(self) -> Reply {
   list = @shopping_list()
-  if list.is_empty() { fail OrderError.not_chosen }
+  if list.is_empty() { fail TooEarly.not_chosen }
   products = list.map(needed => describe.purchase(needed))
   ok("shopping list", products + describe.doubted(doubts.about_estimate(list, @survey)))
 }
