@@ -72,7 +72,7 @@ fn Dialogue.run(edit self, command: Command) -> Reply {
 
   // A saved room doesn't change until the store has accepted that very change from its holder,
   // except to catch up with the finishes that are stored for it.
-  claim if command is :height(_) | :room(_) and @hold is some(hold) and @sheet is some(sheet) {
+  claim if command is :room(_) and @hold is some(hold) and @sheet is some(sheet) {
     (old @sheet)?.saved() == sheet.saved()
       or (any write(by, room, _) returned _ { by == hold and room == sheet.saved() })
       or any jobs.Jobs.held_room(_, by) returned stored {
@@ -90,13 +90,6 @@ fn Dialogue.run(edit self, command: Command) -> Reply {
   }
 
   match command {
-    :height(height) => {
-      @check_hold()
-      var draft = copy @sheet else Worksheet(height)
-      draft.set_height(height)
-      @keep(draft, none)
-      ok("the ceiling is {height} mm high")
-    }
     :room(room_command) => @work_on_room(room_command)
     :save(address) => @save(address)
     :open(address) => @open(address)
@@ -137,16 +130,13 @@ fn Dialogue.stored_room(self) -> Frozen<SavedRoom>? {
   database.state().held_room(hold)
 }
 
-// A large plan takes a tenth of a second, so it's worked out where it can't hold up other workers.
 fn Dialogue.work_on_room(edit self, command: RoomCommand) -> Reply {
   stored = @stored_room()
-  sheet = @sheet else fail TooEarly.no_height
-  (next, answer) = cores.compute(() => {
-    var draft = copy sheet
-    if stored is some(room) { draft.copy_finishes(room) }
-    response = draft.run(command)
-    (draft, response)
-  }) else fail Interrupted {}
+  (next, answer) = match (@sheet, command) {
+    (some(sheet), _) => work_out(sheet, stored, command)
+    (none, :set_height(height)) => work_out(Worksheet(height), stored, command)
+    (none, _) => fail TooEarly.no_height
+  }
 
   if protocol.is_a_change(command) {
     @keep(next, protocol.finish_changed_by(command))
@@ -155,6 +145,27 @@ fn Dialogue.work_on_room(edit self, command: RoomCommand) -> Reply {
   }
 
   answer
+}
+
+// A large plan takes a tenth of a second, so it's worked out where it can't hold up other workers.
+// That costs a second copy of the room, which is more than a new height takes.
+fn work_out(
+  sheet: Worksheet,
+  stored: Frozen<SavedRoom>?,
+  command: RoomCommand,
+) -> (Worksheet, Reply) {
+  if command is :set_height(_) { return run_on_draft(sheet, stored, command) }
+  cores.compute(() => run_on_draft(sheet, stored, command)) else fail Interrupted {}
+}
+
+fn run_on_draft(
+  take draft: Worksheet,
+  stored: Frozen<SavedRoom>?,
+  command: RoomCommand,
+) -> (Worksheet, Reply) {
+  if stored is some(room) { draft.copy_finishes(room) }
+  answer = draft.run(command)
+  (draft, answer)
 }
 
 // This saves even a room that looks unchanged, since a change that failed may be on the disk.

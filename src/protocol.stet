@@ -74,8 +74,9 @@ pub table purpose(verb: Verb) -> Str {
 
 pub fn Verb.usage(self) -> Text { "{@name} {@arguments}".trim_end() }
 
-// A command about a room whose height is known. Walls and openings are indexed from 0 here.
+// A command about the room at hand. Walls and openings are indexed from 0 here.
 pub type RoomCommand =
+  | set_height(Length)
   | add_wall(Leg)
   | enter(wall: Size?)
   | add_opening(Opening)
@@ -93,7 +94,7 @@ pub type RoomCommand =
 // Whether the command is one that alters what's saved of a room. Entering a wall undoes its check.
 pub table is_a_change(command: RoomCommand) -> Bool {
   :add_wall(_) or :correct(_) or :add_opening(_) or :remove_opening(_) => true
-  :enter(_) or :check or :choose(_) or :skip(_)                        => true
+  :set_height(_) or :enter(_) or :check or :choose(_) or :skip(_)      => true
   :leave or :plan(_) or :estimate or :show or :export                  => false
 }
 
@@ -106,7 +107,6 @@ pub fn finish_changed_by(command: RoomCommand) -> Finish? {
 }
 
 pub type Command =
-  | height(Length)
   | room(RoomCommand)
   | save(Address)
   | open(Address)
@@ -133,7 +133,7 @@ pub fn parse(line: [u8]) -> Command {
   words = text.words().list()
   verb = Verb.from_name(words.first() else "") else fail ParseError.unknown
   match (verb, words[1..]) {
-    (:height, [height]) => :height(parse_length(height))
+    (:height, [height]) => :room(:set_height(parse_length(height)))
     (:wall, [length, turn]) => :room(:add_wall(parse_leg(verb, length, turn)))
     (:enter, []) => :room(:enter(none))
     (:enter, [wall]) => :room(:enter(parse_index(verb, wall)))

@@ -115,6 +115,7 @@ fn Unit.write(self, length: Offset) -> Text {
 // The line for a command, as README.md's table gives it.
 fn typed(command: RoomCommand, unit: Unit) -> Text {
   match command {
+    :set_height(height) => "height {unit.write(height)}"
     :add_wall(leg) => "wall {unit.write(leg.length)} {leg.turn.name}"
     :enter(none) => "enter"
     :enter(some(wall)) => "enter {wall + 1}"

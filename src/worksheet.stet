@@ -72,22 +72,11 @@ pub fn Worksheet.prompt(self) -> Text {
   }
 }
 
-pub fn Worksheet.set_height(edit self, height: Length) {
-  claim succeeds == survey.fit_under(old @survey.walls, height)
-  claim if succeeds {
-    @survey.height == height and @survey.walls == old @survey.walls and @chosen == old @chosen
-  }
-
-  claim if fails { self == old self }
-
-  @survey.set_height(height)
-  if @stage is :checked(_) { @stage = :walking }
-}
-
 // Whether a command's measurement is in `after`, and all the others are as they were.
 spec fn is_recorded(before: Worksheet, command: RoomCommand, after: Survey) -> Bool {
   walls = before.survey.walls
-  after.height == before.survey.height and match command {
+  height = if command is :set_height(given) { given } else { before.survey.height }
+  after.height == height and match command {
     :add_wall(leg) => survey.is_corrected(walls, :insert(walls.size, leg), after.walls)
     :correct(correction) => survey.is_corrected(walls, correction, after.walls)
     :add_opening(opening) => before.stage is :in_wall(wall)
@@ -102,6 +91,7 @@ spec fn is_recorded(before: Worksheet, command: RoomCommand, after: Survey) -> B
 spec fn is_a_valid_measurement(sheet: Worksheet, command: RoomCommand) -> Bool {
   walls = sheet.survey.walls
   match command {
+    :set_height(height) => survey.fit_under(walls, height)
     :add_wall(_) => walls.size < survey.max_walls
     :correct(correction) => survey.can_correct(walls, correction)
     :add_opening(opening) =>
@@ -144,6 +134,7 @@ pub fn Worksheet.run(edit self, command: RoomCommand) -> Reply {
   }
 
   match command {
+    :set_height(height) => @set_height(height)
     :add_wall(leg) => @correct(:insert(@survey.walls.size, leg))
     :correct(correction) => @correct(correction)
     :enter(wall) => @enter(wall)
@@ -186,6 +177,19 @@ pub fn Worksheet.export(self) -> Reply {
 }
 
 // ## Measuring
+
+fn Worksheet.set_height(edit self, height: Length) -> Reply {
+  claim succeeds == survey.fit_under(old @survey.walls, height)
+  claim if succeeds {
+    @survey.height == height and @survey.walls == old @survey.walls and @chosen == old @chosen
+  }
+
+  claim if fails { self == old self }
+
+  @survey.set_height(height)
+  if @stage is :checked(_) { @stage = :walking }
+  ok("the ceiling is {height} mm high")
+}
 
 fn Worksheet.correct(edit self, correction: Correction) -> Reply {
   @survey.correct(correction)
