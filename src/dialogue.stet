@@ -1,5 +1,4 @@
 // One worker's conversation: a line goes in, and a reply and the next question come out.
-import cores
 import server/saved_state
 import ./describe
 import ./doubts
@@ -9,7 +8,7 @@ import ./orders { OrderRefusal }
 import ./protocol { Command, ParseError, RoomCommand, Verb }
 import ./refusals
 import ./reply { ok, Reply }
-import ./shopping { Finish }
+import ./saving
 import ./survey { SurveyError }
 import ./swaps { Swap }
 import ./worksheet { BadOutline, BadProduct, SavedRoom, TooEarly, Worksheet }
@@ -74,18 +73,18 @@ fn Dialogue.run(edit self, command: Command) -> Reply {
   // except to catch up with the finishes that are stored for it.
   claim if command is :room(_) and @hold is some(hold) and @sheet is some(sheet) {
     (old @sheet)?.saved() == sheet.saved()
-      or (any write(by, room, _) returned _ { by == hold and room == sheet.saved() })
+      or (any saving.write(by, room, _) returned _ { by == hold and room == sheet.saved() })
       or any jobs.Jobs.held_room(_, by) returned stored {
         by == hold and has_caught_up(old @sheet, sheet, stored)
       }
   }
 
   // A finish is written only by the line that chooses or skips it, so no other can undo a swap.
-  claim before write(_, _, finish) {
+  claim before saving.write(_, _, change) {
     match command {
-      :room(:choose(choice)) => finish == choice.product.finish()
-      :room(:skip(skipped)) => finish == skipped
-      else => finish is none
+      :room(:choose(choice)) => change == :finish(choice.product.finish())
+      :room(:skip(skipped)) => change == :finish(skipped)
+      else => change is not :finish(_)
     }
   }
 
@@ -123,67 +122,15 @@ fn Dialogue.check_hold(self) {
   if @hold is some(hold) { database.state().check_hold(hold) }
 }
 
-// A swap changes a saved room's finishes behind its holder's back, so `sheet`'s may be out of date.
-// Whatever uses them gets them from the store, and a change only writes the one that it's about.
-fn Dialogue.stored_room(self) -> Frozen<SavedRoom>? {
-  hold = try @hold
-  database.state().held_room(hold)
-}
-
 fn Dialogue.work_on_room(edit self, command: RoomCommand) -> Reply {
-  stored = @stored_room()
   (next, answer) = match (@sheet, command) {
-    (some(sheet), _) => work_out(sheet, stored, command)
-    (none, :set_height(height)) => work_out(Worksheet(height), stored, command)
+    (some(sheet), _) => saving.run_and_save(sheet, @hold, command)
+    (none, :set_height(height)) => saving.run_and_save(Worksheet(height), @hold, command)
     (none, _) => fail TooEarly.no_height
   }
 
-  if protocol.is_a_change(command) {
-    @keep(next, protocol.finish_changed_by(command))
-  } else {
-    @sheet = next
-  }
-
+  @sheet = next
   answer
-}
-
-// A large plan takes a tenth of a second, so it's worked out where it can't hold up other workers.
-// That costs a second copy of the room, which is more than a new height takes.
-fn work_out(
-  sheet: Worksheet,
-  stored: Frozen<SavedRoom>?,
-  command: RoomCommand,
-) -> (Worksheet, Reply) {
-  if command is :set_height(_) { return run_on_draft(sheet, stored, command) }
-  cores.compute(() => run_on_draft(sheet, stored, command)) else fail Interrupted {}
-}
-
-fn run_on_draft(
-  take draft: Worksheet,
-  stored: Frozen<SavedRoom>?,
-  command: RoomCommand,
-) -> (Worksheet, Reply) {
-  if stored is some(room) { draft.copy_finishes(room) }
-  answer = draft.run(command)
-  (draft, answer)
-}
-
-// This saves even a room that looks unchanged, since a change that failed may be on the disk.
-fn Dialogue.keep(edit self, take changed: Worksheet, finish: Finish?) {
-  if @hold is some(hold) { write(hold, Frozen.of(changed.saved()), finish) }
-  @sheet = changed
-}
-
-fn write(hold: Hold, room: Frozen<SavedRoom>, finish: Finish?) {
-  claim if succeeds {
-    any jobs.Jobs.update(_, by, value, changed) returned _ {
-      by == hold and value == room and changed == finish
-    }
-  }
-
-  claim if succeeds { saved_state.Database.change returned _ }
-
-  jobs.change((edit saved, _) => saved.update(hold, room, finish))
 }
 
 fn Dialogue.save(edit self, address: Address) -> Reply {

@@ -6,6 +6,7 @@ import server/rules
 import server/saved_state
 import server/store
 import ./names { Name }
+import ./saving { RoomChange }
 import ./shopping { Choice, Finish }
 import ./swaps { Swap }
 import ./worksheet { SavedRoom }
@@ -154,9 +155,7 @@ pub fn Jobs.take_over(edit self, address: Address, token: Uuid) -> (Hold, Frozen
   (Hold { address, token }, room)
 }
 
-// `changed` is the finish that the holder chose or skipped, if any. The others stay as they're
-// stored, since they may have been swapped since the holder last looked.
-pub fn Jobs.update(edit self, hold: Hold, room: Frozen<SavedRoom>, changed: Finish?) {
+pub fn Jobs.update(edit self, hold: Hold, room: Frozen<SavedRoom>, made: RoomChange) {
   // Only the room's holder can change it.
   claim succeeds == (old self).honours(hold)
   claim if fails { identical(self, old self) }
@@ -170,23 +169,11 @@ pub fn Jobs.update(edit self, hold: Hold, room: Frozen<SavedRoom>, changed: Fini
       and now.is_checked == room.is_checked
       and every finish: Finish {
         now.chosen.get(finish)
-          == if finish == changed { room.chosen.get(finish) } else { was.chosen.get(finish) }
+          == if made == :finish(finish) { room.chosen.get(finish) } else { was.chosen.get(finish) }
       }
   }
 
-  stored = @held_room(hold)
-  var chosen = copy stored.chosen
-  if changed is some(finish) {
-    match room.chosen.get(finish) {
-      some(choice) => chosen[finish] = choice
-      none => _ = chosen.swap_remove(finish)
-    }
-  }
-
-  // Copying a large room's measurements is only worth it after a swap.
-  // allow(slow-guard): a room has at most three finishes.
-  merged = if chosen == room.chosen { room } else { Frozen.of(SavedRoom { ..room.value, chosen }) }
-  @rooms.put(hold.address, merged)
+  @rooms.put(hold.address, saving.merged(@held_room(hold), room, made))
 }
 
 pub fn Jobs.forget(edit self, address: Address) {

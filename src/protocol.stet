@@ -91,21 +91,6 @@ pub type RoomCommand =
   | show
   | export
 
-// Whether the command is one that alters what's saved of a room. Entering a wall undoes its check.
-pub table is_a_change(command: RoomCommand) -> Bool {
-  :add_wall(_) or :correct(_) or :add_opening(_) or :remove_opening(_) => true
-  :set_height(_) or :enter(_) or :check or :choose(_) or :skip(_)      => true
-  :leave or :plan(_) or :estimate or :show or :export                  => false
-}
-
-pub fn finish_changed_by(command: RoomCommand) -> Finish? {
-  match command {
-    :choose(choice) => choice.product.finish()
-    :skip(finish) => finish
-    else => none
-  }
-}
-
 pub type Command =
   | room(RoomCommand)
   | save(Address)

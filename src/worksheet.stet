@@ -8,6 +8,7 @@ import ./outline { Fault, Room }
 import ./plans
 import ./protocol { RoomCommand, Verb }
 import ./reply { ok, Reply }
+import ./saving
 import ./shopping { Choice, Finish, Purchase }
 import ./survey { Correction, Survey, SurveyError }
 
@@ -121,7 +122,7 @@ pub fn Worksheet.run(edit self, command: RoomCommand) -> Reply {
   }
 
   // The commands that aren't saved leave nothing to save.
-  claim if not protocol.is_a_change(command) { @saved() == (old self).saved() }
+  claim if saving.change_made_by(command) is none { @saved() == (old self).saved() }
 
   // The check passes exactly when the outline is sound.
   claim if command is :check {
