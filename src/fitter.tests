@@ -1,5 +1,6 @@
 // Does the job as a worker and a fitter would. It types a room and a product into the dialogue, and
-// then follows the plan's text in the room as it was drawn. The allowances are those in NOTES.md.
+// then follows the plan's text in the room as it was drawn. The allowances are those in README.md
+// and NOTES.md.
 import ./rooms { Site, SiteWall, Sketch, Tile }
 import ./workers { after, Worker }
 
