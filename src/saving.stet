@@ -27,8 +27,6 @@ pub fn change_made_by(command: RoomCommand) -> RoomChange? {
 
 // Returns the worker's next sheet and their reply. A room with no `hold` isn't saved.
 pub fn run_and_save(sheet: Worksheet, hold: Hold?, command: RoomCommand) -> (Worksheet, Reply) {
-  claim if succeeds { result.1.is_ok() }
-
   holder = hold else return run(sheet, command)
   stored = database.state().held_room(holder)
   (next, answer) = run(sheet, command, stored)
@@ -47,6 +45,15 @@ fn run(
   command: RoomCommand,
   stored: Frozen<SavedRoom>? = none,
 ) -> (Worksheet, Reply) {
+  claim if succeeds { result.1.is_ok() }
+
+  // A command that isn't saved only catches up with the stored finishes.
+  claim if succeeds and change_made_by(command) is none and stored is some(room) {
+    result.0.saved().survey == sheet.saved().survey
+      and result.0.saved().is_checked == sheet.saved().is_checked
+      and result.0.saved().chosen == room.chosen
+  }
+
   if command is :set_height(_) { return run_on_draft(sheet, command, stored) }
   cores.compute(() => run_on_draft(sheet, command, stored)) else fail Interrupted {}
 }
