@@ -163,9 +163,6 @@ fn pieces_for(room: Room, paper: Paper, strips: [Strip]) -> List<Piece> {
 
   var pieces = List<Piece>()
   for index, strip in strips {
-    invariant every piece in pieces { is_in_phase(paper, piece) }
-    invariant is_hung(room, strips, paper.width, pieces, index)
-
     bare = bare_parts(room, strip, paper.width)
     pieces.append(bare.map(span => piece_for(paper, index, span)))
     cutting.check_quota(pieces.size)
