@@ -13,6 +13,7 @@ import ./survey { SurveyError }
 import ./swaps { Swap }
 import ./worksheet { BadOutline, BadProduct, SavedRoom, TooEarly, Worksheet }
 
+// After a swap, `sheet`'s finishes may be out of date, so whatever uses them gets the stored ones.
 pub type Dialogue {
   sheet: Worksheet? = none,  // There's none until the ceiling's height is known.
   hold: Hold? = none,        // There's none unless the room is saved.
